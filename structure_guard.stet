@@ -1,0 +1,3 @@
+// Checks that values placed into generated markup, queries or delimited text stay data.
+
+pub module
