@@ -1,0 +1,51 @@
+// The harmless run, and the rule that every other run is held to.
+
+import ./patterns { Pattern }
+
+// One unit of the output, as the caller's tokenizer sees it. `text` is as it was written, with its
+// quotes and escapes. A value has to be within one token, whose kind doesn't depend on the value.
+pub data Token { kind: Text, text: Text }
+
+// A token and what the caller's decoder made of it.
+pub data Decoded { token: Token, value: Text? }
+
+// A token of the harmless run. It has a value if it's data, and none if it's syntax.
+pub data Expected { token: Token, value: Pattern? }
+
+pub data Baseline { plain_values: List<Text>, output: Pattern, tokens: List<Expected> }
+
+pub fn Baseline.new(plain_values: [Text], output: Str, tokens: [Decoded]) -> Baseline {
+  Baseline {
+    plain_values,
+    output: Pattern(output, plain_values),
+    tokens: tokens.map(each => Expected {
+      token: each.token,
+      value: each.value.map(value => Pattern(value, plain_values)),
+    }),
+  }
+}
+
+// Returns the slots in the order that the output has them, with repeats.
+pub fn Baseline.slots(self) -> List<Size> { @tokens.flat_map(token => token.slots()) }
+
+// The rule for passing: the output has the same tokens, and each value is back in its place.
+pub fn Baseline.is_kept(self, tokens: [Decoded], values: [Text]) -> Bool {
+  if tokens.size != @tokens.size { return false }
+  for at, expected in @tokens {
+    if not expected.is_met(tokens[at], values) { return false }
+  }
+
+  true
+}
+
+// Data may be spelled another way than in the harmless run, as when a CSV field gains quotes.
+// Syntax may not.
+pub fn Expected.is_met(self, found: Decoded, values: [Text]) -> Bool {
+  if found.token.kind != @token.kind { return false }
+  pattern = @value else return found.token.text == @token.text
+  found.value is some(value) and value == pattern.fill(values)
+}
+
+pub fn Expected.slots(self) -> List<Size> {
+  if @value is some(pattern) { pattern.slots() } else { [] }
+}

@@ -1,0 +1,45 @@
+// Finds where the slots' values stand in a text, so that others can be put in their place.
+
+pub type Piece = fixed(Text) | slot(Size)
+
+// A text with holes. A slot may have any number of them.
+pub data Pattern { pieces: List<Piece> }
+
+// Makes a hole wherever `text` has one of the slots' plain values.
+pub fn Pattern.new(text: Str, plain_values: [Text]) -> Pattern {
+  require plain_values.all(value => not value.is_empty())
+
+  var pieces = List<Piece>(), fixed = "", rest = text
+  loop {
+    decreases rest.size
+
+    if plain_values.find_where(value => rest.starts_with(value)) is some(slot) {
+      if not fixed.is_empty() { pieces.push(:fixed(replace(edit fixed, ""))) }
+      pieces.push(:slot(slot))
+      rest = rest[plain_values[slot].size..]
+    } else {
+      fixed.push_char(rest.next_char() else break)
+    }
+  }
+
+  if not fixed.is_empty() { pieces.push(:fixed(fixed)) }
+  Pattern { pieces }
+}
+
+// Puts each slot's value in its holes, with no escaping.
+pub fn Pattern.fill(self, values: [Text]) -> Text {
+  var text = ""
+  for piece in @pieces {
+    match piece {
+      :fixed(fixed) => text.add(fixed)
+      :slot(slot) => text.add(values[slot])
+    }
+  }
+
+  text
+}
+
+// Returns the slot of each hole, from left to right.
+pub fn Pattern.slots(self) -> List<Size> {
+  @pieces.filter_map(piece => if piece is :slot(slot) { slot } else { none })
+}
