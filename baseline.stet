@@ -28,6 +28,20 @@ pub fn Baseline.new(plain_values: [Text], output: Str, tokens: [Decoded]) -> Bas
 // Returns the slots in the order that the output has them, with repeats.
 pub fn Baseline.slots(self) -> List<Size> { @tokens.flat_map(token => token.slots()) }
 
+// Returns the harmless output, with `values` written unescaped in the token `at` and nowhere else.
+pub fn Baseline.output_with(self, at: Size, values: [Text]) -> Text {
+  holes = @tokens.map(each => Pattern(each.token.text, @plain_values).slots().size)
+  first = holes[..at].sum()
+  var output = copy @output, hole = 0
+  for edit piece in output.pieces {
+    :slot(slot) = piece else continue
+    if first <= hole < first + holes[at] { piece = :fixed(values[slot]) }
+    hole += 1
+  }
+
+  output.fill(@plain_values)
+}
+
 // The rule for passing: the output has the same tokens, and each value is back in its place.
 pub fn Baseline.is_kept(self, tokens: [Decoded], values: [Text]) -> Bool {
   if tokens.size != @tokens.size { return false }

@@ -40,3 +40,9 @@ test "a change to any one token doesn't pass" {
   tokens[at] = token
   expect not is_kept(tokens)
 }
+
+test "values can be written into one token alone" {
+  tokens = [string("'A'", "A"), string("'A B'", "A B"), string("'B'", "B")]
+  baseline = Baseline(["A", "B"], "'A' 'A B' 'B'", tokens)
+  expect baseline.output_with(1, ["x", "y"]) == "'A' 'x y' 'B'"
+}

@@ -39,6 +39,18 @@ pub fn Pattern.fill(self, values: [Text]) -> Text {
   text
 }
 
+// Undoes `fill` for one slot: returns the value of it that would give `text`, with the other slots
+// as they are in `values`.
+pub fn Pattern.value_of(self, slot: Size, text: Str, values: [Text]) -> Text? {
+  first = try @pieces.find(:slot(slot))
+  start = Pattern { pieces: @pieces[..first] }.fill(values).size
+  var tried = copy values
+  tried[slot] = ""
+  size = (text.size - @fill(tried).size) / @pieces.count(piece => piece == :slot(slot))
+  tried[slot] = try text.slice(start, start + size)
+  if @fill(tried) == text { tried[slot] } else { none }
+}
+
 // Returns the slot of each hole, from left to right.
 pub fn Pattern.slots(self) -> List<Size> {
   @pieces.filter_map(piece => if piece is :slot(slot) { slot } else { none })

@@ -14,3 +14,12 @@ test "filling in the plain values gives the text back" (parts: List<(Text, Bool)
   text = parts.map(((part, is_first)) => part + if is_first { "A" } else { "BB" }).join("")
   expect Pattern(text, plain).fill(plain) == text
 }
+
+test "a slot's value can be read back out of a filled pattern" (first: Text, second: Text) {
+  pattern = Pattern("<BB A-A>", plain)
+  expect pattern.value_of(0, pattern.fill([first, second]), ["?", second]) == first
+}
+
+test "no value is read out of a text that doesn't fit the pattern" {
+  expect Pattern("<A-A>", plain).value_of(0, each("", "<x-y>", "[x-x]", "<éx-x>"), plain) is none
+}

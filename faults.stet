@@ -1,0 +1,162 @@
+// Names the fault in a run that didn't keep to the baseline.
+
+import ./baseline { Baseline, Decoded, Expected, Token }
+import ./patterns { Pattern }
+
+// From the most serious to the least.
+pub table FaultKind | title: Str {
+  missing_escape    | "missing escape"
+  double_escape     | "double escape"
+  lost_characters   | "lost characters"
+  changed_value     | "changed value"
+}
+
+// What was seen to be wrong. A token is none if the tokens had run out.
+pub type Symptom =
+  | unreadable_output
+  | wrong_token(Token?, Token?)  // The baseline's token, and then the one in its place.
+  | undecodable_token(Token)
+  | wrong_value(Text, Text)  // What a token should have decoded to, and then what it did.
+
+pub data Fault { kind: FaultKind, output: Text, symptom: Symptom }
+
+// Returns what's wrong with the builder's `output` for `values`, or none if it passes.
+// `read` tokenizes and decodes a text.
+pub fn find_fault(
+  baseline: Baseline,
+  values: [Text],
+  output: Str,
+  read: fn(Str) -> List<Decoded>?,
+) -> Fault? {
+  run = Run { baseline, values, output }
+  tokens = read(output) else return run.broken(:unreadable_output, none)
+  if baseline.is_kept(tokens, values) { return none }
+  run.diagnose(tokens, read)
+}
+
+type Run { baseline: read Baseline, values: [Text], output: Str }
+
+// A change of structure comes first, even if an earlier token has a wrong value.
+fn Run.diagnose(self, tokens: [Decoded], read: fn(Str) -> List<Decoded>?) -> Fault {
+  expected = @baseline.tokens
+  for at in 0..max(expected.size, tokens.size) {
+    if expected.get(at) is some(wanted) and tokens.get(at) is some(found) {
+      if @has_same_shape(wanted, found) { continue }
+    }
+
+    return @broken(:wrong_token(expected.get(at)?.token, tokens.get(at)?.token), tokens)
+  }
+
+  // A slot may be written in several places, and be wrong in a different way in each.
+  var faults = List<Fault>()
+  for at, found in tokens {
+    if not expected[at].is_met(found, @values) { faults.push(@misread(at, found, read)) }
+  }
+
+  faults.min_by(fault => Int(fault.kind)) else panic("the baseline wasn't kept, so a token differs")
+}
+
+fn Run.is_awkward(self, slot: Size) -> Bool { @values[slot] != @baseline.plain_values[slot] }
+
+// Leaves out what the awkward values' own tokens say.
+fn Run.has_same_shape(self, expected: Expected, found: Decoded) -> Bool {
+  if expected.is_met(found, @values) { return true }
+  found.token.kind == expected.token.kind and expected.slots().any(slot => @is_awkward(slot))
+}
+
+// A value that's stripped to nothing may take its token with it, but no escape is missing then.
+fn Run.broken(self, take symptom: Symptom, tokens: List<Decoded>?) -> Fault {
+  kind: FaultKind = if @is_stripped(tokens) { :lost_characters } else { :missing_escape }
+  Fault { kind, output: @output, symptom }
+}
+
+fn Run.is_stripped(self, tokens: List<Decoded>?) -> Bool {
+  var emptied = copy @values
+  for slot, edit value in emptied {
+    if @is_awkward(slot) { value.clear() }
+  }
+
+  if @output == @baseline.output.fill(emptied) { return true }
+  if @output == @baseline.output.fill(@values) { return false }
+
+  // The value may have been stripped in one place, and escaped in another.
+  found = tokens else return false
+  var at = 0
+  for expected in @baseline.tokens {
+    if found.get(at) is some(next) and @has_same_shape(expected, next) {
+      at += 1
+    } else if expected.value.map(pattern => pattern.fill(emptied)) != "" {
+      return false
+    }
+  }
+
+  at == found.size
+}
+
+// Names the fault of a token that's in its place, but doesn't hold what it should.
+fn Run.misread(self, at: Size, found: Decoded, read: fn(Str) -> List<Decoded>?) -> Fault {
+  expected = @baseline.tokens[at]
+  pattern = expected.value else panic("a token that holds a slot is data")
+  wanted = pattern.fill(@values)
+  value = found.value else return Fault {
+    kind: :missing_escape,
+    output: @output,
+    symptom: :undecodable_token(found.token),
+  }
+
+  kind: FaultKind = if found.token.text == @unescaped(expected) {
+    :missing_escape
+  } else if @is_escaped_again(at, wanted, value, read) {
+    :double_escape
+  } else if is_subsequence(value, wanted) {
+    :lost_characters
+  } else {
+    :changed_value
+  }
+
+  Fault { kind, output: @output, symptom: :wrong_value(wanted, value) }
+}
+
+// How the token would be written by a builder that escapes nothing.
+fn Run.unescaped(self, expected: Expected) -> Text {
+  Pattern(expected.token.text, @baseline.plain_values).fill(@values)
+}
+
+// A value was escaped too often if what came back is itself an escaped form of it. To find out,
+// this writes what came back into the harmless output as it is, and reads that. Handing it straight
+// to the decoder would give the decoder a token that its tokenizer never makes.
+fn Run.is_escaped_again(
+  self,
+  at: Size,
+  wanted: Str,
+  decoded: Str,
+  read: fn(Str) -> List<Decoded>?,
+) -> Bool {
+  expected = @baseline.tokens[at]
+  pattern = expected.value else return false
+  slot = expected.slots().first_where(each => @is_awkward(each)) else return false
+  var value = copy decoded
+  while value.size > wanted.size {
+    decreases value.size
+
+    var values = copy @values
+    values[slot] = pattern.value_of(slot, value, @values) else return false
+    tokens = read(@baseline.output_with(at, values)) else return false
+    again = tokens.get(at)?.value else return false
+    if again.size >= value.size { return false }
+    value = again
+  }
+
+  value == wanted
+}
+
+// Whether `part` is `whole` with none or more of its characters left out.
+pub fn is_subsequence(part: Str, whole: Str) -> Bool {
+  var rest = part
+  for char in whole.chars {
+    var after = rest
+    if after.next_char() == char { rest = after }
+  }
+
+  rest.is_empty()
+}
