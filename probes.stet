@@ -1,0 +1,45 @@
+// Makes the awkward values to try.
+
+// An awkward value, and the position of the slot that it goes in.
+pub data Fill { slot: Size, value: Text }
+
+// Returns every sequence of 1 to `max_symbols` symbols, with the fewest symbols first, and then the
+// beginnings and ends of symbols, which a template's own text might complete.
+pub fn combinations(symbols: [Text], max_symbols: Int) -> List<Text> {
+  var found = Set<Text>(), longest: List<Text> = [""]
+  for _ in 0..max_symbols {
+    longest = longest.flat_map(start => symbols.map(symbol => start + symbol))
+    found.extend(longest)
+  }
+
+  for symbol in symbols {
+    for (left, right) in divisions(symbol) { found.extend([left, right]) }
+  }
+
+  found.keys()
+}
+
+// Returns the values to try in one slot. A builder may treat the ends of a value differently from
+// its middle, as when it trims, so the slot's plain value is put around and between the symbols.
+pub fn slot_values(combinations: [Text], symbols: [Text], plain: Str) -> List<Text> {
+  var values = Set<Text>()
+  for each in combinations {
+    values.extend([each, "{plain}{each}", "{each}{plain}", "{plain}{each}{plain}"])
+  }
+
+  for first in symbols {
+    for second in symbols { _ = values.add("{first}{plain}{second}") }
+  }
+
+  values.keys()
+}
+
+// Returns each way to cut a text between two characters.
+fn divisions(text: Str) -> List<(Text, Text)> {
+  var halves = List<(Text, Text)>()
+  for at in 1..text.size {
+    if text.is_boundary(at) { halves.push((text[..at], text[at..])) }
+  }
+
+  halves
+}

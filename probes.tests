@@ -1,0 +1,16 @@
+test "combinations have the fewest symbols first, and end with parts of symbols" {
+  expect combinations(["<", "é>"], 2) == ["<", "é>", "<<", "<é>", "é><", "é>é>", "é", ">"]
+}
+
+test "a text that symbols spell in two ways is listed once" {
+  expect combinations(["-", "--"], 2) == ["-", "--", "---", "----"]
+}
+
+test "there's a combination for each sequence of symbols" {
+  expect combinations(["a", "b", "c"], 4).size == 3 + 9 + 27 + 81
+}
+
+test "a slot gets each combination alone, and with harmless text on either side or between" {
+  expect slot_values(["<", "<<"], ["<"], "p")
+    == ["<", "p<", "<p", "p<p", "<<", "p<<", "<<p", "p<<p", "<p<"]
+}
