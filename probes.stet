@@ -3,6 +3,13 @@
 // An awkward value, and the position of the slot that it goes in.
 pub data Fill { slot: Size, value: Text }
 
+// Returns a value for each slot: the awkward one if it has one, and otherwise its plain one.
+pub fn filled(plain_values: [Text], fills: [Fill]) -> List<Text> {
+  var values = copy plain_values
+  for fill in fills { values[fill.slot] = fill.value }
+  values
+}
+
 // Returns every sequence of 1 to `max_symbols` symbols, with the fewest symbols first, and then the
 // beginnings and ends of symbols, which a template's own text might complete.
 pub fn combinations(symbols: [Text], max_symbols: Int) -> List<Text> {

@@ -1,3 +1,117 @@
-// Checks that values placed into generated markup, queries or delimited text stay data.
+// Checks that values placed into generated markup, queries or delimited text stay data, by
+// comparing the tokens of a builder's output under awkward values with those of a harmless run.
 
 pub module
+
+import ./baseline { Baseline, Decoded }
+import ./faults
+import ./probes
+import ./problems
+import ./report
+import ./search { Outcome }
+
+pub type Token = baseline.Token
+pub type Report = report.Report
+pub type SlotReport = report.SlotReport
+pub type Example = report.Example
+pub type Fill = probes.Fill
+pub type FaultKind = faults.FaultKind
+pub type Symptom = faults.Symptom
+pub type Problem = problems.Problem
+
+// A place in the template where a value goes. `plain` is its value in the harmless run, and is how
+// the slot is found in the output, so it mustn't occur in the template's own text. Give one only if
+// the builder wouldn't accept a short word such as "zq0x".
+pub data Slot { name: Text, plain: Text? }
+
+pub fn Slot.new(take name: Text, take plain: Text? = none) -> Slot { Slot { name, plain } }
+
+// What a builder fails with to say that it won't write the values that it was given.
+pub data Refused {}
+
+// With fewer than two, no pair of symbols would be tried.
+pub type MaxSymbols = Int where it >= 2
+
+// Tries combinations of up to `max_symbols` symbols in each slot, and reports on every slot.
+//
+// - `build` is given a value for each slot, in the order of `slots`. It may fail with `Refused`.
+//   Any other failure ends the check, and is passed on.
+// - `tokenize` returns none for a text that's malformed.
+// - `decode` returns what a token of data stands for, and none for syntax or for malformed data.
+pub fn check<E>(
+  slots: [Slot],
+  symbols: [Text],
+  build: fn([Text]) -> Text fails Refused | E,
+  tokenize: fn(Str) -> List<Token>?,
+  decode: fn(Token) -> Text?,
+  max_symbols: MaxSymbols = 3,
+) -> Report fails Problem | E {
+  if symbols.is_empty() { fail Problem.no_symbols }
+  if symbols.has("") { fail Problem.empty_symbol }
+  plain_values = plain_values_of(slots)
+  harmless = harmless_run(slots, plain_values, build, text => read(text, tokenize, decode))
+  blank =
+    List.filled_by(slots.size, at => SlotReport { name: slots[at].name, plain: plain_values[at] })
+  search.search(blank, symbols, max_symbols, fills => {
+    run(harmless, fills, build, text => read(text, tokenize, decode))
+  })
+}
+
+fn plain_values_of(slots: [Slot]) -> List<Text> fails Problem {
+  if slots.is_empty() { fail :no_slots }
+
+  // The letters are ones that no notation treats specially, and that templates seldom put together.
+  values = List.filled_by(slots.size, at => slots[at].plain else "zq{at}x")
+  for at, slot in slots {
+    if slots[..at].any(other => other.name == slot.name) { fail :repeated_slot(slot.name) }
+
+    // The output wouldn't show which of two such slots is where.
+    if values[at].is_empty() or values.count(other => other.contains(values[at])) > 1 {
+      fail :unusable_plain_value(slot.name)
+    }
+  }
+
+  values
+}
+
+fn harmless_run<E>(
+  slots: [Slot],
+  plain_values: [Text],
+  build: fn([Text]) -> Text fails Refused | E,
+  read_text: fn(Str) -> List<Decoded>?,
+) -> Baseline fails Problem | E {
+  output = build(plain_values) catch Refused(_) { fail Problem.plain_values_refused }
+  tokens = read_text(output) else fail Problem.plain_output_unreadable(output)
+  harmless = Baseline(plain_values, output, tokens)
+  found = harmless.slots()
+  for at, slot in slots {
+    if not found.has(at) { fail Problem.slot_not_found(slot.name) }
+  }
+
+  // Otherwise a timestamp or a counter in the output would be blamed on every slot.
+  if run(harmless, [], build, read_text) is not :intact { fail Problem.not_repeatable }
+  harmless
+}
+
+fn run<E>(
+  harmless: Baseline,
+  fills: [Fill],
+  build: fn([Text]) -> Text fails Refused | E,
+  read_text: fn(Str) -> List<Decoded>?,
+) -> Outcome fails E {
+  values = probes.filled(harmless.plain_values, fills)
+  output = build(values) catch Refused(_) { return :refused }
+  if faults.find_fault(harmless, values, output, read_text) is some(fault) {
+    :faulty(fault)
+  } else {
+    :intact
+  }
+}
+
+fn read(
+  text: Str,
+  tokenize: fn(Str) -> List<Token>?,
+  decode: fn(Token) -> Text?,
+) -> List<Decoded>? {
+  (try tokenize(text)).map(token => Decoded { token, value: decode(token) })
+}

@@ -1,0 +1,32 @@
+// Why a check couldn't be made. None of these says whether the builder is safe.
+
+import json
+
+pub type Problem =
+  | no_slots
+  | no_symbols
+  | empty_symbol
+  | repeated_slot(Text)  // This and the next two hold a slot's name.
+  | unusable_plain_value(Text)
+  | slot_not_found(Text)
+  | plain_values_refused
+  | plain_output_unreadable(Text)  // This holds the output.
+  | not_repeatable
+
+Problem is Shown {
+  fn text(self) -> Text {
+    match self {
+      :no_slots => "there are no slots to check"
+      :no_symbols => "there are no symbols to try"
+      :empty_symbol => "a symbol is empty"
+      :repeated_slot(name) => "two slots are named {name}"
+      :unusable_plain_value(name) =>
+        "the plain value of {name} is empty, or is part of another slot's"
+      :slot_not_found(name) => "no token of the harmless run decodes to the plain value of {name}"
+      :plain_values_refused => "the builder refused the plain values, so give its slots others"
+      :plain_output_unreadable(output) =>
+        "the tokenizer rejected the harmless run: {json.quote(output)}"
+      :not_repeatable => "the same values gave different results on two runs"
+    }
+  }
+}

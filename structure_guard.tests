@@ -1,0 +1,85 @@
+import ./tests/markup { escape }
+
+fn check_markup<E>(slots: [Slot], build: fn([Text]) -> Text fails Refused | E) -> Report {
+  check(slots, markup.symbols, build, markup.tokenize, markup.decode)
+}
+
+fn link(title: Str, label: Str) -> Text { "<a title=\"{title}\">Go to {label}!</a>" }
+fn link_slots() -> List<Slot> { [Slot("title"), Slot("label")] }
+
+test "a builder that escapes every slot passes" {
+  found = check_markup(link_slots(), values => link(escape(values[0]), escape(values[1])))
+  expect found.passed()
+  expect found.slots.all(slot => slot.intact > 1000 and slot.refused == 0 and slot.examples == [])
+}
+
+test "only the slot that isn't escaped fails" {
+  found = check_markup(link_slots(), values => link(escape(values[0]), values[1]))
+  expect not found.passed()
+  expect found.slots.map(slot => slot.passed()) == [true, false]
+  expect found.values_of(found.slots[1].examples[0]) == ["zq0x", "<"]
+}
+
+test "a slot that's written twice has to be escaped both times" {
+  expect not check_markup([Slot("name")], values => link(values[0], escape(values[0]))).passed()
+}
+
+test "a builder may refuse what it can't write" {
+  found = check_markup([Slot("age", plain: "4711")], values => {
+    if values[0].to_u64() is none { fail Refused {} }
+    "<b>{values[0]}</b>"
+  })
+
+  expect found.passed() and found.slots[0].intact == 0 and found.slots[0].refused > 1000
+}
+
+test "refusing some values doesn't excuse the rest" {
+  found = check_markup([Slot("title")], values => {
+    if values[0].has('"') { fail Refused {} }
+    link(values[0], "it")
+  })
+
+  expect not found.passed() and found.slots[0].refused > 0
+}
+
+data OutOfPaper {}
+
+test "another failure isn't a refusal" {
+  expect check_markup([Slot("name")], values => {
+    if values[0].has('<') { fail OutOfPaper {} }
+    "<b>{escape(values[0])}</b>"
+  }) fails OutOfPaper {}
+}
+
+test "a check that would try nothing is an error" {
+  expect check_markup([], _ => "<b>") fails :no_slots
+  expect check(link_slots(), [], _ => "", markup.tokenize, markup.decode) fails :no_symbols
+  expect check(link_slots(), ["<", ""], _ => "", markup.tokenize, markup.decode) fails :empty_symbol
+}
+
+test "slots that can't be told apart are an error" {
+  expect check_markup([Slot("a"), Slot("a")], _ => "") fails :repeated_slot("a")
+  expect check_markup([Slot("a", plain: "")], _ => "") fails :unusable_plain_value("a")
+  expect check_markup(
+    [Slot("a", plain: "12"), Slot("b", plain: "1")],
+    _ => "",
+  ) fails :unusable_plain_value("b")
+}
+
+test "a harmless run that's refused or malformed is an error" {
+  expect check_markup(link_slots(), _ => fail Refused {}) fails :plain_values_refused
+  expect check_markup(link_slots(), _ => "<a") fails :plain_output_unreadable("<a")
+}
+
+test "a slot that's left out, altered or written as syntax is an error" {
+  written = each("<b></b>", "<b>ZQ0X</b>", "<zq0x>")
+  expect check_markup([Slot("name")], _ => written) fails :slot_not_found("name")
+}
+
+test "output that differs from run to run is an error" {
+  var runs = 0
+  expect check_markup([Slot("name")], values => {
+    runs += 1
+    link("{runs}", escape(values[0]))
+  }) fails :not_repeatable
+}
