@@ -151,7 +151,7 @@ fn Run.is_escaped_again(
 }
 
 // Whether `part` is `whole` with none or more of its characters left out.
-pub fn is_subsequence(part: Str, whole: Str) -> Bool {
+fn is_subsequence(part: Str, whole: Str) -> Bool {
   var rest = part
   for char in whole.chars {
     var after = rest

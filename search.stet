@@ -1,10 +1,15 @@
-// Tries the awkward values, and keeps examples of the faults that they show.
+// Tries the awkward values, and keeps short examples of the faults that they show.
 
-import ./faults { Fault }
+import ./faults { Fault, FaultKind }
 import ./probes { Fill }
+import ./problems { Problem }
 import ./report { Example, Report, SlotReport }
+import ./shorten
 
 pub type Outcome = intact | refused | faulty(Fault)
+
+// `max_examples` is for each kind of fault in a slot.
+type Search { slots: List<SlotReport>, max_examples: Size }
 
 // `run` gives the builder some awkward values, and judges what it does.
 pub fn search<E>(
@@ -12,27 +17,73 @@ pub fn search<E>(
   symbols: [Text],
   max_symbols: Int,
   run: fn([Fill]) -> Outcome fails E,
-) -> Report fails E {
+) -> Report fails Problem | E {
+  // That's room to list every symbol that a builder forgets, without listing thousands of values
+  // for one that cuts them all short.
+  var state = Search { slots, max_examples: symbols.size }
   combinations = probes.combinations(symbols, max_symbols)
-  for slot, edit findings in slots {
-    for value in probes.slot_values(combinations, symbols, findings.plain) {
+  for slot in 0..state.slots.size {
+    for value in probes.slot_values(combinations, symbols, state.slots[slot].plain) {
       fills = [Fill { slot, value }]
-      match run(fills) {
-        :intact => findings.intact += 1
-        :refused => findings.refused += 1
-        :faulty(fault) => {
-          findings.faulty += 1
-          if findings.examples.any(example => example.kind == fault.kind) { continue }
-          findings.examples.push(Example {
-            kind: fault.kind,
-            fills,
-            output: fault.output,
-            symptom: fault.symptom,
-          })
-        }
-      }
+      state.record(fills, run(fills), run)
     }
   }
 
-  Report { slots }
+  Report { slots: state.slots }
+}
+
+fn Search.record<E>(edit self, fills: [Fill], outcome: Outcome, run: fn([Fill]) -> Outcome fails E)
+    fails Problem | E {
+  example = if outcome is :faulty(fault) and @needs_example(fills, fault.kind) {
+    short_example(fills, fault.kind, run)
+  } else {
+    none
+  }
+
+  for fill in fills {
+    edit slot = @slots[fill.slot]
+    match outcome {
+      :intact => slot.intact += 1
+      :refused => slot.refused += 1
+      :faulty(_) => slot.faulty += 1
+    }
+
+    if example is some(short) { slot.examples.push(short) }
+  }
+}
+
+fn Search.needs_example(self, fills: [Fill], kind: FaultKind) -> Bool {
+  known = @slots[fills[0].slot].examples
+  known.count(example => example.kind == kind) < @max_examples
+    and not known.any(example => @explains(example, fills, kind))
+}
+
+// Values that have a known example inside them add nothing, unless their fault is more serious.
+fn Search.explains(self, example: Example, fills: [Fill], kind: FaultKind) -> Bool {
+  Int(example.kind) <= Int(kind) and example.fills.all(part => {
+    plain = @slots[part.slot].plain
+    fills.any(fill => fill.slot == part.slot and is_inside(part.value, fill.value, plain))
+  })
+}
+
+// What `part` has from the plain value is only padding, so any other characters will do for that.
+fn is_inside(part: Str, whole: Str, plain: Str) -> Bool {
+  padding = plain.char_list()
+  chars = whole.char_list()
+  var rest = chars[..]
+  for char in part.chars {
+    at = rest.find_where(each => each == char or padding.has(char)) else return false
+    rest = rest[at + 1..]
+  }
+
+  true
+}
+
+// Shortens values that showed a fault, and then runs them again. What's reported is that last run.
+fn short_example<E>(fills: [Fill], kind: FaultKind, run: fn([Fill]) -> Outcome fails E) -> Example
+    fails Problem | E {
+  short = shorten.shorten(fills, shorter => run(shorter) is :faulty(fault) and fault.kind == kind)
+  :faulty(fault) = run(short) else fail Problem.not_repeatable
+  if fault.kind != kind { fail Problem.not_repeatable }
+  Example { kind, fills: short, output: fault.output, symptom: fault.symptom }
 }

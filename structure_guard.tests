@@ -83,3 +83,46 @@ test "output that differs from run to run is an error" {
     link("{runs}", escape(values[0]))
   }) fails :not_repeatable
 }
+
+fn examples(slot: SlotReport) -> List<(FaultKind, Text)> {
+  slot.examples.map(example => (example.kind, example.fills.map(fill => fill.value).join("|")))
+}
+
+fn title_examples(write: fn(Str) -> Text) -> List<(FaultKind, Text)> {
+  examples(check_markup([Slot("title")], values => link(write(values[0]), "it")).slots[0])
+}
+
+test "each escape that's missing gets one short example" {
+  expect title_examples(value => value) == [(:missing_escape, "\""), (:missing_escape, "&lt;")]
+}
+
+test "escaping the ampersand last is a double escape" {
+  expect title_examples(value => value.replace("\"", "&quot;").replace("&", "&amp;"))
+    == [(:double_escape, "\"")]
+}
+
+test "faults of several kinds in one slot are all reported, and their mixtures aren't" {
+  found = title_examples(value => value.replace(">", "").replace("<", "&lt;").replace("&", "&amp;"))
+  expect found == [(:double_escape, "<"), (:lost_characters, ">"), (:missing_escape, "\"")]
+}
+
+test "a lost character doesn't hide a missing escape of the same one" {
+  expect title_examples(value => value.trim_chars("\"").replace("&", "&amp;"))
+    == [(:lost_characters, "\""), (:missing_escape, "x\"x")]
+}
+
+test "a builder that cuts values short gets one example for each symbol at most" {
+  found = title_examples(value => escape(value.first_chars(5)))
+  expect found.size == markup.symbols.size
+  expect found.all(((kind, value)) => kind == :lost_characters and value.size == 6)
+}
+
+test "a fault that's gone or different on the last run is an error, and isn't reported" {
+  later = each("&quot;", "")
+  var quotes = 0
+  expect check_markup([Slot("title")], values => {
+    if values[0] != "\"" { return link(escape(values[0]), "it") }
+    quotes += 1
+    link(if quotes == 1 { "\"" } else { later }, "it")
+  }) fails :not_repeatable
+}
