@@ -41,6 +41,36 @@ pub fn slot_values(combinations: [Text], symbols: [Text], plain: Str) -> List<Te
   values.keys()
 }
 
+// Returns the values to try in two neighboring slots: each combination cut in two, alone and with
+// harmless text on the sides that face away from each other.
+pub fn divided_values(
+  combinations: [Text],
+  left_plain: Str,
+  right_plain: Str,
+) -> List<(Text, Text)> {
+  var pairs = List<(Text, Text)>()
+  for each in combinations {
+    for (left, right) in divisions(each) {
+      pairs.push((left, right))
+      pairs.push(("{left_plain}{left}", "{right}{right_plain}"))
+    }
+  }
+
+  pairs
+}
+
+// Given the slots in the order of the output, returns each that's followed by another, with that
+// other. Fixed text may lie between them, since a quote in one can pair up with a quote in the
+// next.
+pub fn neighbors(order: [Size]) -> List<(Size, Size)> {
+  var pairs = List<(Size, Size)>()
+  for at in 1..order.size {
+    if order[at - 1] != order[at] { _ = pairs.push_unique((order[at - 1], order[at])) }
+  }
+
+  pairs
+}
+
 // Returns each way to cut a text between two characters.
 fn divisions(text: Str) -> List<(Text, Text)> {
   var halves = List<(Text, Text)>()

@@ -14,3 +14,13 @@ test "a slot gets each combination alone, and with harmless text on either side 
   expect slot_values(["<", "<<"], ["<"], "p")
     == ["<", "p<", "<p", "p<p", "<<", "p<<", "<<p", "p<<p", "<p<"]
 }
+
+test "neighbors get each combination cut between every two characters" {
+  expect divided_values(["<", "]é>"], "p", "q")
+    == [("]", "é>"), ("p]", "é>q"), ("]é", ">"), ("p]é", ">q")]
+}
+
+test "neighbors are listed once for each order that they're in" {
+  expect neighbors([2, 0, 0, 2, 0, 1]) == [(2, 0), (0, 2), (0, 1)]
+  expect neighbors([0]) == [] and neighbors([]) == []
+}

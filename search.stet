@@ -8,12 +8,14 @@ import ./shorten
 
 pub type Outcome = intact | refused | faulty(Fault)
 
-// `max_examples` is for each kind of fault in a slot.
+// `max_examples` is for each kind of fault in a slot, or in a pair of slots.
 type Search { slots: List<SlotReport>, max_examples: Size }
 
-// `run` gives the builder some awkward values, and judges what it does.
+// `order` has the slots as the output has them. `run` gives the builder some awkward values, and
+// judges what it does.
 pub fn search<E>(
   take slots: List<SlotReport>,
+  order: [Size],
   symbols: [Text],
   max_symbols: Int,
   run: fn([Fill]) -> Outcome fails E,
@@ -29,7 +31,32 @@ pub fn search<E>(
     }
   }
 
+  for (left, right) in probes.neighbors(order) {
+    pairs = probes.divided_values(combinations, state.slots[left].plain, state.slots[right].plain)
+    for (first, second) in pairs {
+      state.try_pair([Fill { slot: left, value: first }, Fill { slot: right, value: second }], run)
+    }
+  }
+
   Report { slots: state.slots }
+}
+
+// A fault counts against both slots, unless a value shows one without its neighbor's help.
+fn Search.try_pair<E>(edit self, fills: [Fill], run: fn([Fill]) -> Outcome fails E)
+    fails Problem | E {
+  outcome = run(fills)
+  var is_shared = true
+  if outcome is :faulty(_) {
+    for fill in fills {
+      alone = run([fill])
+      if alone is :faulty(_) {
+        is_shared = false
+        @record([fill], alone, run)
+      }
+    }
+  }
+
+  if is_shared { @record(fills, outcome, run) }
 }
 
 fn Search.record<E>(edit self, fills: [Fill], outcome: Outcome, run: fn([Fill]) -> Outcome fails E)
@@ -52,11 +79,15 @@ fn Search.record<E>(edit self, fills: [Fill], outcome: Outcome, run: fn([Fill]) 
   }
 }
 
+// Only examples for the same slots count, or one slot's could leave its neighbor with none.
 fn Search.needs_example(self, fills: [Fill], kind: FaultKind) -> Bool {
-  known = @slots[fills[0].slot].examples
+  known =
+    @slots[fills[0].slot].examples.filter(example => slots_of(example.fills) == slots_of(fills))
   known.count(example => example.kind == kind) < @max_examples
     and not known.any(example => @explains(example, fills, kind))
 }
+
+fn slots_of(fills: [Fill]) -> List<Size> { fills.map(fill => fill.slot) }
 
 // Values that have a known example inside them add nothing, unless their fault is more serious.
 fn Search.explains(self, example: Example, fills: [Fill], kind: FaultKind) -> Bool {
@@ -82,8 +113,14 @@ fn is_inside(part: Str, whole: Str, plain: Str) -> Bool {
 // Shortens values that showed a fault, and then runs them again. What's reported is that last run.
 fn short_example<E>(fills: [Fill], kind: FaultKind, run: fn([Fill]) -> Outcome fails E) -> Example
     fails Problem | E {
-  short = shorten.shorten(fills, shorter => run(shorter) is :faulty(fault) and fault.kind == kind)
+  short = shorten.shorten(fills, shorter => shows(shorter, kind, run))
   :faulty(fault) = run(short) else fail Problem.not_repeatable
   if fault.kind != kind { fail Problem.not_repeatable }
   Example { kind, fills: short, output: fault.output, symptom: fault.symptom }
+}
+
+// A pair mustn't be shortened into one that has a fault in a single slot, and so blames the other.
+fn shows<E>(fills: [Fill], kind: FaultKind, run: fn([Fill]) -> Outcome fails E) -> Bool fails E {
+  :faulty(fault) = run(fills) else return false
+  fault.kind == kind and (fills.size == 1 or not fills.any(fill => run([fill]) is :faulty(_)))
 }

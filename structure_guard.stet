@@ -32,7 +32,8 @@ pub data Refused {}
 // With fewer than two, no pair of symbols would be tried.
 pub type MaxSymbols = Int where it >= 2
 
-// Tries combinations of up to `max_symbols` symbols in each slot, and reports on every slot.
+// Tries combinations of up to `max_symbols` symbols in each slot, and divided across each two slots
+// that are neighbors in the output.
 //
 // - `build` is given a value for each slot, in the order of `slots`. It may fail with `Refused`.
 //   Any other failure ends the check, and is passed on.
@@ -52,7 +53,7 @@ pub fn check<E>(
   harmless = harmless_run(slots, plain_values, build, text => read(text, tokenize, decode))
   blank =
     List.filled_by(slots.size, at => SlotReport { name: slots[at].name, plain: plain_values[at] })
-  search.search(blank, symbols, max_symbols, fills => {
+  search.search(blank, harmless.slots(), symbols, max_symbols, fills => {
     run(harmless, fills, build, text => read(text, tokenize, decode))
   })
 }

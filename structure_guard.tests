@@ -126,3 +126,51 @@ test "a fault that's gone or different on the last run is an error, and isn't re
     link(if quotes == 1 { "\"" } else { later }, "it")
   }) fails :not_repeatable
 }
+
+// This is right for a value by itself, since it escapes an ampersand wherever one starts an entity.
+fn escape_sparingly(value: Str) -> Text { value.replace("&lt;", "&amp;lt;").replace("<", "&lt;") }
+
+test "a symbol that's divided across two slots is reported for both" {
+  // The slots are neighbors in the output, but not in the list.
+  found = check_markup([Slot("last"), Slot("other"), Slot("first")], values => {
+    "<b>{escape_sparingly(values[2])}{escape_sparingly(values[0])}</b>{escape(values[1])}"
+  })
+
+  expect found.slots.map(slot => slot.passed()) == [false, true, false]
+  expect found.slots[0].examples == found.slots[2].examples
+  expect examples(found.slots[0])
+    == [(:missing_escape, "&|lt;"), (:missing_escape, "&l|t;"), (:missing_escape, "&lt|;")]
+
+  expect found.values_of(found.slots[0].examples[0]) == ["lt;", "zq1x", "&"]
+}
+
+test "the same slots pass with fixed text between them" {
+  expect check_markup([Slot("first"), Slot("last")], values => {
+    "<b>{escape_sparingly(values[0])} {escape_sparingly(values[1])}</b>"
+  }).passed()
+}
+
+test "a symbol that the template's own text begins is found" {
+  found = check_markup([Slot("name")], values => "<b>&{escape_sparingly(values[0])}</b>")
+  expect examples(found.slots[0]) == [(:missing_escape, "lt;")]
+}
+
+test "a slot isn't blamed for its neighbor in the same token" {
+  found = check_markup([Slot("bad"), Slot("good")], values => {
+    "<b>{values[0].replace("&", "&amp;")}{escape(values[1])}</b>"
+  })
+
+  expect found.slots.map(slot => examples(slot)) == [[(:missing_escape, "<")], []]
+  expect found.slots[1].passed()
+}
+
+test "a pair isn't shortened into a fault that one slot has alone" {
+  // The first slot fails on ">" alone, and the two fail on ">>" and ">".
+  found = check_markup([Slot("first"), Slot("second")], values => {
+    is_wrong = values[0] == ">" or (values[0] == ">>" and values[1] == ">")
+    link(if is_wrong { "\"" } else { escape(values[0]) }, escape(values[1]))
+  })
+
+  expect not found.slots[1].passed()
+  expect examples(found.slots[1]) == [(:missing_escape, ">>|>")]
+}
