@@ -1,5 +1,7 @@
 // What a check found.
 
+import json { quote }
+import ./baseline { Token }
 import ./faults { FaultKind, Symptom }
 import ./probes { Fill }
 
@@ -26,4 +28,57 @@ pub fn Report.passed(self) -> Bool { @slots.all(slot => slot.passed()) }
 // Returns what to give the builder to see an example again.
 pub fn Report.values_of(self, example: Example) -> List<Text> {
   probes.filled(@slots.map(slot => slot.plain), example.fills)
+}
+
+// What `require_passed` fails with.
+pub data Failed { report: Report }
+
+// Fails unless every slot passed, so that a test which calls this prints the examples.
+pub fn Report.require_passed(self) fails Failed {
+  if not @passed() { fail Failed { report: self } }
+}
+
+Failed is Shown {
+  fn text(self) -> Text { @report.text() }
+}
+
+Report is Shown {
+  fn text(self) -> Text {
+    var lines = List<Text>()
+    for slot in @slots {
+      lines.push(slot.summary())
+      for example in slot.examples { lines.append(@lines_of(example)) }
+    }
+
+    lines.join("\n")
+  }
+}
+
+fn SlotReport.summary(self) -> Text {
+  verdict = if @passed() { "passed" } else { "FAILED" }
+  "{@name}: {verdict} ({@intact} intact, {@refused} refused, {@faulty} faulty)"
+}
+
+// Values are quoted, since they're often quotes, spaces and line breaks themselves.
+fn Report.lines_of(self, example: Example) -> List<Text> {
+  values = example.fills.map(fill => "{@slots[fill.slot].name} = {quote(fill.value)}")
+  [
+    "  {example.kind.title} with {values.join(" and ")}",
+    "    the output was {quote(example.output)}",
+    "    {describe(example.symptom)}",
+  ]
+}
+
+fn describe(symptom: Symptom) -> Text {
+  match symptom {
+    :unreadable_output => "the tokenizer rejected it"
+    :wrong_token(wanted, found) =>
+      "it has {describe_token(found)} in place of {describe_token(wanted)}"
+    :undecodable_token(token) => "the decoder rejected {describe_token(token)}"
+    :wrong_value(wanted, found) => "{quote(wanted)} came back as {quote(found)}"
+  }
+}
+
+fn describe_token(token: Token?) -> Text {
+  if token is some(each) { "{each.kind} {quote(each.text)}" } else { "the end" }
 }

@@ -18,6 +18,7 @@ pub type Fill = probes.Fill
 pub type FaultKind = faults.FaultKind
 pub type Symptom = faults.Symptom
 pub type Problem = problems.Problem
+pub type Failed = report.Failed
 
 // A place in the template where a value goes. `plain` is its value in the harmless run, and is how
 // the slot is found in the output, so it mustn't occur in the template's own text. Give one only if
