@@ -65,12 +65,12 @@ fn Run.has_same_shape(self, expected: Expected, found: Decoded) -> Bool {
 }
 
 // A value that's stripped to nothing may take its token with it, but no escape is missing then.
-fn Run.broken(self, take symptom: Symptom, tokens: List<Decoded>?) -> Fault {
+fn Run.broken(self, take symptom: Symptom, tokens: [Decoded]?) -> Fault {
   kind: FaultKind = if @is_stripped(tokens) { :lost_characters } else { :missing_escape }
   Fault { kind, output: @output, symptom }
 }
 
-fn Run.is_stripped(self, tokens: List<Decoded>?) -> Bool {
+fn Run.is_stripped(self, tokens: [Decoded]?) -> Bool {
   var emptied = copy @values
   for slot, edit value in emptied {
     if @is_awkward(slot) { value.clear() }
