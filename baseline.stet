@@ -9,8 +9,9 @@ pub data Token { kind: Text, text: Text }
 // A token and what the caller's decoder made of it.
 pub data Decoded { token: Token, value: Text? }
 
-// A token of the harmless run. It has a value if it's data, and none if it's syntax.
-pub data Expected { token: Token, value: Pattern? }
+// A token of the harmless run. `written` is its text. It has a value if it's data, and none if it's
+// syntax.
+pub data Expected { token: Token, written: Pattern, value: Pattern? }
 
 pub data Baseline { plain_values: List<Text>, output: Pattern, tokens: List<Expected> }
 
@@ -20,6 +21,7 @@ pub fn Baseline.new(plain_values: [Text], output: Str, tokens: [Decoded]) -> Bas
     output: Pattern(output, plain_values),
     tokens: tokens.map(each => Expected {
       token: each.token,
+      written: Pattern(each.token.text, plain_values),
       value: each.value.map(value => Pattern(value, plain_values)),
     }),
   }
@@ -30,12 +32,12 @@ pub fn Baseline.slots(self) -> List<Size> { @tokens.flat_map(token => token.slot
 
 // Returns the harmless output, with `values` written unescaped in the token `at` and nowhere else.
 pub fn Baseline.output_with(self, at: Size, values: [Text]) -> Text {
-  holes = @tokens.map(each => Pattern(each.token.text, @plain_values).slots().size)
-  first = holes[..at].sum()
+  first = @tokens[..at].sum(each => each.written.hole_count())
+  end = first + @tokens[at].written.hole_count()
   var output = copy @output, hole = 0
   for edit piece in output.pieces {
     :slot(slot) = piece else continue
-    if first <= hole < first + holes[at] { piece = :fixed(values[slot]) }
+    if first <= hole < end { piece = :fixed(values[slot]) }
     hole += 1
   }
 

@@ -1,7 +1,6 @@
 // Names the fault in a run that didn't keep to the baseline.
 
 import ./baseline { Baseline, Decoded, Expected, Token }
-import ./patterns { Pattern }
 
 // From the most serious to the least.
 pub table FaultKind | title: Str {
@@ -104,7 +103,8 @@ fn Run.misread(self, at: Size, found: Decoded, read: fn(Str) -> List<Decoded>?) 
     symptom: :undecodable_token(found.token),
   }
 
-  kind: FaultKind = if found.token.text == @unescaped(expected) {
+  is_unescaped = found.token.text == expected.written.fill(@values)
+  kind: FaultKind = if is_unescaped {
     :missing_escape
   } else if @is_escaped_again(at, wanted, value, read) {
     :double_escape
@@ -115,11 +115,6 @@ fn Run.misread(self, at: Size, found: Decoded, read: fn(Str) -> List<Decoded>?) 
   }
 
   Fault { kind, output: @output, symptom: :wrong_value(wanted, value) }
-}
-
-// How the token would be written by a builder that escapes nothing.
-fn Run.unescaped(self, expected: Expected) -> Text {
-  Pattern(expected.token.text, @baseline.plain_values).fill(@values)
 }
 
 // A value was escaped too often if what came back is itself an escaped form of it. To find out,

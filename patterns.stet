@@ -55,3 +55,5 @@ pub fn Pattern.value_of(self, slot: Size, text: Str, values: [Text]) -> Text? {
 pub fn Pattern.slots(self) -> List<Size> {
   @pieces.filter_map(piece => if piece is :slot(slot) { slot } else { none })
 }
+
+pub fn Pattern.hole_count(self) -> Int { @pieces.count(piece => piece is :slot(_)) }
