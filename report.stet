@@ -18,8 +18,8 @@ pub data SlotReport {
   examples: List<Example> = [],
 }
 
-// The slots are in the order that they were given.
-pub data Report { slots: List<SlotReport> }
+// The slots are in the order that they were given. `plain_output` is that of the harmless run.
+pub data Report { slots: List<SlotReport>, plain_output: Text }
 
 pub fn SlotReport.passed(self) -> Bool { @faulty == 0 }
 
@@ -64,9 +64,22 @@ fn Report.lines_of(self, example: Example) -> List<Text> {
   values = example.fills.map(fill => "{@slots[fill.slot].name} = {quote(fill.value)}")
   [
     "  {example.kind.title} with {values.join(" and ")}",
-    "    the output was {quote(example.output)}",
+    "    the output was {excerpt(example.output, @plain_output)}",
     "    {describe(example.symptom)}",
   ]
+}
+
+const context_bytes = 40
+
+// Quotes the part of an output that differs from the harmless one, with a little on either side.
+fn excerpt(output: Str, plain_output: Str) -> Text {
+  before = output.common_prefix(plain_output)
+  after = output[before.size..].common_suffix(plain_output[before.size..])
+  start = before.size - before.last_bytes(context_bytes).size
+  end = output.size - after.size + after.first_bytes(context_bytes).size
+  opening = if start > 0 { "..." } else { "" }
+  closing = if end < output.size { "..." } else { "" }
+  "{opening}{quote(output[start..end])}{closing}"
 }
 
 fn describe(symptom: Symptom) -> Text {

@@ -7,6 +7,7 @@ fn report_with(symptom: Symptom) -> Report {
       SlotReport { name: "last", plain: "b", intact: 5, faulty: 2, examples },
       SlotReport { name: "first", plain: "a", intact: 6, faulty: 1 },
     ],
+    plain_output: "ab",
   }
 }
 
@@ -33,5 +34,16 @@ test "require_passed fails with the report if any slot failed" {
   failing = report_with(:unreadable_output)
   expect failing.require_passed() fails Failed { .. }
   expect "{Failed { report: failing }}" == "{failing}"
-  Report { slots: failing.slots[..1] }.require_passed()
+  Report { ..failing, slots: failing.slots[..1] }.require_passed()
+}
+
+test "a long output is shown only around where it differs" {
+  far = "é".repeat(100)
+  near = "é".repeat(20)
+  expect excerpt("{far}<{far}", "{far}zq0x{far}") == "...\"{near}<{near}\"..."
+}
+
+test "a short output is shown whole" (output: Text, plain_output: Text) {
+  short = output.first_bytes(context_bytes)
+  expect excerpt(short, plain_output) == quote(short)
 }

@@ -3,7 +3,7 @@
 import ./faults { Fault, FaultKind }
 import ./probes { Fill }
 import ./problems { Problem }
-import ./report { Example, Report, SlotReport }
+import ./report { Example, SlotReport }
 import ./shorten
 
 pub type Outcome = intact | refused | faulty(Fault)
@@ -19,7 +19,7 @@ pub fn search<E>(
   symbols: [Text],
   max_symbols: Int,
   run: fn([Fill]) -> Outcome fails E,
-) -> Report fails Problem | E {
+) -> List<SlotReport> fails Problem | E {
   // That's room to list every symbol that a builder forgets, without listing thousands of values
   // for one that cuts them all short.
   var state = Search { slots, max_examples: symbols.size }
@@ -38,7 +38,7 @@ pub fn search<E>(
     }
   }
 
-  Report { slots: state.slots }
+  state.slots
 }
 
 // A fault counts against both slots, unless a value shows one without its neighbor's help.

@@ -54,9 +54,11 @@ pub fn check<E>(
   harmless = harmless_run(slots, plain_values, build, text => read(text, tokenize, decode))
   blank =
     List.filled_by(slots.size, at => SlotReport { name: slots[at].name, plain: plain_values[at] })
-  search.search(blank, harmless.slots(), symbols, max_symbols, fills => {
+  found = search.search(blank, harmless.slots(), symbols, max_symbols, fills => {
     run(harmless, fills, build, text => read(text, tokenize, decode))
   })
+
+  Report { slots: found, plain_output: harmless.output.fill(plain_values) }
 }
 
 fn plain_values_of(slots: [Slot]) -> List<Text> fails Problem {
