@@ -1,6 +1,6 @@
 // The harmless run, and the rule that every other run is held to.
 
-import ./patterns { Pattern }
+import ./patterns { Pattern, spelled }
 
 // One unit of the output, as the caller's tokenizer sees it. `text` is as it was written, with its
 // quotes and escapes. A value has to be within one token, whose kind doesn't depend on the value.
@@ -46,6 +46,8 @@ pub fn Baseline.output_with(self, at: Size, values: [Text]) -> Text {
 
 // The rule for passing: the output has the same tokens, and each value is back in its place.
 pub fn Baseline.is_kept(self, tokens: [Decoded], values: [Text]) -> Bool {
+  claim result == @is_unchanged(tokens, values)
+
   if tokens.size != @tokens.size { return false }
   for at, expected in @tokens {
     if not expected.is_met(tokens[at], values) { return false }
@@ -57,6 +59,8 @@ pub fn Baseline.is_kept(self, tokens: [Decoded], values: [Text]) -> Bool {
 // Data may be spelled another way than in the harmless run, as when a CSV field gains quotes.
 // Syntax may not.
 pub fn Expected.is_met(self, found: Decoded, values: [Text]) -> Bool {
+  claim result == @is_matched(found, values)
+
   if found.token.kind != @token.kind { return false }
   pattern = @value else return found.token.text == @token.text
   found.value is some(value) and value == pattern.fill(values)
@@ -64,4 +68,20 @@ pub fn Expected.is_met(self, found: Decoded, values: [Text]) -> Bool {
 
 pub fn Expected.slots(self) -> List<Size> {
   if @value is some(pattern) { pattern.slots() } else { [] }
+}
+
+// The claims are written in terms of these definitions, which are never compiled.
+
+pub spec fn Baseline.is_unchanged(self, tokens: [Decoded], values: [Text]) -> Bool {
+  tokens.size == @tokens.size
+    and every at, expected in @tokens { expected.is_matched(tokens[at], values) }
+}
+
+pub spec fn Expected.is_matched(self, found: Decoded, values: [Text]) -> Bool {
+  found.token.kind == @token.kind
+    and if @value is some(pattern) {
+      found.value is some(value) and value.bytes == spelled(pattern.pieces, values)
+    } else {
+      found.token.text == @token.text
+    }
 }

@@ -27,6 +27,8 @@ pub fn find_fault(
   output: Str,
   read: fn(Str) -> List<Decoded>?,
 ) -> Fault? {
+  claim (result is none) == (read(output) is some(tokens) and baseline.is_unchanged(tokens, values))
+
   run = Run { baseline, values, output }
   tokens = read(output) else return run.broken(:unreadable_output, none)
   if baseline.is_kept(tokens, values) { return none }

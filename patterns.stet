@@ -28,8 +28,12 @@ pub fn Pattern.new(text: Str, plain_values: [Text]) -> Pattern {
 
 // Puts each slot's value in its holes, with no escaping.
 pub fn Pattern.fill(self, values: [Text]) -> Text {
+  claim result.bytes == spelled(@pieces, values)
+
   var text = ""
-  for piece in @pieces {
+  for at, piece in @pieces {
+    invariant text.bytes == spelled(@pieces[..at], values)
+
     match piece {
       :fixed(fixed) => text.add(fixed)
       :slot(slot) => text.add(values[slot])
@@ -57,3 +61,13 @@ pub fn Pattern.slots(self) -> List<Size> {
 }
 
 pub fn Pattern.hole_count(self) -> Int { @pieces.count(piece => piece is :slot(_)) }
+
+// The bytes of the pieces, one after another, with a slot's value for each hole.
+pub spec fn spelled(pieces: [Piece], values: [Text]) -> [u8] {
+  last = pieces.last() else return []
+  before = spelled(pieces[..pieces.size - 1], values)
+  match last {
+    :fixed(fixed) => before + fixed.bytes
+    :slot(slot) => if slot < values.size { before + values[slot].bytes } else { before }
+  }
+}

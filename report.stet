@@ -12,9 +12,9 @@ pub data Example { kind: FaultKind, fills: List<Fill>, output: Text, symptom: Sy
 pub data SlotReport {
   name: Text,
   plain: Text,
-  intact: Int = 0,
-  refused: Int = 0,
-  faulty: Int = 0,
+  intact: Size = 0,
+  refused: Size = 0,
+  faulty: Size = 0,
   examples: List<Example> = [],
 }
 

@@ -61,6 +61,14 @@ fn Search.try_pair<E>(edit self, fills: [Fill], run: fn([Fill]) -> Outcome fails
 
 fn Search.record<E>(edit self, fills: [Fill], outcome: Outcome, run: fn([Fill]) -> Outcome fails E)
     fails Problem | E {
+  claim @slots.size == old @slots.size
+  claim if succeeds {
+    every at, slot in @slots {
+      is_blamed = outcome is :faulty(_) and fills.any(fill => fill.slot == at)
+      slot.passed() == ((old @slots)[at].passed() and not is_blamed)
+    }
+  }
+
   example = if outcome is :faulty(fault) and @needs_example(fills, fault.kind) {
     short_example(fills, fault.kind, run)
   } else {
@@ -113,11 +121,24 @@ fn is_inside(part: Str, whole: Str, plain: Str) -> Bool {
 // Shortens values that showed a fault, and then runs them again. What's reported is that last run.
 fn short_example<E>(fills: [Fill], kind: FaultKind, run: fn([Fill]) -> Outcome fails E) -> Example
     fails Problem | E {
+  claim if succeeds { result.kind == kind }
+  claim before run_again(again, _) { last shorten.shorten returned shortest and again == shortest }
+  claim if succeeds {
+    last run_again(again, _) returned :faulty(fault)
+      and again == result.fills
+      and fault.kind == kind
+      and fault.output == result.output
+      and fault.symptom == result.symptom
+  }
+
   short = shorten.shorten(fills, shorter => shows(shorter, kind, run))
-  :faulty(fault) = run(short) else fail Problem.not_repeatable
+  :faulty(fault) = run_again(short, run) else fail Problem.not_repeatable
   if fault.kind != kind { fail Problem.not_repeatable }
   Example { kind, fills: short, output: fault.output, symptom: fault.symptom }
 }
+
+// This has a name so that a claim can speak of its calls.
+fn run_again<E>(fills: [Fill], run: fn([Fill]) -> Outcome fails E) -> Outcome fails E { run(fills) }
 
 // A pair mustn't be shortened into one that has a fault in a single slot, and so blames the other.
 fn shows<E>(fills: [Fill], kind: FaultKind, run: fn([Fill]) -> Outcome fails E) -> Bool fails E {
