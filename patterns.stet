@@ -31,9 +31,7 @@ pub fn Pattern.fill(self, values: [Text]) -> Text {
   claim result.bytes == spelled(@pieces, values)
 
   var text = ""
-  for at, piece in @pieces {
-    invariant text.bytes == spelled(@pieces[..at], values)
-
+  for piece in @pieces {
     match piece {
       :fixed(fixed) => text.add(fixed)
       :slot(slot) => text.add(values[slot])
