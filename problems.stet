@@ -21,7 +21,7 @@ Problem is Shown {
       :empty_symbol => "a symbol is empty"
       :repeated_slot(name) => "two slots are named {name}"
       :unusable_plain_value(name) =>
-        "the plain value of {name} is empty, or is part of another slot's"
+        "the plain value of {name} is empty, or is in the template or another slot's"
       :slot_not_found(name) => "no token of the harmless run decodes to the plain value of {name}"
       :plain_values_refused => "the builder refused the plain values, so give its slots others"
       :plain_output_unreadable(output) =>

@@ -90,11 +90,30 @@ fn harmless_run<E>(
   found = harmless.slots()
   for at, slot in slots {
     if not found.has(at) { fail Problem.slot_not_found(slot.name) }
+    if slot.plain is not none and is_in_template(harmless, at, build, read_text) {
+      fail Problem.unusable_plain_value(slot.name)
+    }
   }
 
   // Otherwise a timestamp or a counter in the output would be blamed on every slot.
   if run(harmless, [], build, read_text) is not :intact { fail Problem.not_repeatable }
   harmless
+}
+
+// A plain value such as "1" may be in the template's own text too, where it would be taken for the
+// slot. Doubling the value shows that, since it doubles only the places that really are the slot.
+fn is_in_template<E>(
+  harmless: Baseline,
+  slot: Size,
+  build: fn([Text]) -> Text fails Refused | E,
+  read_text: fn(Str) -> List<Decoded>?,
+) -> Bool fails E {
+  plain_values = harmless.plain_values
+  values = probes.filled(plain_values, [Fill { slot, value: plain_values[slot].repeat(2) }])
+  output = build(values) catch Refused(_) { return false }
+  doubled = Baseline(plain_values, output, read_text(output) else return false)
+  before = harmless.slots().count(each => each == slot)
+  before < doubled.slots().count(each => each == slot) < 2 * before
 }
 
 fn run<E>(

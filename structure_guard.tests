@@ -66,6 +66,13 @@ test "slots that can't be told apart are an error" {
   ) fails :unusable_plain_value("b")
 }
 
+test "a plain value that's in the template's own text is an error, and not a fault" {
+  expect check_markup(
+    [Slot("age", plain: "1")],
+    values => link("Row 1", escape(values[0])),
+  ) fails :unusable_plain_value("age")
+}
+
 test "a harmless run that's refused or malformed is an error" {
   expect check_markup(link_slots(), _ => fail Refused {}) fails :plain_values_refused
   expect check_markup(link_slots(), _ => "<a") fails :plain_output_unreadable("<a")
