@@ -11,3 +11,14 @@
 4. Every example in a report was run again after it was shortened, and showed the same kind of fault.
 5. A slot that fails has an example, and isn't blamed for a fault that its neighbor has alone.
 6. If the harmless run can't serve as a baseline, I get an error, and never a pass.
+
+## Other rules
+- If a pair of values shows a fault and one of them shows a fault alone, only that one's slot is blamed. Otherwise both are, and both list the example. So a fault of a pair can stay hidden until one slot's own fault is mended.
+- Neighbors are slots that follow each other in the output, with or without fixed text between them. A pair's run is in the counts of both slots.
+- Two symbols are also tried in one slot with its plain value between them.
+- Shortening only leaves out characters, never empties a value, and stops when no single character can go.
+- Kinds are ranked as in README.md's table. A value that has an earlier example inside it gets no example of its own, unless its fault is more serious. A run with several faults is named for the most serious.
+- A slot, or a pair of slots, lists at most as many examples of each kind as there are symbols. The counts include every run, apart from those made to shorten or confirm an example.
+- A value that's stripped to nothing is reported as lost characters, even if its token vanishes too.
+- A printed example shows the output only within 40 bytes of where it differs from the harmless one. `example.output` has all of it.
+- No slots, no symbols, an empty symbol, two slots of one name, and a plain value that's empty or is inside another slot's are errors. So is a plain value that's in the template's own data, which is found by doubling it. If the builder refuses the doubled value, that can't be seen.

@@ -1,2 +1,70 @@
 # structure_guard
-Checks that values placed into generated markup, queries or delimited text stay data.
+Checks that values placed into generated markup, queries or delimited text stay data. You give it your builder, a tokenizer and a decoder, and the notation's special symbols. It fills each slot with combinations of those symbols, and compares the tokens with those of a harmless run. A slot passes only if, every time, the structure is unchanged and the value decodes back exactly, or the builder explicitly refuses it.
+
+Add it to a project with `stet add DIR acme/structure_guard`, where DIR is this folder. This program checks a builder that escapes `&` but forgets `=`:
+
+```stet
+import acme/structure_guard { Slot, Token }
+
+fn build(values: [Text]) -> Text { "q={values[0].replace("%", "%25").replace("&", "%26")}&page=1" }
+
+fn tokenize(query: Str) -> List<Token>? {
+  var tokens = List<Token>()
+  for pair in query.split('&') {
+    [key, value] = pair.split('=').list() else return none
+    tokens.extend([Token { kind: "key", text: key }, Token { kind: "value", text: value }])
+  }
+
+  tokens
+}
+
+fn decode(token: Token) -> Text? {
+  if token.kind == "value" { token.text.percent_decode() } else { none }
+}
+
+fn main() {
+  report = structure_guard.check([Slot("search")], ["&", "=", "%"], build, tokenize, decode)
+  Console.print("{report}")
+}
+```
+```text
+search: FAILED (60 intact, 0 refused, 105 faulty)
+  missing escape with search = "="
+    the output was "q==&page=1"
+    the tokenizer rejected it
+```
+In a test, call `report.require_passed()`, which fails with the report unless every slot passed. demo/main.stet is a longer program, which checks a SQL builder before and after it's mended.
+
+## What you supply
+| Argument of `check` | What it is |
+|-|-|
+| `slots` | `Slot("name")` for each value that the builder takes. The harmless run gives it a word such as `zq0x`, and finds the slot by that. If the builder needs something else, write `Slot("age", plain: "4711")`, with a value that's nowhere else in the output. |
+| `symbols` | Whatever means something in the notation. List whole escapes and longer marks too, such as `&lt;` and `]]>`. |
+| `build` | Makes the text from a value for each slot, in order. To refuse, it fails with `Refused {}`. Any other failure ends the check, and is passed on. |
+| `tokenize` | Splits a text into tokens, or returns none if it's malformed. A value has to lie within one token, whose kind doesn't depend on the value, so a CSV field has the same kind with or without quotes. A token may hold fixed text and other slots too. |
+| `decode` | Returns what a token of data stands for. It returns none for malformed data, and for syntax, which then has to be the same in every run. If syntax rightly varies, as a length does, give its token a fixed text. |
+| `max_symbols` | The most symbols in one combination: 3 by default, and at least 2. |
+
+Each slot gets every combination, and the beginnings and ends of symbols, alone and with harmless text around them. Each two slots that are neighbors in the output get every combination cut in two. The number of runs grows as the number of symbols to the power of `max_symbols`. With a simple builder, 5 slots and 12 symbols took 0.1 s, and 20 slots and 20 symbols took 5 s, or 30 s when every run was faulty.
+
+## What you get
+`report.passed()` is the verdict, and `report.slots` has each slot's verdict, counts of runs and `examples`. `report.values_of(example)` returns what to give the builder to see one again.
+
+| An example's `kind` | What happened |
+|-|-|
+| `:missing_escape` | The structure changed, the output couldn't be read, or the value was written as it is and read as something else. |
+| `:double_escape` | What came back is still an escaped form of the value. |
+| `:lost_characters` | The value came back with characters left out. |
+| `:changed_value` | It came back wrong in another way. |
+
+If the check can't be made, as when a slot isn't in the harmless output or the output differs from run to run, `check` fails with a `Problem`.
+
+A pass is evidence about the values that were tried, as your tokenizer and decoder read them. It says nothing of other symbols, longer combinations or the empty value. A builder that refuses every awkward value passes, so look at the counts.
+
+## What's proved
+- A run's output is accepted exactly when it has as many tokens as the baseline, of the same kinds, with the same syntax, and each token of data decodes to the baseline's text with the values in their places. This is for a tokenizer and a decoder that only compute. Making the baseline from the harmless run is only tested.
+- Recording a fault fails exactly the slots that it's recorded for, and recording other runs changes no verdict. Choosing which slots a fault belongs to is only tested.
+
+That an example still shows the same kind of fault is checked on every call: it's run again after shortening, and `check` fails if it doesn't. It's proved that the function which makes examples can't skip this, and returns that last run's output.
+
+The rest is only tested: which values are tried, how refusals are told from other failures, the naming of faults, shortening, the choice of examples and the printed report. The tests use HTML, SQL, CSV and JSON builders whose faults are known.
