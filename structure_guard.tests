@@ -66,6 +66,34 @@ test "slots that can't be told apart are an error" {
   ) fails :unusable_plain_value("b")
 }
 
+test "each of a thousand slots gets a plain word that isn't inside another's" {
+  values = plain_values_of(List.filled_by(1012, at => Slot("slot {at}")))
+  all = values.join("")
+  expect values.size == 1012
+  for value in values {
+    expect all.count(value) == 1
+    expect value.bytes.all(byte => byte.is_letter() or byte.is_digit())
+  }
+}
+
+fn run_together(values: [Text], unescaped_slot: Size) -> Text {
+  var written = values.map(value => escape(value))
+  written[unescaped_slot] = values[unescaped_slot]
+  "<b>{written.join("")}</b>"
+}
+
+test "among many slots that touch, only the one that isn't escaped is blamed" {
+  careless = each(0, 10, 11, 101)
+  slots = List.filled_by(102, at => Slot("slot {at}"))
+  found =
+    check(slots, ["<"], values => run_together(values, careless), markup.tokenize, markup.decode)
+  for at, slot in found.slots {
+    expect slot.name == slots[at].name and slot.passed() == (at != careless)
+    expect slot.examples.map(example => example.fills)
+      == if at == careless { [[Fill { slot: at, value: "<" }].list()].list() } else { [] }
+  }
+}
+
 test "a plain value that's in the template's own text is an error, and not a fault" {
   expect check_markup(
     [Slot("age", plain: "1")],
