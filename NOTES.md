@@ -22,3 +22,4 @@
 - A value that's stripped to nothing is reported as lost characters, even if its token vanishes too.
 - A printed example shows the output only within 40 bytes of where it differs from the harmless one. `example.output` has all of it.
 - No slots, no symbols, an empty symbol, two slots of one name, and a plain value that's empty or is inside another slot's are errors. So is a plain value that's in the template's own data, which is found by doubling it. If the builder refuses the doubled value, that can't be seen.
+- It's an error if a plain value also occurs where it overlaps itself or another, as `2020` does after the text `20`, or `11` does when its slot is written twice in a row.

@@ -20,8 +20,7 @@ Problem is Shown {
       :no_symbols => "there are no symbols to try"
       :empty_symbol => "a symbol is empty"
       :repeated_slot(name) => "two slots are named {name}"
-      :unusable_plain_value(name) =>
-        "the plain value of {name} is empty, or is in the template or another slot's"
+      :unusable_plain_value(name) => "the plain value of {name} is empty, or overlaps the template's text or another slot's value"
       :slot_not_found(name) => "no token of the harmless run decodes to the plain value of {name}"
       :plain_values_refused => "the builder refused the plain values, so give its slots others"
       :plain_output_unreadable(output) =>

@@ -88,6 +88,15 @@ fn harmless_run<E>(
   tokens = read_text(output) else fail Problem.plain_output_unreadable(output)
   harmless = Baseline(plain_values, output, tokens)
   found = harmless.slots()
+
+  // Where plain values overlap, as 2020 does itself in 202020, there's no telling which is the
+  // slot.
+  for at, slot in slots {
+    if occurrences(plain_values[at], tokens) > found.count(each => each == at) {
+      fail Problem.unusable_plain_value(slot.name)
+    }
+  }
+
   for at, slot in slots {
     if not found.has(at) { fail Problem.slot_not_found(slot.name) }
     if slot.plain is not none and is_in_template(harmless, at, build, read_text) {
@@ -98,6 +107,19 @@ fn harmless_run<E>(
   // Otherwise a timestamp or a counter in the output would be blamed on every slot.
   if run(harmless, [], build, read_text) is not :intact { fail Problem.not_repeatable }
   harmless
+}
+
+// Counts the places where a value begins in the tokens' data, even those that overlap.
+fn occurrences(value: Str, tokens: [Decoded]) -> Int {
+  var count = 0
+  for token in tokens {
+    text = token.value else continue
+    for at in 0..text.size {
+      if text.bytes[at..].starts_with(value) { count += 1 }
+    }
+  }
+
+  count
 }
 
 // A plain value such as "1" may be in the template's own text too, where it would be taken for the

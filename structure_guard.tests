@@ -101,6 +101,20 @@ test "a plain value that's in the template's own text is an error, and not a fau
   ) fails :unusable_plain_value("age")
 }
 
+test "a plain value that overlaps the text beside it is an error, and not a fault" {
+  expect check_markup(
+    [Slot("year", plain: "2020")],
+    values => "<b>20{escape(values[0])}</b>",
+  ) fails :unusable_plain_value("year")
+}
+
+test "a slot that's left out isn't found in a part of another slot's plain value" {
+  expect check_markup([Slot("used", plain: "ab"), Slot("unused", plain: "aa")], values => {
+    if values != ["ab", "aa"] { fail Refused {} }
+    "<b>aba{values[0]}</b>"
+  }) fails :unusable_plain_value("used")
+}
+
 test "a harmless run that's refused or malformed is an error" {
   expect check_markup(link_slots(), _ => fail Refused {}) fails :plain_values_refused
   expect check_markup(link_slots(), _ => "<a") fails :plain_output_unreadable("<a")
