@@ -21,5 +21,6 @@
 - A slot, or a pair of slots, lists at most as many examples of each kind as there are symbols. The counts include every run, apart from those made to shorten or confirm an example.
 - A value that's stripped to nothing is reported as lost characters, even if its token vanishes too.
 - A printed example shows the output only within 40 bytes of where it differs from the harmless one. `example.output` has all of it.
-- No slots, no symbols, an empty symbol, two slots of one name, and a plain value that's empty or is inside another slot's are errors. So is a plain value that's in the template's own data, which is found by doubling it. If the builder refuses the doubled value, that can't be seen.
+- No slots, no symbols, an empty symbol, two slots of one name, and a plain value that's empty or is inside another slot's are errors. So is a plain value, given or default, that's in the template's own data.
+- To find that out, the builder is given the plain value with its last ASCII letter or digit changed. If it refuses that, or there's none to change, it's given the value doubled, and cutting that back to the plain value is then taken for the same error. If it refuses that too, the mistake can't be seen. These runs only locate the slot, and aren't judged or counted.
 - It's an error if a plain value also occurs where it overlaps itself or another, as `2020` does after the text `20`, or `11` does when its slot is written twice in a row.

@@ -99,7 +99,7 @@ fn harmless_run<E>(
 
   for at, slot in slots {
     if not found.has(at) { fail Problem.slot_not_found(slot.name) }
-    if slot.plain is not none and is_in_template(harmless, at, build, read_text) {
+    if is_in_template(harmless, at, build, read_text) {
       fail Problem.unusable_plain_value(slot.name)
     }
   }
@@ -123,8 +123,27 @@ fn occurrences(value: Str, tokens: [Decoded]) -> Int {
 }
 
 // A plain value such as "1" may be in the template's own text too, where it would be taken for the
-// slot. Doubling the value shows that, since it doubles only the places that really are the slot.
+// slot. If so, it's still there when the slot is given another value. That one has the same form,
+// so that the builder is unlikely to refuse it or cut it short.
 fn is_in_template<E>(
+  harmless: Baseline,
+  slot: Size,
+  build: fn([Text]) -> Text fails Refused | E,
+  read_text: fn(Str) -> List<Decoded>?,
+) -> Bool fails E {
+  plain = harmless.plain_values[slot]
+  value = probes.similar(plain) else return is_left_single(harmless, slot, build, read_text)
+  values = probes.filled(harmless.plain_values, [Fill { slot, value }])
+  output = build(values) catch Refused(_) {
+    return is_left_single(harmless, slot, build, read_text)
+  }
+
+  tokens = read_text(output) else return false
+  occurrences(plain, tokens) > 0 and not harmless.is_kept(tokens, values)
+}
+
+// Failing that, doubling the value shows it, since that doubles only the places that are the slot.
+fn is_left_single<E>(
   harmless: Baseline,
   slot: Size,
   build: fn([Text]) -> Text fails Refused | E,
@@ -135,7 +154,7 @@ fn is_in_template<E>(
   output = build(values) catch Refused(_) { return false }
   doubled = Baseline(plain_values, output, read_text(output) else return false)
   before = harmless.slots().count(each => each == slot)
-  before < doubled.slots().count(each => each == slot) < 2 * before
+  before <= doubled.slots().count(each => each == slot) < 2 * before
 }
 
 fn run<E>(

@@ -101,6 +101,47 @@ test "a plain value that's in the template's own text is an error, and not a fau
   ) fails :unusable_plain_value("age")
 }
 
+test "so is a default plain value that's in it" {
+  expect check_markup(
+    [Slot("name")],
+    values => link("zq0x", escape(values[0])),
+  ) fails :unusable_plain_value("name")
+}
+
+test "the template's text doesn't stand in for a slot that's left out" {
+  expect check_markup([Slot("page", plain: each("1", "9", "Z", ","))], values => {
+    if markup.symbols.any(symbol => values[0].contains(symbol)) { fail Refused {} }
+    "<b>1 of 9, A to Z</b>"
+  }) fails :unusable_plain_value("page")
+}
+
+test "a plain value is found in the template even if the builder refuses longer ones" {
+  expect check_markup([Slot("grade", plain: "A")], values => {
+    if values[0].size > 1 { fail Refused {} }
+    link("Class A", escape(values[0]))
+  }) fails :unusable_plain_value("grade")
+}
+
+test "or if it refuses other letters, or the value has none" {
+  plain = each("f", "-")
+  expect check_markup([Slot("code", plain: plain)], values => {
+    if values[0].has('g') { fail Refused {} }
+    link("a-f", escape(values[0]))
+  }) fails :unusable_plain_value("code")
+}
+
+test "a plain value that only appears once the slot is changed isn't an error" {
+  expect check_markup([Slot("id", plain: "21")], values => "<b>{escape(values[0])}1</b>").passed()
+}
+
+test "a slot that's cut short in one of its places is a fault, and not an error" {
+  found = check_markup([Slot("country", plain: "US")], values => {
+    link(escape(values[0].first_chars(2)), escape(values[0]))
+  })
+
+  expect found.slots[0].examples[0].kind == :lost_characters
+}
+
 test "a plain value that overlaps the text beside it is an error, and not a fault" {
   expect check_markup(
     [Slot("year", plain: "2020")],
