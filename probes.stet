@@ -87,3 +87,11 @@ fn divisions(text: Str) -> List<(Text, Text)> {
 
   halves
 }
+
+pub spec fn has_same_slots(fills: [Fill], others: [Fill]) -> Bool {
+  fills.size == others.size and every at, fill in fills { fill.slot == others[at].slot }
+}
+
+pub spec fn involves(fills: [Fill], slot: Int) -> Bool {
+  any fill in fills { fill.slot == slot }
+}

@@ -1,7 +1,7 @@
 // Tries the awkward values, and keeps short examples of the faults that they show.
 
 import ./faults { Fault, FaultKind }
-import ./probes { Fill }
+import ./probes { Fill, has_same_slots, involves }
 import ./problems { Problem }
 import ./report { Example, SlotReport }
 import ./shorten
@@ -10,6 +10,8 @@ pub type Outcome = intact | refused | faulty(Fault)
 
 // `max_examples` is for each kind of fault in a slot, or in a pair of slots.
 type Search { slots: List<SlotReport>, max_examples: Size }
+  claim @max_examples > 0
+  claim shows_its_faults(@slots)
 
 // `order` has the slots as the output has them. `run` gives the builder some awkward values, and
 // judges what it does.
@@ -20,6 +22,10 @@ pub fn search<E>(
   max_symbols: Int,
   run: fn([Fill]) -> Outcome fails E,
 ) -> List<SlotReport> fails Problem | E {
+  proved require not symbols.is_empty()
+    and every slot in slots { slot.passed() and slot.examples.is_empty() }
+  claim if succeeds { has_same_names(result, slots) and shows_its_faults(result) }
+
   // That's room to list every symbol that a builder forgets, without listing thousands of values
   // for one that cuts them all short.
   var state = Search { slots, max_examples: symbols.size }
@@ -61,7 +67,7 @@ fn Search.try_pair<E>(edit self, fills: [Fill], run: fn([Fill]) -> Outcome fails
 
 fn Search.record<E>(edit self, fills: [Fill], outcome: Outcome, run: fn([Fill]) -> Outcome fails E)
     fails Problem | E {
-  claim @slots.size == old @slots.size
+  claim has_same_names(@slots, old @slots)
   claim if succeeds {
     every at, slot in @slots {
       is_blamed = outcome is :faulty(_) and fills.any(fill => fill.slot == at)
@@ -75,8 +81,19 @@ fn Search.record<E>(edit self, fills: [Fill], outcome: Outcome, run: fn([Fill]) 
     none
   }
 
-  for fill in fills {
-    edit slot = @slots[fill.slot]
+  add_run(edit @slots, fills, outcome, example)
+}
+
+// Counts a run in each of its slots, and lists its example there if it has one.
+fn add_run(edit slots: List<SlotReport>, fills: [Fill], outcome: Outcome, example: Example?) {
+  claim has_run(slots, old slots, fills, outcome, example)
+  claim every fill in fills { fill.slot < slots.size }
+
+  for done, fill in fills {
+    invariant has_run(slots, old slots, fills[..done], outcome, example)
+    invariant every each in fills[..done] { each.slot < slots.size }
+
+    edit slot = slots[fill.slot]
     match outcome {
       :intact => slot.intact += 1
       :refused => slot.refused += 1
@@ -89,6 +106,9 @@ fn Search.record<E>(edit self, fills: [Fill], outcome: Outcome, run: fn([Fill]) 
 
 // Only examples for the same slots count, or one slot's could leave its neighbor with none.
 fn Search.needs_example(self, fills: [Fill], kind: FaultKind) -> Bool {
+  claim result
+    or any example in @slots[fills[0].slot].examples { has_same_slots(example.fills, fills) }
+
   known =
     @slots[fills[0].slot].examples.filter(example => slots_of(example.fills) == slots_of(fills))
   known.count(example => example.kind == kind) < @max_examples
@@ -121,7 +141,7 @@ fn is_inside(part: Str, whole: Str, plain: Str) -> Bool {
 // Shortens values that showed a fault, and then runs them again. What's reported is that last run.
 fn short_example<E>(fills: [Fill], kind: FaultKind, run: fn([Fill]) -> Outcome fails E) -> Example
     fails Problem | E {
-  claim if succeeds { result.kind == kind }
+  claim if succeeds { result.kind == kind and has_same_slots(result.fills, fills) }
   claim before run_again(again, _) { last shorten.shorten returned shortest and again == shortest }
   claim if succeeds {
     last run_again(again, _) returned :faulty(fault)
@@ -144,4 +164,39 @@ fn run_again<E>(fills: [Fill], run: fn([Fill]) -> Outcome fails E) -> Outcome fa
 fn shows<E>(fills: [Fill], kind: FaultKind, run: fn([Fill]) -> Outcome fails E) -> Bool fails E {
   :faulty(fault) = run(fills) else return false
   fault.kind == kind and (fills.size == 1 or not fills.any(fill => run([fill]) is :faulty(_)))
+}
+
+// The claims are written in terms of these definitions, which are never compiled.
+
+// A slot fails exactly if it has an example. Each of its examples has an awkward value in it, and
+// the other slot of a pair's example fails too.
+spec fn shows_its_faults(slots: [SlotReport]) -> Bool {
+  every at, slot in slots {
+    (slot.faulty == 0) == (slot.examples.size == 0) and every example in slot.examples {
+      involves(example.fills, at)
+        and every fill in example.fills { fill.slot < slots.size and slots[fill.slot].faulty > 0 }
+    }
+  }
+}
+
+spec fn has_same_names(slots: [SlotReport], others: [SlotReport]) -> Bool {
+  slots.size == others.size and every at, slot in slots { slot.name == others[at].name }
+}
+
+// Whether `slots` is `before` with one more run, as far as verdicts and examples go.
+spec fn has_run(
+  slots: [SlotReport],
+  before: [SlotReport],
+  fills: [Fill],
+  outcome: Outcome,
+  example: Example?,
+) -> Bool {
+  slots.size == before.size and every at, slot in slots {
+    (slot.faulty > 0) == (before[at].faulty > 0 or (outcome is :faulty(_) and involves(fills, at)))
+      and (slot.examples.size > 0)
+        == (before[at].examples.size > 0 or (example is not none and involves(fills, at)))
+      and every each in slot.examples {
+        before[at].examples.has(each) or (example == each and involves(fills, at))
+      }
+  }
 }

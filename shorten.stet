@@ -1,13 +1,17 @@
 // Cuts what it can out of values that show a fault.
 
-import ./probes { Fill }
+import ./probes { Fill, has_same_slots }
 
 // Leaves out characters for as long as `is_still_faulty` agrees, until no one more can go. It never
 // empties a value, since an empty one may be a different matter from the fault that was found.
 pub fn shorten<E>(fills: [Fill], is_still_faulty: fn([Fill]) -> Bool fails E) -> List<Fill>
     fails E {
+  claim if succeeds { has_same_slots(result, fills) }
+
   var shortest = copy fills
   loop {
+    invariant has_same_slots(shortest, fills)
+
     shortest = cut_once(shortest, is_still_faulty) else return shortest
   }
 }
@@ -16,11 +20,17 @@ pub fn shorten<E>(fills: [Fill], is_still_faulty: fn([Fill]) -> Bool fails E) ->
 fn cut_once<E>(fills: [Fill], is_still_faulty: fn([Fill]) -> Bool fails E) -> List<Fill>? fails E {
   var tried = copy fills
   for at, fill in fills {
+    invariant has_same_slots(tried, fills)
+
     chars = fill.value.char_list()
     var width = chars.size
     while width > 1 {
+      invariant has_same_slots(tried, fills)
+
       width = width.ceil_div(2)
       for start in 0..=chars.size - width {
+        invariant has_same_slots(tried, fills)
+
         tried[at].value = without(chars, start, start + width)
         if is_still_faulty(tried) { return tried }
       }

@@ -48,6 +48,20 @@ pub fn check<E>(
   decode: fn(Token) -> Text?,
   max_symbols: MaxSymbols = 3,
 ) -> Report fails Problem | E {
+  // There's a verdict for each slot, under its name.
+  claim if succeeds {
+    result.slots.size == slots.size
+      and every at, slot in slots { result.slots[at].name == slot.name }
+  }
+
+  // A slot fails exactly if it has an example, and each of its examples has an awkward value in it.
+  claim if succeeds {
+    every at, slot in result.slots {
+      slot.passed() == slot.examples.is_empty()
+        and every example in slot.examples { probes.involves(example.fills, at) }
+    }
+  }
+
   if symbols.is_empty() { fail Problem.no_symbols }
   if symbols.has("") { fail Problem.empty_symbol }
   plain_values = plain_values_of(slots)
