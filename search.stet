@@ -1,26 +1,26 @@
 // Tries the awkward values, and keeps short examples of the faults that they show.
 
-import ./faults { Fault, FaultKind }
+import ./baseline { Baseline, Decoded }
+import ./faults { FaultKind }
 import ./probes { Fill, has_same_slots, involves }
 import ./problems { Problem }
 import ./report { Example, SlotReport }
+import ./runs { Outcome, Refused, run }
 import ./shorten
 
-pub type Outcome = intact | refused | faulty(Fault)
-
 // `max_examples` is for each kind of fault in a slot, or in a pair of slots.
-type Search { slots: List<SlotReport>, max_examples: Size }
+type Search { harmless: read Baseline, slots: List<SlotReport>, max_examples: Size }
   claim @max_examples > 0
   claim shows_its_faults(@slots)
 
-// `order` has the slots as the output has them. `run` gives the builder some awkward values, and
-// judges what it does.
+// `slots` has a blank report for each slot. `read` tokenizes and decodes a text.
 pub fn search<E>(
   take slots: List<SlotReport>,
-  order: [Size],
+  harmless: Baseline,
   symbols: [Text],
   max_symbols: Int,
-  run: fn([Fill]) -> Outcome fails E,
+  build: fn([Text]) -> Text fails Refused | E,
+  read: fn(Str) -> List<Decoded>?,
 ) -> List<SlotReport> fails Problem | E {
   proved require not symbols.is_empty()
     and every slot in slots { slot.passed() and slot.examples.is_empty() }
@@ -28,19 +28,23 @@ pub fn search<E>(
 
   // That's room to list every symbol that a builder forgets, without listing thousands of values
   // for one that cuts them all short.
-  var state = Search { slots, max_examples: symbols.size }
+  var state = Search { harmless, slots, max_examples: symbols.size }
   combinations = probes.combinations(symbols, max_symbols)
   for slot in 0..state.slots.size {
     for value in probes.slot_values(combinations, symbols, state.slots[slot].plain) {
       fills = [Fill { slot, value }]
-      state.record(fills, run(fills), run)
+      state.record(fills, run(harmless, fills, build, read), build, read)
     }
   }
 
-  for (left, right) in probes.neighbors(order) {
+  for (left, right) in probes.neighbors(harmless.slots()) {
     pairs = probes.divided_values(combinations, state.slots[left].plain, state.slots[right].plain)
     for (first, second) in pairs {
-      state.try_pair([Fill { slot: left, value: first }, Fill { slot: right, value: second }], run)
+      state.try_pair(
+        [Fill { slot: left, value: first }, Fill { slot: right, value: second }],
+        build,
+        read,
+      )
     }
   }
 
@@ -48,25 +52,34 @@ pub fn search<E>(
 }
 
 // A fault counts against both slots, unless a value shows one without its neighbor's help.
-fn Search.try_pair<E>(edit self, fills: [Fill], run: fn([Fill]) -> Outcome fails E)
-    fails Problem | E {
-  outcome = run(fills)
+fn Search.try_pair<E>(
+  edit self,
+  fills: [Fill],
+  build: fn([Text]) -> Text fails Refused | E,
+  read: fn(Str) -> List<Decoded>?,
+) fails Problem | E {
+  outcome = run(@harmless, fills, build, read)
   var is_shared = true
   if outcome is :faulty(_) {
     for fill in fills {
-      alone = run([fill])
+      alone = run(@harmless, [fill], build, read)
       if alone is :faulty(_) {
         is_shared = false
-        @record([fill], alone, run)
+        @record([fill], alone, build, read)
       }
     }
   }
 
-  if is_shared { @record(fills, outcome, run) }
+  if is_shared { @record(fills, outcome, build, read) }
 }
 
-fn Search.record<E>(edit self, fills: [Fill], outcome: Outcome, run: fn([Fill]) -> Outcome fails E)
-    fails Problem | E {
+fn Search.record<E>(
+  edit self,
+  fills: [Fill],
+  outcome: Outcome,
+  build: fn([Text]) -> Text fails Refused | E,
+  read: fn(Str) -> List<Decoded>?,
+) fails Problem | E {
   claim has_same_names(@slots, old @slots)
   claim if succeeds {
     every at, slot in @slots {
@@ -76,7 +89,7 @@ fn Search.record<E>(edit self, fills: [Fill], outcome: Outcome, run: fn([Fill]) 
   }
 
   example = if outcome is :faulty(fault) and @needs_example(fills, fault.kind) {
-    short_example(fills, fault.kind, run)
+    short_example(@harmless, fills, fault.kind, build, read)
   } else {
     none
   }
@@ -139,31 +152,53 @@ fn is_inside(part: Str, whole: Str, plain: Str) -> Bool {
 }
 
 // Shortens values that showed a fault, and then runs them again. What's reported is that last run.
-fn short_example<E>(fills: [Fill], kind: FaultKind, run: fn([Fill]) -> Outcome fails E) -> Example
-    fails Problem | E {
+fn short_example<E>(
+  harmless: Baseline,
+  fills: [Fill],
+  kind: FaultKind,
+  build: fn([Text]) -> Text fails Refused | E,
+  read: fn(Str) -> List<Decoded>?,
+) -> Example fails Problem | E {
   claim if succeeds { result.kind == kind and has_same_slots(result.fills, fills) }
-  claim before run_again(again, _) { last shorten.shorten returned shortest and again == shortest }
+  claim before run_again(fills: again) {
+    last shorten.shorten returned shortest and again == shortest
+  }
+
   claim if succeeds {
-    last run_again(again, _) returned :faulty(fault)
+    last run_again(fills: again) returned :faulty(fault)
       and again == result.fills
       and fault.kind == kind
       and fault.output == result.output
       and fault.symptom == result.symptom
   }
 
-  short = shorten.shorten(fills, shorter => shows(shorter, kind, run))
-  :faulty(fault) = run_again(short, run) else fail Problem.not_repeatable
+  short = shorten.shorten(fills, shorter => shows(harmless, shorter, kind, build, read))
+  :faulty(fault) = run_again(harmless, short, build, read) else fail Problem.not_repeatable
   if fault.kind != kind { fail Problem.not_repeatable }
   Example { kind, fills: short, output: fault.output, symptom: fault.symptom }
 }
 
 // This has a name so that a claim can speak of its calls.
-fn run_again<E>(fills: [Fill], run: fn([Fill]) -> Outcome fails E) -> Outcome fails E { run(fills) }
+fn run_again<E>(
+  harmless: Baseline,
+  fills: [Fill],
+  build: fn([Text]) -> Text fails Refused | E,
+  read: fn(Str) -> List<Decoded>?,
+) -> Outcome fails E {
+  run(harmless, fills, build, read)
+}
 
 // A pair mustn't be shortened into one that has a fault in a single slot, and so blames the other.
-fn shows<E>(fills: [Fill], kind: FaultKind, run: fn([Fill]) -> Outcome fails E) -> Bool fails E {
-  :faulty(fault) = run(fills) else return false
-  fault.kind == kind and (fills.size == 1 or not fills.any(fill => run([fill]) is :faulty(_)))
+fn shows<E>(
+  harmless: Baseline,
+  fills: [Fill],
+  kind: FaultKind,
+  build: fn([Text]) -> Text fails Refused | E,
+  read: fn(Str) -> List<Decoded>?,
+) -> Bool fails E {
+  :faulty(fault) = run(harmless, fills, build, read) else return false
+  fault.kind == kind
+    and (fills.size == 1 or not fills.any(fill => run(harmless, [fill], build, read) is :faulty(_)))
 }
 
 // The claims are written in terms of these definitions, which are never compiled.

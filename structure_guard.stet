@@ -8,7 +8,8 @@ import ./faults
 import ./probes
 import ./problems
 import ./report
-import ./search { Outcome }
+import ./runs { run }
+import ./search
 
 pub type Token = baseline.Token
 pub type Report = report.Report
@@ -28,7 +29,7 @@ pub data Slot { name: Text, plain: Text? }
 pub fn Slot.new(take name: Text, take plain: Text? = none) -> Slot { Slot { name, plain } }
 
 // What a builder fails with to say that it won't write the values that it was given.
-pub data Refused {}
+pub type Refused = runs.Refused
 
 // With fewer than two, no pair of symbols would be tried.
 pub type MaxSymbols = Int where it >= 2
@@ -68,10 +69,14 @@ pub fn check<E>(
   harmless = harmless_run(slots, plain_values, build, text => read(text, tokenize, decode))
   blank =
     List.filled_by(slots.size, at => SlotReport { name: slots[at].name, plain: plain_values[at] })
-  found = search.search(blank, harmless.slots(), symbols, max_symbols, fills => {
-    run(harmless, fills, build, text => read(text, tokenize, decode))
-  })
-
+  found = search.search(
+    blank,
+    harmless,
+    symbols,
+    max_symbols,
+    build,
+    text => read(text, tokenize, decode),
+  )
   Report { slots: found, plain_output: harmless.output.fill(plain_values) }
 }
 
@@ -169,21 +174,6 @@ fn is_left_single<E>(
   doubled = Baseline(plain_values, output, read_text(output) else return false)
   before = harmless.slots().count(each => each == slot)
   before <= doubled.slots().count(each => each == slot) < 2 * before
-}
-
-fn run<E>(
-  harmless: Baseline,
-  fills: [Fill],
-  build: fn([Text]) -> Text fails Refused | E,
-  read_text: fn(Str) -> List<Decoded>?,
-) -> Outcome fails E {
-  values = probes.filled(harmless.plain_values, fills)
-  output = build(values) catch Refused(_) { return :refused }
-  if faults.find_fault(harmless, values, output, read_text) is some(fault) {
-    :faulty(fault)
-  } else {
-    :intact
-  }
 }
 
 fn read(
