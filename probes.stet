@@ -5,6 +5,15 @@ pub data Fill { slot: Size, value: Text }
 
 // Returns a value for each slot: the awkward one if it has one, and otherwise its plain one.
 pub fn filled(plain_values: [Text], fills: [Fill]) -> List<Text> {
+  claim result.size == plain_values.size
+  claim every slot, value in result {
+    if involves(fills, slot) {
+      fills.has(Fill { slot, value })
+    } else {
+      value == plain_values[slot]
+    }
+  }
+
   var values = copy plain_values
   for fill in fills { values[fill.slot] = fill.value }
   values

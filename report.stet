@@ -35,6 +35,8 @@ pub data Failed { report: Report }
 
 // Fails unless every slot passed, so that a test which calls this prints the examples.
 pub fn Report.require_passed(self) fails Failed {
+  claim fails == any slot in @slots { slot.faulty > 0 }
+
   if not @passed() { fail Failed { report: self } }
 }
 

@@ -5,7 +5,9 @@ import ./faults { FaultKind }
 import ./probes { Fill, has_same_slots, involves }
 import ./problems { Problem }
 import ./report { Example, SlotReport }
-import ./runs { Outcome, Refused, run }
+import ./runs {
+  Outcome, Refused, faults_are_blamed, has_failed, run, runs_are_within, stays_failed,
+}
 import ./shorten
 
 // `max_examples` is for each kind of fault in a slot, or in a pair of slots.
@@ -25,21 +27,30 @@ pub fn search<E>(
   proved require not symbols.is_empty()
     and every slot in slots { slot.passed() and slot.examples.is_empty() }
   claim if succeeds { has_same_names(result, slots) and shows_its_faults(result) }
+  claim if succeeds { faults_are_blamed(result) }
 
   // That's room to list every symbol that a builder forgets, without listing thousands of values
   // for one that cuts them all short.
   var state = Search { harmless, slots, max_examples: symbols.size }
   combinations = probes.combinations(symbols, max_symbols)
   for slot in 0..state.slots.size {
+    invariant faults_are_blamed(state.slots)
+
     for value in probes.slot_values(combinations, symbols, state.slots[slot].plain) {
+      invariant faults_are_blamed(state.slots)
+
       fills = [Fill { slot, value }]
       state.record(fills, run(harmless, fills, build, read), build, read)
     }
   }
 
   for (left, right) in probes.neighbors(harmless.slots()) {
+    invariant faults_are_blamed(state.slots)
+
     pairs = probes.divided_values(combinations, state.slots[left].plain, state.slots[right].plain)
     for (first, second) in pairs {
+      invariant faults_are_blamed(state.slots)
+
       state.try_pair(
         [Fill { slot: left, value: first }, Fill { slot: right, value: second }],
         build,
@@ -58,10 +69,23 @@ fn Search.try_pair<E>(
   build: fn([Text]) -> Text fails Refused | E,
   read: fn(Str) -> List<Decoded>?,
 ) fails Problem | E {
+  proved require fills.size > 0
+  claim if succeeds {
+    faults_are_blamed(@slots) and stays_failed(@slots, old @slots)
+  }
+
   outcome = run(@harmless, fills, build, read)
   var is_shared = true
   if outcome is :faulty(_) {
     for fill in fills {
+      invariant stays_failed(@slots, old @slots)
+      invariant is_shared or any each in fills { has_failed(@slots, each.slot) }
+      invariant every run(fills: tried) returned each {
+        if each is :faulty(_) {
+          tried == fills or any one in tried { has_failed(@slots, one.slot) }
+        }
+      }
+
       alone = run(@harmless, [fill], build, read)
       if alone is :faulty(_) {
         is_shared = false
@@ -80,7 +104,13 @@ fn Search.record<E>(
   build: fn([Text]) -> Text fails Refused | E,
   read: fn(Str) -> List<Decoded>?,
 ) fails Problem | E {
+  proved require fills.size > 0
   claim has_same_names(@slots, old @slots)
+  claim if succeeds { faults_are_blamed(@slots) }
+  claim if succeeds {
+    every fill in fills { fill.slot < @slots.size }
+  }
+
   claim if succeeds {
     every at, slot in @slots {
       is_blamed = outcome is :faulty(_) and fills.any(fill => fill.slot == at)
@@ -159,6 +189,8 @@ fn short_example<E>(
   build: fn([Text]) -> Text fails Refused | E,
   read: fn(Str) -> List<Decoded>?,
 ) -> Example fails Problem | E {
+  proved require fills.size > 0
+  claim runs_are_within(fills)
   claim if succeeds { result.kind == kind and has_same_slots(result.fills, fills) }
   claim before run_again(fills: again) {
     last shorten.shorten returned shortest and again == shortest
@@ -196,6 +228,9 @@ fn shows<E>(
   build: fn([Text]) -> Text fails Refused | E,
   read: fn(Str) -> List<Decoded>?,
 ) -> Bool fails E {
+  proved require fills.size > 0
+  claim runs_are_within(fills)
+
   :faulty(fault) = run(harmless, fills, build, read) else return false
   fault.kind == kind
     and (fills.size == 1 or not fills.any(fill => run(harmless, [fill], build, read) is :faulty(_)))

@@ -1,6 +1,7 @@
 // Cuts what it can out of values that show a fault.
 
 import ./probes { Fill, has_same_slots }
+import ./runs { runs_are_within }
 
 // Leaves out characters for as long as `is_still_faulty` agrees, until no one more can go. It never
 // empties a value, since an empty one may be a different matter from the fault that was found.
@@ -10,7 +11,7 @@ pub fn shorten<E>(fills: [Fill], is_still_faulty: fn([Fill]) -> Bool fails E) ->
 
   var shortest = copy fills
   loop {
-    invariant has_same_slots(shortest, fills)
+    invariant has_same_slots(shortest, fills) and runs_are_within(fills)
 
     shortest = cut_once(shortest, is_still_faulty) else return shortest
   }
@@ -20,16 +21,16 @@ pub fn shorten<E>(fills: [Fill], is_still_faulty: fn([Fill]) -> Bool fails E) ->
 fn cut_once<E>(fills: [Fill], is_still_faulty: fn([Fill]) -> Bool fails E) -> List<Fill>? fails E {
   var tried = copy fills
   for at, fill in fills {
-    invariant has_same_slots(tried, fills)
+    invariant has_same_slots(tried, fills) and runs_are_within(fills)
 
     chars = fill.value.char_list()
     var width = chars.size
     while width > 1 {
-      invariant has_same_slots(tried, fills)
+      invariant has_same_slots(tried, fills) and runs_are_within(fills)
 
       width = width.ceil_div(2)
       for start in 0..=chars.size - width {
-        invariant has_same_slots(tried, fills)
+        invariant has_same_slots(tried, fills) and runs_are_within(fills)
 
         tried[at].value = without(chars, start, start + width)
         if is_still_faulty(tried) { return tried }

@@ -55,6 +55,12 @@ pub fn check<E>(
       and every at, slot in slots { result.slots[at].name == slot.name }
   }
 
+  // Every faulty run fails a slot that it had an awkward value in, so a pass means there was none.
+  claim if succeeds { runs.faults_are_blamed(result.slots) }
+  claim if succeeds and result.passed() {
+    every run returned outcome { outcome is not :faulty(_) }
+  }
+
   // A slot fails exactly if it has an example, and each of its examples has an awkward value in it.
   claim if succeeds {
     every at, slot in result.slots {
