@@ -3,7 +3,7 @@
 import ./baseline { Baseline, Decoded }
 import ./faults { Fault }
 import ./probes { Fill }
-import ./report { SlotReport }
+import ./report { Example, SlotReport }
 
 pub data Refused {}
 
@@ -53,6 +53,35 @@ pub spec fn faults_are_blamed(slots: [SlotReport]) -> Bool {
   }
 }
 
+// A faulty run has failed each of its slots, unless one of its values was found faulty alone.
+pub spec fn only_bystanders_are_spared(slots: [SlotReport]) -> Bool {
+  every run(fills: tried) returned outcome {
+    outcome is not :faulty(_)
+      or (every fill in tried { has_failed(slots, fill.slot) })
+      or any fill in tried { was_faulty_alone(fill) }
+  }
+}
+
+pub spec fn was_faulty_alone(fill: Fill) -> Bool {
+  any run(fills: alone) returned outcome { alone == [fill] and outcome is :faulty(_) }
+}
+
+// The slot had a faulty run alone, or in a pair whose values had no fault alone.
+pub spec fn deserves_blame(slot: Int) -> Bool {
+  any run(fills: tried) returned :faulty(_) {
+    probes.involves(tried, slot)
+      and (tried.size == 1 or every fill in tried { was_sound_alone(fill) })
+  }
+}
+
+pub spec fn was_sound_alone(fill: Fill) -> Bool {
+  any run(fills: alone) returned outcome { alone == [fill] and outcome is not :faulty(_) }
+}
+
+pub spec fn blame_is_deserved(slots: [SlotReport]) -> Bool {
+  every at, slot in slots { slot.faulty == 0 or deserves_blame(at) }
+}
+
 // Every run had an awkward value, and none in a slot that `fills` leaves alone.
 pub spec fn runs_are_within(fills: [Fill]) -> Bool {
   every run(fills: tried) returned _ {
@@ -60,9 +89,12 @@ pub spec fn runs_are_within(fills: [Fill]) -> Bool {
   }
 }
 
-// No slot has gone back to passing.
-pub spec fn stays_failed(slots: [SlotReport], before: [SlotReport]) -> Bool {
-  slots.size == before.size and every at, slot in before {
-    if slot.faulty > 0 { slots[at].faulty > 0 }
-  }
+// Whether the runs account for the change from the verdicts in `before` to those in `slots`.
+pub spec fn follows_the_runs(slots: [SlotReport], before: [SlotReport]) -> Bool {
+  slots.size == before.size
+    and faults_are_blamed(slots)
+    and only_bystanders_are_spared(slots)
+    and every at, slot in slots {
+      if before[at].faulty > 0 { slot.faulty > 0 } else { slot.faulty == 0 or deserves_blame(at) }
+    }
 }

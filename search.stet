@@ -5,9 +5,7 @@ import ./faults { FaultKind }
 import ./probes { Fill, has_same_slots, involves }
 import ./problems { Problem }
 import ./report { Example, SlotReport }
-import ./runs {
-  Outcome, Refused, faults_are_blamed, has_failed, run, runs_are_within, stays_failed,
-}
+import ./runs { Outcome, Refused, follows_the_runs, has_failed, run, runs_are_within }
 import ./shorten
 
 // `max_examples` is for each kind of fault in a slot, or in a pair of slots.
@@ -27,32 +25,32 @@ pub fn search<E>(
   proved require not symbols.is_empty()
     and every slot in slots { slot.passed() and slot.examples.is_empty() }
   claim if succeeds { has_same_names(result, slots) and shows_its_faults(result) }
-  claim if succeeds { faults_are_blamed(result) }
+  claim if succeeds { follows_the_runs(result, slots) }
 
   // That's room to list every symbol that a builder forgets, without listing thousands of values
   // for one that cuts them all short.
   var state = Search { harmless, slots, max_examples: symbols.size }
   combinations = probes.combinations(symbols, max_symbols)
   for slot in 0..state.slots.size {
-    invariant faults_are_blamed(state.slots)
+    invariant follows_the_runs(state.slots, old slots)
 
     for value in probes.slot_values(combinations, symbols, state.slots[slot].plain) {
-      invariant faults_are_blamed(state.slots)
+      invariant follows_the_runs(state.slots, old slots)
 
-      fills = [Fill { slot, value }]
-      state.record(fills, run(harmless, fills, build, read), build, read)
+      state.try_one(Fill { slot, value }, build, read)
     }
   }
 
   for (left, right) in probes.neighbors(harmless.slots()) {
-    invariant faults_are_blamed(state.slots)
+    invariant follows_the_runs(state.slots, old slots)
 
     pairs = probes.divided_values(combinations, state.slots[left].plain, state.slots[right].plain)
     for (first, second) in pairs {
-      invariant faults_are_blamed(state.slots)
+      invariant follows_the_runs(state.slots, old slots)
 
       state.try_pair(
-        [Fill { slot: left, value: first }, Fill { slot: right, value: second }],
+        Fill { slot: left, value: first },
+        Fill { slot: right, value: second },
         build,
         read,
       )
@@ -62,39 +60,58 @@ pub fn search<E>(
   state.slots
 }
 
-// A fault counts against both slots, unless a value shows one without its neighbor's help.
-fn Search.try_pair<E>(
+fn Search.try_one<E>(
   edit self,
-  fills: [Fill],
+  fill: Fill,
   build: fn([Text]) -> Text fails Refused | E,
   read: fn(Str) -> List<Decoded>?,
 ) fails Problem | E {
-  proved require fills.size > 0
-  claim if succeeds {
-    faults_are_blamed(@slots) and stays_failed(@slots, old @slots)
+  claim if succeeds { follows_the_runs(@slots, old @slots) }
+
+  @record([fill], run(@harmless, [fill], build, read), build, read)
+}
+
+// A fault counts against both slots, unless a value shows one without its neighbor's help.
+fn Search.try_pair<E>(
+  edit self,
+  left: Fill,
+  right: Fill,
+  build: fn([Text]) -> Text fails Refused | E,
+  read: fn(Str) -> List<Decoded>?,
+) fails Problem | E {
+  claim if succeeds { follows_the_runs(@slots, old @slots) }
+
+  fills = [left, right]
+  outcome = run(@harmless, fills, build, read)
+  if outcome is :faulty(_) {
+    is_left_faulty = @fails_alone(left, build, read)
+    is_right_faulty = @fails_alone(right, build, read)
+    if is_left_faulty or is_right_faulty { return }
   }
 
-  outcome = run(@harmless, fills, build, read)
-  var is_shared = true
-  if outcome is :faulty(_) {
-    for fill in fills {
-      invariant stays_failed(@slots, old @slots)
-      invariant is_shared or any each in fills { has_failed(@slots, each.slot) }
-      invariant every run(fills: tried) returned each {
-        if each is :faulty(_) {
-          tried == fills or any one in tried { has_failed(@slots, one.slot) }
-        }
-      }
+  @record(fills, outcome, build, read)
+}
 
-      alone = run(@harmless, [fill], build, read)
-      if alone is :faulty(_) {
-        is_shared = false
-        @record([fill], alone, build, read)
-      }
+// Runs one value of a faulty pair by itself. That run is only recorded if it's faulty too.
+fn Search.fails_alone<E>(
+  edit self,
+  fill: Fill,
+  build: fn([Text]) -> Text fails Refused | E,
+  read: fn(Str) -> List<Decoded>?,
+) -> Bool fails Problem | E {
+  claim if succeeds { follows_the_runs(@slots, old @slots) }
+  claim if succeeds {
+    if result {
+      runs.was_faulty_alone(fill) and has_failed(@slots, fill.slot)
+    } else {
+      runs.was_sound_alone(fill)
     }
   }
 
-  if is_shared { @record(fills, outcome, build, read) }
+  outcome = run(@harmless, [fill], build, read)
+  if outcome is not :faulty(_) { return false }
+  @record([fill], outcome, build, read)
+  true
 }
 
 fn Search.record<E>(
@@ -106,7 +123,10 @@ fn Search.record<E>(
 ) fails Problem | E {
   proved require fills.size > 0
   claim has_same_names(@slots, old @slots)
-  claim if succeeds { faults_are_blamed(@slots) }
+  claim if succeeds {
+    runs_are_within(fills) and (outcome is :faulty(_) or run never called)
+  }
+
   claim if succeeds {
     every fill in fills { fill.slot < @slots.size }
   }

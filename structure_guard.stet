@@ -61,6 +61,12 @@ pub fn check<E>(
     every run returned outcome { outcome is not :faulty(_) }
   }
 
+  // It fails both slots of a pair, unless one of the values has a fault alone.
+  claim if succeeds { runs.only_bystanders_are_spared(result.slots) }
+
+  // No slot fails without a faulty run, or for a fault that its neighbor has alone.
+  claim if succeeds { runs.blame_is_deserved(result.slots) }
+
   // A slot fails exactly if it has an example, and each of its examples has an awkward value in it.
   claim if succeeds {
     every at, slot in result.slots {
