@@ -37,6 +37,16 @@ pub fn run<E>(
   }
 }
 
+// The run that confirms an example. It has its own name so that a claim can speak of its calls.
+pub fn run_again<E>(
+  harmless: Baseline,
+  fills: [Fill],
+  build: fn([Text]) -> Text fails Refused | E,
+  read: fn(Str) -> List<Decoded>?,
+) -> Outcome fails E {
+  run(harmless, fills, build, read)
+}
+
 // The claims are written in terms of these definitions, which are never compiled. Each is about the
 // runs that the function with the claim has made.
 
@@ -82,6 +92,22 @@ pub spec fn blame_is_deserved(slots: [SlotReport]) -> Bool {
   every at, slot in slots { slot.faulty == 0 or deserves_blame(at) }
 }
 
+// The example is what a confirming run showed.
+pub spec fn was_rerun(example: Example) -> Bool {
+  any run_again(fills: again) returned :faulty(fault) {
+    again == example.fills
+      and fault.kind == example.kind
+      and fault.output == example.output
+      and fault.symptom == example.symptom
+  }
+}
+
+pub spec fn new_examples_were_rerun(slots: [SlotReport], before: [SlotReport]) -> Bool {
+  slots.size == before.size and every at, slot in slots {
+    every example in slot.examples { before[at].examples.has(example) or was_rerun(example) }
+  }
+}
+
 // Every run had an awkward value, and none in a slot that `fills` leaves alone.
 pub spec fn runs_are_within(fills: [Fill]) -> Bool {
   every run(fills: tried) returned _ {
@@ -89,9 +115,9 @@ pub spec fn runs_are_within(fills: [Fill]) -> Bool {
   }
 }
 
-// Whether the runs account for the change from the verdicts in `before` to those in `slots`.
+// Whether the runs account for the verdicts and examples that `slots` has gained since `before`.
 pub spec fn follows_the_runs(slots: [SlotReport], before: [SlotReport]) -> Bool {
-  slots.size == before.size
+  new_examples_were_rerun(slots, before)
     and faults_are_blamed(slots)
     and only_bystanders_are_spared(slots)
     and every at, slot in slots {

@@ -5,7 +5,7 @@ import ./faults { FaultKind }
 import ./probes { Fill, has_same_slots, involves }
 import ./problems { Problem }
 import ./report { Example, SlotReport }
-import ./runs { Outcome, Refused, follows_the_runs, has_failed, run, runs_are_within }
+import ./runs { Outcome, Refused, follows_the_runs, has_failed, run, run_again, runs_are_within }
 import ./shorten
 
 // `max_examples` is for each kind of fault in a slot, or in a pair of slots.
@@ -123,6 +123,7 @@ fn Search.record<E>(
 ) fails Problem | E {
   proved require fills.size > 0
   claim has_same_names(@slots, old @slots)
+  claim if succeeds { runs.new_examples_were_rerun(@slots, old @slots) }
   claim if succeeds {
     runs_are_within(fills) and (outcome is :faulty(_) or run never called)
   }
@@ -211,6 +212,7 @@ fn short_example<E>(
 ) -> Example fails Problem | E {
   proved require fills.size > 0
   claim runs_are_within(fills)
+  claim if succeeds { runs.was_rerun(result) }
   claim if succeeds { result.kind == kind and has_same_slots(result.fills, fills) }
   claim before run_again(fills: again) {
     last shorten.shorten returned shortest and again == shortest
@@ -228,16 +230,6 @@ fn short_example<E>(
   :faulty(fault) = run_again(harmless, short, build, read) else fail Problem.not_repeatable
   if fault.kind != kind { fail Problem.not_repeatable }
   Example { kind, fills: short, output: fault.output, symptom: fault.symptom }
-}
-
-// This has a name so that a claim can speak of its calls.
-fn run_again<E>(
-  harmless: Baseline,
-  fills: [Fill],
-  build: fn([Text]) -> Text fails Refused | E,
-  read: fn(Str) -> List<Decoded>?,
-) -> Outcome fails E {
-  run(harmless, fills, build, read)
 }
 
 // A pair mustn't be shortened into one that has a fault in a single slot, and so blames the other.

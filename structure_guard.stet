@@ -75,6 +75,13 @@ pub fn check<E>(
     }
   }
 
+  // Every example is what was seen when its values were run again.
+  claim if succeeds {
+    every slot in result.slots {
+      every example in slot.examples { runs.was_rerun(example) }
+    }
+  }
+
   if symbols.is_empty() { fail Problem.no_symbols }
   if symbols.has("") { fail Problem.empty_symbol }
   plain_values = plain_values_of(slots)
