@@ -8,9 +8,11 @@ pub data Pattern { pieces: List<Piece> }
 // Makes a hole wherever `text` has one of the slots' plain values.
 pub fn Pattern.new(text: Str, plain_values: [Text]) -> Pattern {
   require plain_values.all(value => not value.is_empty())
+  claim spelled(result.pieces, plain_values) == text.bytes
 
   var pieces = List<Piece>(), fixed = "", rest = text
   loop {
+    invariant spelled(pieces, plain_values) + fixed.bytes + rest.bytes == text.bytes
     decreases rest.size
 
     if plain_values.find_where(value => rest.starts_with(value)) is some(slot) {
