@@ -29,9 +29,21 @@ pub fn similar(plain: Str) -> Text? {
 // Returns every sequence of 1 to `max_symbols` symbols, with the fewest symbols first, and then the
 // beginnings and ends of symbols, which a template's own text might complete.
 pub fn combinations(symbols: [Text], max_symbols: Int) -> List<Text> {
+  claim every picks: List<Text> {
+    if is_choice(picks, symbols, max_symbols) { has_text(result, joined(picks)) }
+  }
+
   var found = Set<Text>(), longest: List<Text> = [""]
-  for _ in 0..max_symbols {
-    longest = longest.flat_map(start => symbols.map(symbol => start + symbol))
+  for length in 0..max_symbols {
+    invariant every picks: List<Text> {
+      if picks.size == length and are_among(picks, symbols) { has_text(longest, joined(picks)) }
+    }
+
+    invariant every picks: List<Text> {
+      if is_choice(picks, symbols, length) { has_text(found.keys(), joined(picks)) }
+    }
+
+    longest = extended(longest, symbols)
     found.extend(longest)
   }
 
@@ -42,16 +54,30 @@ pub fn combinations(symbols: [Text], max_symbols: Int) -> List<Text> {
   found.keys()
 }
 
+fn extended(starts: [Text], symbols: [Text]) -> List<Text> {
+  claim every start in starts {
+    every symbol in symbols { has_text(result, start.bytes + symbol.bytes) }
+  }
+
+  starts.flat_map(start => symbols.map(symbol => start + symbol))
+}
+
 // Returns the values to try in one slot. A builder may treat the ends of a value differently from
 // its middle, as when it trims, so the slot's plain value is put around and between the symbols.
 pub fn slot_values(combinations: [Text], symbols: [Text], plain: Str) -> List<Text> {
+  claim every each in combinations { result.has(each) }
+
   var values = Set<Text>()
-  for each in combinations {
+  for done, each in combinations {
+    invariant every earlier in combinations[..done] { values.has(earlier) }
+
     values.extend([each, "{plain}{each}", "{each}{plain}", "{plain}{each}{plain}"])
   }
 
   for first in symbols {
-    for second in symbols { _ = values.add("{first}{plain}{second}") }
+    invariant every each in combinations { values.has(each) }
+
+    values.extend(symbols.map(second => "{first}{plain}{second}"))
   }
 
   values.keys()
@@ -64,9 +90,17 @@ pub fn divided_values(
   left_plain: Str,
   right_plain: Str,
 ) -> List<(Text, Text)> {
+  claim every each in combinations { has_each_cut(result, each) }
+
   var pairs = List<(Text, Text)>()
-  for each in combinations {
-    for (left, right) in divisions(each) {
+  for done, each in combinations {
+    invariant every earlier in combinations[..done] { has_each_cut(pairs, earlier) }
+
+    halves = divisions(each)
+    for count, (left, right) in halves {
+      invariant every earlier in combinations[..done] { has_each_cut(pairs, earlier) }
+      invariant every half in halves[..count] { pairs.has(half) }
+
       pairs.push((left, right))
       pairs.push(("{left_plain}{left}", "{right}{right_plain}"))
     }
@@ -79,6 +113,10 @@ pub fn divided_values(
 // other. Fixed text may lie between them, since a quote in one can pair up with a quote in the
 // next.
 pub fn neighbors(order: [Size]) -> List<(Size, Size)> {
+  claim every at in 1..order.size {
+    order[at - 1] == order[at] or result.has((order[at - 1], order[at]))
+  }
+
   var pairs = List<(Size, Size)>()
   for at in 1..order.size {
     if order[at - 1] != order[at] { _ = pairs.push_unique((order[at - 1], order[at])) }
@@ -89,6 +127,8 @@ pub fn neighbors(order: [Size]) -> List<(Size, Size)> {
 
 // Returns each way to cut a text between two characters.
 fn divisions(text: Str) -> List<(Text, Text)> {
+  claim has_each_cut(result, text)
+
   var halves = List<(Text, Text)>()
   for at in 1..text.size {
     if text.is_boundary(at) { halves.push((text[..at], text[at..])) }
@@ -103,4 +143,54 @@ pub spec fn has_same_slots(fills: [Fill], others: [Fill]) -> Bool {
 
 pub spec fn involves(fills: [Fill], slot: Int) -> Bool {
   any fill in fills { fill.slot == slot }
+}
+
+pub spec fn are_among(picks: [Text], symbols: [Text]) -> Bool {
+  every pick in picks { symbols.has(pick) }
+}
+
+pub spec fn is_choice(picks: [Text], symbols: [Text], max_symbols: Int) -> Bool {
+  1 <= picks.size <= max_symbols and are_among(picks, symbols)
+}
+
+pub spec fn joined(picks: [Text]) -> [u8] {
+  last = picks.last() else return []
+  joined(picks[..picks.size - 1]) + last.bytes
+}
+
+pub spec fn has_text(texts: [Text], bytes: [u8]) -> Bool {
+  any text in texts { text.bytes == bytes }
+}
+
+pub spec fn has_each_cut(pairs: [(Text, Text)], text: Str) -> Bool {
+  every at in 1..text.size {
+    if text.is_boundary(at) {
+      any pair in pairs { pair.0 == text[..at] and pair.1 == text[at..] }
+    }
+  }
+}
+
+// Two symbols make a combination, and one of the ways to cut that is between them.
+pub proof fn has_every_pair(
+  symbols: [Text],
+  max_symbols: Int,
+  combinations: [Text],
+  pairs: [(Text, Text)],
+) {
+  require max_symbols >= 2 and not symbols.has("")
+  require every picks: List<Text> {
+    if is_choice(picks, symbols, max_symbols) { has_text(combinations, joined(picks)) }
+  }
+
+  require every each in combinations { has_each_cut(pairs, each) }
+  claim every first in symbols {
+    every second in symbols { pairs.has((first, second)) }
+  } by {
+    prove is_choice([first, second], symbols, max_symbols)
+    prove joined([first, second]) == first.bytes + second.bytes by {
+      unfold joined([first, second]) 3
+    }
+
+    prove has_text(combinations, first.bytes + second.bytes)
+  }
 }

@@ -124,3 +124,33 @@ pub spec fn follows_the_runs(slots: [SlotReport], before: [SlotReport]) -> Bool 
       if before[at].faulty > 0 { slot.faulty > 0 } else { slot.faulty == 0 or deserves_blame(at) }
     }
 }
+
+pub spec fn was_tried(fills: [Fill]) -> Bool {
+  any run(fills: tried) returned _ { tried == fills }
+}
+
+// Every sequence of up to `max_symbols` symbols was the value of this slot in a run.
+pub spec fn had_every_combination(slot: Int, symbols: [Text], max_symbols: Int) -> Bool {
+  every picks: List<Text> {
+    if probes.is_choice(picks, symbols, max_symbols) {
+      any run(fills: tried) returned _ {
+        tried.size == 1 and tried[0].slot == slot and tried[0].value.bytes == probes.joined(picks)
+      }
+    }
+  }
+}
+
+// Every two symbols were the values of these two slots in a run.
+pub spec fn had_every_pair(left: Size, right: Size, symbols: [Text]) -> Bool {
+  every first in symbols {
+    every second in symbols {
+      was_tried([Fill { slot: left, value: first }, Fill { slot: right, value: second }])
+    }
+  }
+}
+
+pub spec fn neighbors_had_every_pair(order: [Size], symbols: [Text]) -> Bool {
+  every at in 1..order.size {
+    order[at - 1] == order[at] or had_every_pair(order[at - 1], order[at], symbols)
+  }
+}

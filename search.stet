@@ -5,7 +5,10 @@ import ./faults { FaultKind }
 import ./probes { Fill, has_same_slots, involves }
 import ./problems { Problem }
 import ./report { Example, SlotReport }
-import ./runs { Outcome, Refused, follows_the_runs, has_failed, run, run_again, runs_are_within }
+import ./runs {
+  Outcome, Refused, follows_the_runs, had_every_combination, has_failed, run, run_again,
+  runs_are_within, was_tried,
+}
 import ./shorten
 
 // `max_examples` is for each kind of fault in a slot, or in a pair of slots.
@@ -22,10 +25,15 @@ pub fn search<E>(
   build: fn([Text]) -> Text fails Refused | E,
   read: fn(Str) -> List<Decoded>?,
 ) -> List<SlotReport> fails Problem | E {
-  proved require not symbols.is_empty()
-    and every slot in slots { slot.passed() and slot.examples.is_empty() }
+  proved require not symbols.is_empty() and not symbols.has("") and max_symbols >= 2
+  proved require every slot in slots { slot.passed() and slot.examples.is_empty() }
   claim if succeeds { has_same_names(result, slots) and shows_its_faults(result) }
   claim if succeeds { follows_the_runs(result, slots) }
+  claim if succeeds {
+    every slot in 0..slots.size { had_every_combination(slot, symbols, max_symbols) }
+  }
+
+  claim if succeeds { runs.neighbors_had_every_pair(harmless.slots(), symbols) }
 
   // That's room to list every symbol that a builder forgets, without listing thousands of values
   // for one that cuts them all short.
@@ -33,31 +41,68 @@ pub fn search<E>(
   combinations = probes.combinations(symbols, max_symbols)
   for slot in 0..state.slots.size {
     invariant follows_the_runs(state.slots, old slots)
+    invariant every done in 0..slot { had_every_combination(done, symbols, max_symbols) }
 
-    for value in probes.slot_values(combinations, symbols, state.slots[slot].plain) {
-      invariant follows_the_runs(state.slots, old slots)
-
-      state.try_one(Fill { slot, value }, build, read)
-    }
+    values = probes.slot_values(combinations, symbols, state.slots[slot].plain)
+    state.try_slot(slot, values, build, read)
   }
 
-  for (left, right) in probes.neighbors(harmless.slots()) {
+  neighbors = probes.neighbors(harmless.slots())
+  for done, (left, right) in neighbors {
     invariant follows_the_runs(state.slots, old slots)
+    invariant every pair in neighbors[..done] { runs.had_every_pair(pair.0, pair.1, symbols) }
 
     pairs = probes.divided_values(combinations, state.slots[left].plain, state.slots[right].plain)
-    for (first, second) in pairs {
-      invariant follows_the_runs(state.slots, old slots)
-
-      state.try_pair(
-        Fill { slot: left, value: first },
-        Fill { slot: right, value: second },
-        build,
-        read,
-      )
-    }
+    proof probes.has_every_pair(symbols, max_symbols, combinations, pairs)
+    state.try_neighbors(left, right, pairs, build, read)
   }
 
   state.slots
+}
+
+fn Search.try_slot<E>(
+  edit self,
+  slot: Size,
+  values: [Text],
+  build: fn([Text]) -> Text fails Refused | E,
+  read: fn(Str) -> List<Decoded>?,
+) fails Problem | E {
+  claim if succeeds { follows_the_runs(@slots, old @slots) }
+  claim if succeeds {
+    every value in values { was_tried([Fill { slot, value }]) }
+  }
+
+  for done, value in values {
+    invariant follows_the_runs(@slots, old @slots)
+    invariant every each in values[..done] { was_tried([Fill { slot, value: each }]) }
+
+    @try_one(Fill { slot, value }, build, read)
+  }
+}
+
+fn Search.try_neighbors<E>(
+  edit self,
+  left: Size,
+  right: Size,
+  pairs: [(Text, Text)],
+  build: fn([Text]) -> Text fails Refused | E,
+  read: fn(Str) -> List<Decoded>?,
+) fails Problem | E {
+  claim if succeeds { follows_the_runs(@slots, old @slots) }
+  claim if succeeds {
+    every pair in pairs {
+      was_tried([Fill { slot: left, value: pair.0 }, Fill { slot: right, value: pair.1 }])
+    }
+  }
+
+  for done, (first, second) in pairs {
+    invariant follows_the_runs(@slots, old @slots)
+    invariant every pair in pairs[..done] {
+      was_tried([Fill { slot: left, value: pair.0 }, Fill { slot: right, value: pair.1 }])
+    }
+
+    @try_pair(Fill { slot: left, value: first }, Fill { slot: right, value: second }, build, read)
+  }
 }
 
 fn Search.try_one<E>(
@@ -66,7 +111,7 @@ fn Search.try_one<E>(
   build: fn([Text]) -> Text fails Refused | E,
   read: fn(Str) -> List<Decoded>?,
 ) fails Problem | E {
-  claim if succeeds { follows_the_runs(@slots, old @slots) }
+  claim if succeeds { follows_the_runs(@slots, old @slots) and was_tried([fill]) }
 
   @record([fill], run(@harmless, [fill], build, read), build, read)
 }
@@ -79,7 +124,9 @@ fn Search.try_pair<E>(
   build: fn([Text]) -> Text fails Refused | E,
   read: fn(Str) -> List<Decoded>?,
 ) fails Problem | E {
-  claim if succeeds { follows_the_runs(@slots, old @slots) }
+  claim if succeeds {
+    follows_the_runs(@slots, old @slots) and was_tried([left, right])
+  }
 
   fills = [left, right]
   outcome = run(@harmless, fills, build, read)

@@ -55,6 +55,15 @@ pub fn check<E>(
       and every at, slot in slots { result.slots[at].name == slot.name }
   }
 
+  // Every combination is tried in every slot, and every two symbols across every two neighbors.
+  claim if succeeds {
+    every slot in 0..slots.size { runs.had_every_combination(slot, symbols, max_symbols) }
+  }
+
+  claim if succeeds {
+    last harmless_run returned made and runs.neighbors_had_every_pair(made.slots(), symbols)
+  }
+
   // Every faulty run fails a slot that it had an awkward value in, so a pass means there was none.
   claim if succeeds { runs.faults_are_blamed(result.slots) }
   claim if succeeds and result.passed() {
