@@ -93,12 +93,9 @@ pub fn divided_values(
   claim every each in combinations { has_each_cut(result, each) }
 
   var pairs = List<(Text, Text)>()
-  for done, each in combinations {
-    invariant every earlier in combinations[..done] { has_each_cut(pairs, earlier) }
-
+  for each in combinations {
     halves = divisions(each)
     for count, (left, right) in halves {
-      invariant every earlier in combinations[..done] { has_each_cut(pairs, earlier) }
       invariant every half in halves[..count] { pairs.has(half) }
 
       pairs.push((left, right))

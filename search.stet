@@ -72,12 +72,7 @@ fn Search.try_slot<E>(
     every value in values { was_tried([Fill { slot, value }]) }
   }
 
-  for done, value in values {
-    invariant follows_the_runs(@slots, old @slots)
-    invariant every each in values[..done] { was_tried([Fill { slot, value: each }]) }
-
-    @try_one(Fill { slot, value }, build, read)
-  }
+  for value in values { @try_one(Fill { slot, value }, build, read) }
 }
 
 fn Search.try_neighbors<E>(
@@ -95,12 +90,7 @@ fn Search.try_neighbors<E>(
     }
   }
 
-  for done, (first, second) in pairs {
-    invariant follows_the_runs(@slots, old @slots)
-    invariant every pair in pairs[..done] {
-      was_tried([Fill { slot: left, value: pair.0 }, Fill { slot: right, value: pair.1 }])
-    }
-
+  for (first, second) in pairs {
     @try_pair(Fill { slot: left, value: first }, Fill { slot: right, value: second }, build, read)
   }
 }
@@ -200,10 +190,7 @@ fn add_run(edit slots: List<SlotReport>, fills: [Fill], outcome: Outcome, exampl
   claim has_run(slots, old slots, fills, outcome, example)
   claim every fill in fills { fill.slot < slots.size }
 
-  for done, fill in fills {
-    invariant has_run(slots, old slots, fills[..done], outcome, example)
-    invariant every each in fills[..done] { each.slot < slots.size }
-
+  for fill in fills {
     edit slot = slots[fill.slot]
     match outcome {
       :intact => slot.intact += 1

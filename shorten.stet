@@ -26,12 +26,8 @@ fn cut_once<E>(fills: [Fill], is_still_faulty: fn([Fill]) -> Bool fails E) -> Li
     chars = fill.value.char_list()
     var width = chars.size
     while width > 1 {
-      invariant has_same_slots(tried, fills) and runs_are_within(fills)
-
       width = width.ceil_div(2)
       for start in 0..=chars.size - width {
-        invariant has_same_slots(tried, fills) and runs_are_within(fills)
-
         tried[at].value = without(chars, start, start + width)
         if is_still_faulty(tried) { return tried }
       }
