@@ -59,6 +59,7 @@ test "a check that would try nothing is an error" {
 
 test "slots that can't be told apart are an error" {
   expect check_markup([Slot("a"), Slot("a")], _ => "") fails :repeated_slot("a")
+  expect check_markup([Slot("a"), Slot("b"), Slot("a")], _ => "") fails :repeated_slot("a")
   expect check_markup([Slot("a", plain: "")], _ => "") fails :unusable_plain_value("a")
   expect check_markup(
     [Slot("a", plain: "12"), Slot("b", plain: "1")],
@@ -87,6 +88,7 @@ test "among many slots that touch, only the one that isn't escaped is blamed" {
   slots = List.filled_by(102, at => Slot("slot {at}"))
   found =
     check(slots, ["<"], values => run_together(values, careless), markup.tokenize, markup.decode)
+  expect not found.passed()
   for at, slot in found.slots {
     expect slot.name == slots[at].name and slot.passed() == (at != careless)
     expect slot.examples.map(example => example.fills)
@@ -128,6 +130,25 @@ test "or if it refuses other letters, or the value has none" {
     if values[0].has('g') { fail Refused {} }
     link("a-f", escape(values[0]))
   }) fails :unusable_plain_value("code")
+}
+
+test "a plain value that has to be doubled isn't an error if it's only in its slot" {
+  plain = each("f", "-")
+  found = check_markup([Slot("code", plain: plain)], values => {
+    if values[0] == "g" { fail Refused {} }
+    link(escape(values[0]), escape(values[0]))
+  })
+
+  expect found.passed()
+}
+
+test "a builder that's malformed for all but its plain value is faulty, and not an error" {
+  plain = each("f", "-")
+  found = check_markup([Slot("code", plain: plain)], values => {
+    if values[0] == plain { "<b>{plain}</b>" } else { "<b" }
+  })
+
+  expect found.slots[0].intact == 0 and found.slots[0].examples[0].symptom == :unreadable_output
 }
 
 test "a plain value that only appears once the slot is changed isn't an error" {
@@ -174,6 +195,45 @@ test "output that differs from run to run is an error" {
   }) fails :not_repeatable
 }
 
+test "so is refusing the plain values the second time" {
+  var plain_runs = 0
+  expect check_markup([Slot("name")], values => {
+    if values[0] == "zq0x" { plain_runs += 1 }
+    if plain_runs > 1 { fail Refused {} }
+    link("it", escape(values[0]))
+  }) fails :not_repeatable
+}
+
+test "a report has the harmless output, and counts each run once" {
+  // The values are <, <<, each with the plain value before, after or around it, and <zq0x<.
+  found = check(
+    [Slot("name")],
+    ["<"],
+    values => {
+      if values[0].contains("<<") { fail Refused {} }
+      "<b>{if values[0].starts_with("<") { values[0] } else { escape(values[0]) }}</b>"
+    },
+    markup.tokenize,
+    markup.decode,
+    max_symbols: 2,
+  )
+
+  slot = found.slots[0]
+  expect found.plain_output == "<b>zq0x</b>"
+  expect (slot.intact, slot.refused, slot.faulty) == (2, 4, 3)
+}
+
+test "a change at the far end of a long output is seen" {
+  rows = "<i>row</i>".repeat(1000)
+  is_careless = each(false, true)
+  found = check([Slot("name")], ["<"], values => {
+    ending = if is_careless and values[0] == "<<" { "<br>" } else { "" }
+    "<b>{escape(values[0])}</b>{rows}{ending}"
+  }, markup.tokenize, markup.decode)
+
+  expect found.passed() != is_careless
+}
+
 fn examples(slot: SlotReport) -> List<(FaultKind, Text)> {
   slot.examples.map(example => (example.kind, example.fills.map(fill => fill.value).join("|")))
 }
@@ -205,6 +265,17 @@ test "a builder that cuts values short gets one example for each symbol at most"
   found = title_examples(value => escape(value.first_chars(5)))
   expect found.size == markup.symbols.size
   expect found.all(((kind, value)) => kind == :lost_characters and value.size == 6)
+}
+
+test "examples of one kind don't use up the room for another" {
+  found = check(
+    [Slot("title")],
+    ["\""],
+    values => link(values[0].trim_chars("\""), "it"),
+    markup.tokenize,
+    markup.decode,
+  )
+  expect examples(found.slots[0]) == [(:lost_characters, "\""), (:missing_escape, "x\"x")]
 }
 
 test "a fault that's gone or different on the last run is an error, and isn't reported" {
