@@ -25,8 +25,8 @@ pub fn search<E>(
   build: fn([Text]) -> Text fails Refused | E,
   read: fn(Str) -> List<Decoded>?,
 ) -> List<SlotReport> fails Problem | E {
-  proved require not symbols.is_empty() and not symbols.has("") and max_symbols >= 2
-  proved require every slot in slots { slot.passed() and slot.examples.is_empty() }
+  require not symbols.is_empty() and not symbols.has("") and max_symbols >= 2
+  require slots.all(slot => slot.passed() and slot.examples.is_empty())
   claim if succeeds { has_same_names(result, slots) and shows_its_faults(result) }
   claim if succeeds { follows_the_runs(result, slots) }
   claim if succeeds {
@@ -158,7 +158,7 @@ fn Search.record<E>(
   build: fn([Text]) -> Text fails Refused | E,
   read: fn(Str) -> List<Decoded>?,
 ) fails Problem | E {
-  proved require fills.size > 0
+  require fills.size > 0
   claim has_same_names(@slots, old @slots)
   claim if succeeds { runs.new_examples_were_rerun(@slots, old @slots) }
   claim if succeeds {
@@ -244,7 +244,7 @@ fn short_example<E>(
   build: fn([Text]) -> Text fails Refused | E,
   read: fn(Str) -> List<Decoded>?,
 ) -> Example fails Problem | E {
-  proved require fills.size > 0
+  require fills.size > 0
   claim runs_are_within(fills)
   claim if succeeds { runs.was_rerun(result) }
   claim if succeeds { result.kind == kind and has_same_slots(result.fills, fills) }
@@ -274,7 +274,7 @@ fn shows<E>(
   build: fn([Text]) -> Text fails Refused | E,
   read: fn(Str) -> List<Decoded>?,
 ) -> Bool fails E {
-  proved require fills.size > 0
+  require fills.size > 0
   claim runs_are_within(fills)
 
   :faulty(fault) = run(harmless, fills, build, read) else return false
