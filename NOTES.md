@@ -3,6 +3,7 @@
 ## Open questions
 - Is the empty value to be tried? The spec speaks of combinations of symbols, so it isn't. Trying it would fail correct HTML builders, since `<b></b>` has no text token.
 - The spec names three faults, but a value can also come back wrong in another way, as when a quote is replaced by `?`. That fails the slot too, as a fourth kind, "changed value".
+- Is a builder that refuses every value but its plain one to pass? The spec says that a refusal passes, so it does. But then nothing can show that the plain value in the output came from the slot, and not from the template.
 
 ## Rules that must always hold
 1. A slot never passes if a value that was tried in it changed the structure around it, or didn't decode back exactly.

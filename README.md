@@ -57,14 +57,29 @@ Each slot gets every combination, and the beginnings and ends of symbols, alone 
 | `:lost_characters` | The value came back with characters left out. |
 | `:changed_value` | It came back wrong in another way. |
 
-If the check can't be made, as when a slot isn't in the harmless output or the output differs from run to run, `check` fails with a `Problem`.
+If the check can't be made, as when a slot isn't in the harmless output, its plain value is there for another reason, or the output differs from run to run, `check` fails with a `Problem`.
 
 A pass is evidence about the values that were tried, as your tokenizer and decoder read them. It says nothing of other symbols, longer combinations or the empty value. A builder that refuses every awkward value passes, so look at the counts.
 
 ## What's proved
-- A run's output is accepted exactly when it has as many tokens as the baseline, of the same kinds, with the same syntax, and each token of data decodes to the baseline's text with the values in their places. This is for a tokenizer and a decoder that only compute. Making the baseline from the harmless run is only tested.
-- Recording a fault fails exactly the slots that it's recorded for, and recording other runs changes no verdict. Choosing which slots a fault belongs to is only tested.
+These hold of every report that `check` returns, for any number of slots and symbols:
+- It has a verdict for each slot, in order and under its name.
+- Every sequence of up to `max_symbols` symbols was run in every slot, and every two symbols across every two neighbors. Working out which slots are neighbors is only tested.
+- If a run was faulty with an awkward value in one slot, that slot fails. If it had values in two, both fail, unless one value is faulty alone, and then that one's slot does. So a report that passed had no faulty run, even among those made to shorten an example.
+- A slot only fails if it had a faulty run alone, or in a pair whose values had no fault alone.
+- A slot fails exactly if it has an example, and each of its examples has an awkward value in that slot.
+- `require_passed()` fails exactly if a slot did.
 
-That an example still shows the same kind of fault is checked on every call: it's run again after shortening, and `check` fails if it doesn't. It's proved that the function which makes examples can't skip this, and returns that last run's output.
+And these hold of each run, for a builder, a tokenizer and a decoder that only compute:
+- It counts as refused exactly when the builder fails with `Refused`.
+- It counts as intact exactly when its output has as many tokens as the baseline, of the same kinds, with the same syntax, and each token of data decodes to the baseline's text with the values in their places. Any other output is faulty.
 
-The rest is only tested: which values are tried, how refusals are told from other failures, the naming of faults, shortening, the choice of examples and the printed report. The tests use HTML, SQL, CSV and JSON builders whose faults are known.
+That an example still shows the same kind of fault is checked on every call: it's run again after shortening, and `check` fails if it doesn't. It's proved that no example in a report skipped this, and that each has that run's values, kind and output.
+
+The proofs stop at the baseline. Marking the slots' places in a text is proved to lose none of it, but that they're the right places is only tested. The claims also don't say when `check` fails with a `Problem`, or that it ends.
+
+## What's only tested
+- Making the baseline and finding the slots in it, and the errors when that can't be done. Templates and plain values are drawn so that they often overlap, and each has to get the right verdicts or an error.
+- That your tokenizer's and decoder's answers, and that baseline, are what each run is judged by.
+- The other values that are tried: those with harmless text around them, the parts of symbols, and the other cuts across neighbors. They're compared with a model, for up to 70 slots, 70 symbols or 40 symbols in a row.
+- The counts, the naming of faults, shortening, the choice of examples and the printed report. The tests use HTML, SQL, CSV and JSON builders whose faults are known.
