@@ -204,6 +204,23 @@ test "so is refusing the plain values the second time" {
   }) fails :not_repeatable
 }
 
+test "so is a clock in the output that ticks during the check" {
+  var runs = 0
+  expect check_markup([Slot("name")], values => {
+    runs += 1
+    link("{runs / 500}", escape(values[0]))
+  }) fails :not_repeatable
+}
+
+test "so is a builder that refuses everything after its first refusal" {
+  var is_stuck = false
+  expect check_markup(link_slots(), values => {
+    if values[0].has('<') { is_stuck = true }
+    if is_stuck { fail Refused {} }
+    link(escape(values[0]), values[1])
+  }) fails :not_repeatable
+}
+
 test "a report has the harmless output, and counts each run once" {
   // The values are <, <<, each with the plain value before, after or around it, and <zq0x<.
   found = check(
