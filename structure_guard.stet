@@ -91,6 +91,9 @@ pub fn check<E>(
     }
   }
 
+  // The baseline still held when all the other runs were over.
+  claim if succeeds { last run(fills: tried) returned :intact and tried.is_empty() }
+
   if symbols.is_empty() { fail Problem.no_symbols }
   if symbols.has("") { fail Problem.empty_symbol }
   plain_values = plain_values_of(slots)

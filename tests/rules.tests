@@ -126,3 +126,34 @@ test "an example is run again even if it was too short to cut" {
     expect given[first + 1] == values
   }
 }
+
+// What a builder does from some run on, whatever values it's given.
+type Change = adds_text | adds_a_tag | is_malformed | refuses
+
+test "a builder that changes for good during the check is an error, whenever that happens" (
+  pick: u16,
+  change: Change,
+  treatment: Treatment,
+) {
+  builder = Builder { layout: :apart, treatments: [:escape, treatment] }
+  var run_count = 0
+  _ = check(values => {
+    run_count += 1
+    builder.build(values)
+  }, 2)
+
+  // Small picks are the commonest, so the change is counted from either end.
+  offset = Int(pick) % (run_count - 1)
+  var steady_runs = each(1 + offset, run_count - 1 - offset)
+  expect check(values => {
+    steady_runs -= 1
+    page = builder.build(values)
+    if steady_runs >= 0 { return page }
+    match change {
+      :adds_text => "{page}!"
+      :adds_a_tag => "{page}<br>"
+      :is_malformed => "{page}<"
+      :refuses => fail Refused {}
+    }
+  }, 2) fails :not_repeatable
+}
