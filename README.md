@@ -68,6 +68,7 @@ These hold of every report that `check` returns, for any number of slots and sym
 - If a run was faulty with an awkward value in one slot, that slot fails. If it had values in two, both fail, unless one value is faulty alone, and then that one's slot does. So a report that passed had no faulty run, even among those made to shorten an example.
 - A slot only fails if it had a faulty run alone, or in a pair whose values had no fault alone.
 - A slot fails exactly if it has an example, and each of its examples has an awkward value in that slot.
+- The last run of all had only the plain values, and still matched the baseline.
 - `require_passed()` fails exactly if a slot did.
 
 And these hold of each run, for a builder, a tokenizer and a decoder that only compute:

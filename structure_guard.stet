@@ -108,6 +108,9 @@ pub fn check<E>(
     build,
     text => read(text, tokenize, decode),
   )
+
+  // A clock may have ticked since, or the builder may have begun to refuse everything.
+  repeat_harmless_run(harmless, build, text => read(text, tokenize, decode))
   Report { slots: found, plain_output: harmless.output.fill(plain_values) }
 }
 
@@ -155,8 +158,16 @@ fn harmless_run<E>(
   }
 
   // Otherwise a timestamp or a counter in the output would be blamed on every slot.
-  if run(harmless, [], build, read_text) is not :intact { fail Problem.not_repeatable }
+  repeat_harmless_run(harmless, build, read_text)
   harmless
+}
+
+fn repeat_harmless_run<E>(
+  harmless: Baseline,
+  build: fn([Text]) -> Text fails Refused | E,
+  read_text: fn(Str) -> List<Decoded>?,
+) fails Problem | E {
+  if run(harmless, [], build, read_text) is not :intact { fail Problem.not_repeatable }
 }
 
 // Counts the places where a value begins in the tokens' data, even those that overlap.
