@@ -132,6 +132,13 @@ test "or if it refuses other letters, or the value has none" {
   }) fails :unusable_plain_value("code")
 }
 
+test "or if it only takes one character, and the value has no letter to change" {
+  expect check_markup([Slot("bullet", plain: "*")], values => {
+    if values[0].size != 1 { fail Refused {} }
+    "<b>{escape(values[0])}</b><i>* is required</i>"
+  }) fails :unusable_plain_value("bullet")
+}
+
 test "a plain value that has to be doubled isn't an error if it's only in its slot" {
   plain = each("f", "-")
   found = check_markup([Slot("code", plain: plain)], values => {
