@@ -76,13 +76,21 @@ fn Template.is_clear(self) -> Bool {
 }
 
 // What the builder does with a value. It's the ampersand that it refuses or forgets.
-type Habit = escapes | refuses_symbols | forgets_to_escape
+// One that takes only symbols refuses every harmless value but its plain one.
+type Habit = escapes | refuses_symbols | takes_only_symbols | forgets_to_escape
+
+const symbol_chars = ascii_set("<&lt;")
 
 fn Habit.write(self, value: Str, plain: Str) -> Text {
   if value == plain { return markup.escape(value) }
   match self {
     :escapes => markup.escape(value)
     :refuses_symbols => if value.has('&') { fail Refused {} } else { markup.escape(value) }
+    :takes_only_symbols => if value.trim_chars(symbol_chars).is_empty() {
+      markup.escape(value)
+    } else {
+      fail Refused {}
+    }
     :forgets_to_escape => value.replace("<", "&lt;")
   }
 }
@@ -138,7 +146,11 @@ test "so does every template with a word before, between and after its slots" {
     each(none, :aa, :ab, :aba, :accented, :symbol),
     each(none, :b, :ba, :aa, :nine),
   ]
-  habits: [Habit; 2] = each([:escapes, :refuses_symbols], [:escapes, :forgets_to_escape])
+  habits: [Habit; 2] = each(
+    [:escapes, :refuses_symbols],
+    [:escapes, :forgets_to_escape],
+    [:takes_only_symbols, :escapes],
+  )
   for before in gaps {
     for between in gaps {
       for after in gaps {
