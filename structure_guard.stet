@@ -97,7 +97,7 @@ pub fn check<E>(
   if symbols.is_empty() { fail Problem.no_symbols }
   if symbols.has("") { fail Problem.empty_symbol }
   plain_values = plain_values_of(slots)
-  harmless = harmless_run(slots, plain_values, build, text => read(text, tokenize, decode))
+  harmless = harmless_run(slots, plain_values, symbols, build, text => read(text, tokenize, decode))
   blank =
     List.filled_by(slots.size, at => SlotReport { name: slots[at].name, plain: plain_values[at] })
   found = search.search(
@@ -134,6 +134,7 @@ fn plain_values_of(slots: [Slot]) -> List<Text> fails Problem {
 fn harmless_run<E>(
   slots: [Slot],
   plain_values: [Text],
+  symbols: [Text],
   build: fn([Text]) -> Text fails Refused | E,
   read_text: fn(Str) -> List<Decoded>?,
 ) -> Baseline fails Problem | E {
@@ -152,7 +153,7 @@ fn harmless_run<E>(
 
   for at, slot in slots {
     if not found.has(at) { fail Problem.slot_not_found(slot.name) }
-    if is_in_template(harmless, at, build, read_text) {
+    if is_in_template(harmless, at, symbols, build, read_text) {
       fail Problem.unusable_plain_value(slot.name)
     }
   }
@@ -184,35 +185,56 @@ fn occurrences(value: Str, tokens: [Decoded]) -> Int {
 }
 
 // A plain value such as "1" may be in the template's own text too, where it would be taken for the
-// slot. If so, it's still there when the slot is given another value. That one has the same form,
-// so that the builder is unlikely to refuse it or cut it short.
+// slot. If so, it's still there when the slot is given another value. One of the same form comes
+// first, since the builder is unlikely to refuse it or cut it short.
 fn is_in_template<E>(
   harmless: Baseline,
   slot: Size,
+  symbols: [Text],
   build: fn([Text]) -> Text fails Refused | E,
   read_text: fn(Str) -> List<Decoded>?,
 ) -> Bool fails E {
   plain = harmless.plain_values[slot]
-  value = probes.similar(plain) else return is_left_single(harmless, slot, build, read_text)
-  values = probes.filled(harmless.plain_values, [Fill { slot, value }])
-  output = build(values) catch Refused(_) {
-    return is_left_single(harmless, slot, build, read_text)
+  if probes.similar(plain) is some(value)
+      and is_left_behind(harmless, Fill { slot, value }, build, read_text) is some(answer) {
+    return answer
   }
 
-  tokens = read_text(output) else return false
-  occurrences(plain, tokens) > 0 and not harmless.is_kept(tokens, values)
+  if is_left_single(harmless, slot, build, read_text) is some(answer) { return answer }
+
+  // A faulty builder might turn one symbol into the plain value, so they all have to agree.
+  var answers = List<Bool>()
+  for value in probes.combinations(symbols, 1) {
+    if value.contains(plain) { continue }
+    answers.push(is_left_behind(harmless, Fill { slot, value }, build, read_text) else continue)
+  }
+
+  answers.has(true) and not answers.has(false)
 }
 
-// Failing that, doubling the value shows it, since that doubles only the places that are the slot.
+// Whether the slot's plain value is still in the data with `fill`, or none if that's refused.
+fn is_left_behind<E>(
+  harmless: Baseline,
+  fill: Fill,
+  build: fn([Text]) -> Text fails Refused | E,
+  read_text: fn(Str) -> List<Decoded>?,
+) -> Bool? fails E {
+  values = probes.filled(harmless.plain_values, [fill])
+  output = build(values) catch Refused(_) { return none }
+  tokens = read_text(output) else return false
+  occurrences(harmless.plain_values[fill.slot], tokens) > 0 and not harmless.is_kept(tokens, values)
+}
+
+// Doubling the value doubles only the places that are the slot. This is none if that's refused.
 fn is_left_single<E>(
   harmless: Baseline,
   slot: Size,
   build: fn([Text]) -> Text fails Refused | E,
   read_text: fn(Str) -> List<Decoded>?,
-) -> Bool fails E {
+) -> Bool? fails E {
   plain_values = harmless.plain_values
   values = probes.filled(plain_values, [Fill { slot, value: plain_values[slot].repeat(2) }])
-  output = build(values) catch Refused(_) { return false }
+  output = build(values) catch Refused(_) { return none }
   doubled = Baseline(plain_values, output, read_text(output) else return false)
   before = harmless.slots().count(each => each == slot)
   before <= doubled.slots().count(each => each == slot) < 2 * before

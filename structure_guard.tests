@@ -149,6 +149,15 @@ test "a plain value that has to be doubled isn't an error if it's only in its sl
   expect found.passed()
 }
 
+test "turning one symbol into the plain value is a fault, and not an error" {
+  found = check_markup([Slot("bullet", plain: "*")], values => {
+    if values[0].size != 1 { fail Refused {} }
+    "<b>{escape(values[0].replace("<", "*"))}</b>"
+  })
+
+  expect examples(found.slots[0]) == [(:changed_value, "<")]
+}
+
 test "a builder that's malformed for all but its plain value is faulty, and not an error" {
   plain = each("f", "-")
   found = check_markup([Slot("code", plain: plain)], values => {
