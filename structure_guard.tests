@@ -294,6 +294,18 @@ test "a lost character doesn't hide a missing escape of the same one" {
     == [(:lost_characters, "\""), (:missing_escape, "x\"x")]
 }
 
+test "a symbol that's in the plain value too doesn't hide the other symbols' faults" {
+  found = check(
+    [Slot("name", plain: "Jane Doe")],
+    [" ", ";", "<"],
+    values => link(values[0].trim().replace(";", "").replace("<", "?"), "it"),
+    markup.tokenize,
+    markup.decode,
+  )
+  expect examples(found.slots[0])
+    == [(:lost_characters, " "), (:lost_characters, ";"), (:changed_value, "<")]
+}
+
 test "a builder that cuts values short gets one example for each symbol at most" {
   found = title_examples(value => escape(value.first_chars(5)))
   expect found.size == markup.symbols.size
