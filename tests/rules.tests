@@ -157,3 +157,32 @@ test "a builder that changes for good during the check is an error, whenever tha
     }
   }, 2) fails :not_repeatable
 }
+
+// No symbol is inside another. The last shares its characters with the default plain value.
+const separate_symbols: List<Text> = [" ", ";", "<", "0x"]
+
+// What's written in an attribute for a symbol that the builder gets wrong.
+table Mistake | written: Str {
+  breaks_out  | "\""
+  drops       | ""
+  replaces    | "?"
+}
+
+test "every symbol with a fault of its own gets an example, whatever the plain value has in it" (
+  mistakes: [Mistake?; 4],
+) {
+  var wrong = Map<Text, Mistake>()
+  for at, symbol in separate_symbols { wrong[symbol] = mistakes[at] else continue }
+  slot = Slot("title", plain: each("zq0x", "Jane Doe", "a;b", "a<b 0x"))
+  report = structure_guard.check([slot], separate_symbols, values => {
+    written: Text = if wrong.get(values[0]) is some(mistake) {
+      mistake.written
+    } else {
+      markup.escape(values[0])
+    }
+
+    "<a b=\"{written}\">"
+  }, markup.tokenize, markup.decode, 2)
+
+  expect report.slots[0].examples.map(example => example.fills[0].value) == wrong.keys()
+}
