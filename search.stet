@@ -11,9 +11,8 @@ import ./runs {
 }
 import ./shorten
 
-// `max_examples` is for each kind of fault in a slot, or in a pair of slots.
-type Search { harmless: read Baseline, slots: List<SlotReport>, max_examples: Size }
-  claim @max_examples > 0
+type Search { harmless: read Baseline, symbols: [Text], slots: List<SlotReport> }
+  claim not @symbols.is_empty()
   claim shows_its_faults(@slots)
 
 // `slots` has a blank report for each slot. `read` tokenizes and decodes a text.
@@ -35,9 +34,7 @@ pub fn search<E>(
 
   claim if succeeds { runs.neighbors_had_every_pair(harmless.slots(), symbols) }
 
-  // That's room to list every symbol that a builder forgets, without listing thousands of values
-  // for one that cuts them all short.
-  var state = Search { harmless, slots, max_examples: symbols.size }
+  var state = Search { harmless, symbols, slots }
   combinations = probes.combinations(symbols, max_symbols)
   for slot in 0..state.slots.size {
     invariant follows_the_runs(state.slots, old slots)
@@ -209,7 +206,10 @@ fn Search.needs_example(self, fills: [Fill], kind: FaultKind) -> Bool {
 
   known =
     @slots[fills[0].slot].examples.filter(example => slots_of(example.fills) == slots_of(fills))
-  known.count(example => example.kind == kind) < @max_examples
+
+  // That's room to list every symbol that a builder forgets, without listing thousands of values
+  // for one that cuts them all short.
+  known.count(example => example.kind == kind) < @symbols.size
     and not known.any(example => @explains(example, fills, kind))
 }
 
@@ -218,14 +218,19 @@ fn slots_of(fills: [Fill]) -> List<Size> { fills.map(fill => fill.slot) }
 // Values that have a known example inside them add nothing, unless their fault is more serious.
 fn Search.explains(self, example: Example, fills: [Fill], kind: FaultKind) -> Bool {
   Int(example.kind) <= Int(kind) and example.fills.all(part => {
-    plain = @slots[part.slot].plain
-    fills.any(fill => fill.slot == part.slot and is_inside(part.value, fill.value, plain))
+    padding = @padding(part.slot)
+    fills.any(fill => fill.slot == part.slot and is_inside(part.value, fill.value, padding))
   })
 }
 
-// What `part` has from the plain value is only padding, so any other characters will do for that.
-fn is_inside(part: Str, whole: Str, plain: Str) -> Bool {
-  padding = plain.char_list()
+// Returns the characters that a value can only have from the slot's plain value.
+fn Search.padding(self, slot: Size) -> List<Char> {
+  special = @symbols.join("").char_list()
+  @slots[slot].plain.char_list().filter(char => not special.has(char))
+}
+
+// Any other characters will do for the padding in `part`.
+fn is_inside(part: Str, whole: Str, padding: [Char]) -> Bool {
   chars = whole.char_list()
   var rest = chars[..]
   for char in part.chars {
