@@ -105,8 +105,7 @@ fn Run.misread(self, at: Size, found: Decoded, read: fn(Str) -> List<Decoded>?) 
     symptom: :undecodable_token(found.token),
   }
 
-  is_unescaped = found.token.text == expected.written.fill(@values)
-  kind: FaultKind = if is_unescaped {
+  kind: FaultKind = if @is_unescaped(expected, found.token) {
     :missing_escape
   } else if @is_escaped_again(at, wanted, value, read) {
     :double_escape
@@ -117,6 +116,11 @@ fn Run.misread(self, at: Size, found: Decoded, read: fn(Str) -> List<Decoded>?) 
   }
 
   Fault { kind, output: @output, symptom: :wrong_value(wanted, value) }
+}
+
+// The token may not show it, since a tokenizer skips what has turned into a comment or a space.
+fn Run.is_unescaped(self, expected: Expected, found: Token) -> Bool {
+  found.text == expected.written.fill(@values) or @output == @baseline.output.fill(@values)
 }
 
 // A value was escaped too often if what came back is itself an escaped form of it. To find out,
