@@ -52,6 +52,11 @@ test "CSV that's quoted twice is a double escape" {
     == [",", "\"", "\n", "\r"].map(value => (FaultKind.double_escape, Text(value)))
 }
 
+test "so is CSV whose quotes are doubled before they're given to the writer" {
+  found = check_csv(value => quoted_if_it_has(",\"\r\n", value.replace("\"", "\"\"")))
+  expect examples(found) == [(:double_escape, "\"")]
+}
+
 test "CSV that's trimmed loses characters" {
   expect examples(check_csv(value => quoted(value.trim_chars(" ")))) == [(:lost_characters, " ")]
 }
@@ -104,6 +109,19 @@ test "JSON that's escaped twice is a double escape" {
 test "a builder that keeps only ASCII loses whole characters" {
   found = check_json(value => json.quote(value.bytes.filter(byte => byte < 128).utf8_lossy()))
   expect examples(found) == [(:lost_characters, "é"), (:lost_characters, "😀")]
+}
+
+fn form_encode(value: Str) -> Text { value.percent_encode().replace("%20", "+") }
+
+test "a space that comes back as a plus is a double escape" {
+  found = structure_guard.check(
+    [Slot("value")],
+    [" "],
+    values => form_encode(form_encode(values[0])),
+    text => [Token { kind: "value", text }],
+    token => token.text.replace("+", " ").percent_decode(),
+  )
+  expect examples(found) == [(:double_escape, " ")]
 }
 
 // Only the decoder can tell where the slot is.
