@@ -7,27 +7,61 @@ import ./markup
 table Notation | template: Str       | symbols: Str {
   html         | `<a b="$">it</a>`   | "\""
   settings     | "name = $\nage = 7" | "# \n%"
+  form         | "q=$&page=1"        | "&= +%"
+  csv          | "$"                 | "\""
+  yaml         | "$"                 | "'"
 }
 
 fn Notation.escape(self, value: Str) -> Text {
   match self {
     :html => markup.escape(value)
     :settings => value.percent_encode()
+    :form => value.percent_encode().replace("%20", "+")
+    :csv | :yaml => value.replace(@symbols, @symbols.repeat(2))
   }
+}
+
+// These two only put a value in quotes if it has one.
+fn Notation.enclose(self, escaped: Str) -> Text {
+  needs_quotes = self is :csv | :yaml and escaped.contains(@symbols)
+  if needs_quotes { "{@symbols}{escaped}{@symbols}" } else { escaped }
 }
 
 fn Notation.tokenize(self, text: Str) -> List<Token>? {
   match self {
     :html => markup.tokenize(text)
     :settings => setting_tokens(text)
+    :form => form_tokens(text)
+    :csv | :yaml => [Token { kind: "value", text }]
   }
 }
 
 fn Notation.decode(self, token: Token) -> Text? {
   match self {
     :html => markup.decode(token)
-    :settings => if token.kind == "value" { token.text.percent_decode() } else { none }
+    _ if token.kind != "value" => none
+    :settings => token.text.percent_decode()
+    :form => token.text.replace("+", " ").percent_decode()
+    :csv | :yaml => unquote(token.text, @symbols)
   }
+}
+
+fn unquote(text: Str, quote: Str) -> Text? {
+  if not text.contains(quote) { return text }
+  inside = try (try text.strip_prefix(quote)).strip_suffix(quote)
+  if inside.replace(quote.repeat(2), "").contains(quote) { return none }
+  inside.replace(quote.repeat(2), quote)
+}
+
+fn form_tokens(text: Str) -> List<Token>? {
+  if text.has(' ') { return none }
+  var tokens = List<Token>()
+  for pair in text.split('&') {
+    [name, value] = pair.split('=').list() else return none
+    tokens.extend([Token { kind: "name", text: name }, Token { kind: "value", text: value }])
+  }
+
+  tokens
 }
 
 // Reads lines such as `name = value # comment`, and skips the comments and the spaces.
@@ -49,7 +83,7 @@ fn Notation.examples(self, plain: Text?, write: fn(Str) -> Text) -> List<(FaultK
   report = structure_guard.check(
     [Slot("name", plain)],
     @symbol_list(),
-    values => @template.replace("$", write(values[0])),
+    values => @template.replace("$", @enclose(write(values[0]))),
     text => @tokenize(text),
     token => @decode(token),
   )
