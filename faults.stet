@@ -107,7 +107,7 @@ fn Run.misread(self, at: Size, found: Decoded, read: fn(Str) -> List<Decoded>?) 
 
   kind: FaultKind = if @is_unescaped(expected, found.token) {
     :missing_escape
-  } else if @is_escaped_again(at, wanted, value, read) {
+  } else if quotes_of(found.token).any(quote => @is_escaped_again(at, wanted, value, quote, read)) {
     :double_escape
   } else if is_subsequence(value, wanted) {
     :lost_characters
@@ -123,6 +123,13 @@ fn Run.is_unescaped(self, expected: Expected, found: Token) -> Bool {
   found.text == expected.written.fill(@values) or @output == @baseline.output.fill(@values)
 }
 
+// Some escapes only work inside quotes that the plain value didn't need, as in CSV. This returns
+// what might go around a value in this token, starting with nothing.
+fn quotes_of(found: Token) -> List<Text> {
+  quotes: List<Text> = ["", "\"", "'", "`"]
+  quotes.filter(quote => quote.is_empty() or found.text.contains(quote))
+}
+
 // A value was escaped too often if what came back is itself an escaped form of it. To find out,
 // this writes what came back into the harmless output as it is, and reads that. Handing it straight
 // to the decoder would give the decoder a token that its tokenizer never makes.
@@ -131,24 +138,26 @@ fn Run.is_escaped_again(
   at: Size,
   wanted: Str,
   decoded: Str,
+  quote: Str,
   read: fn(Str) -> List<Decoded>?,
 ) -> Bool {
   expected = @baseline.tokens[at]
   pattern = expected.value else return false
   slot = expected.slots().first_where(each => @is_awkward(each)) else return false
   var value = copy decoded
-  while value.size > wanted.size {
+  while value.size >= wanted.size {
     decreases value.size
 
     var values = copy @values
-    values[slot] = pattern.value_of(slot, value, @values) else return false
+    values[slot] = "{quote}{pattern.value_of(slot, value, @values) else return false}{quote}"
     tokens = read(@baseline.output_with(at, values)) else return false
     again = tokens.get(at)?.value else return false
+    if again == wanted { return true }
     if again.size >= value.size { return false }
     value = again
   }
 
-  value == wanted
+  false
 }
 
 // Whether `part` is `whole` with none or more of its characters left out.
