@@ -95,6 +95,11 @@ test "a value that starts a comment lacks an escape, even if the tokenizer skips
   expect found == [(:missing_escape, "#")]
 }
 
+test "a symbol that's dropped doesn't lack an escape, even if the plain value needs one" {
+  found = Notation.form.examples("a@b.co", value => Notation.form.escape(value.replace("&", "")))
+  expect found == [(:lost_characters, "&")]
+}
+
 test "a builder that gets one symbol wrong has just that example, under the right name" {
   notation = each(Notation.all)
   symbol = each(notation.symbol_list())
