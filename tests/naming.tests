@@ -117,3 +117,18 @@ test "a builder that gets one symbol wrong has just that example, under the righ
 
   expect found == [(kind, symbol)]
 }
+
+test "a builder that escapes all that it writes is never said to lack an escape" (
+  stand_in: Text?,
+  limit: u8,
+) {
+  notation = each(Notation.all)
+  symbol = each(notation.symbol_list())
+  plain: Text = each("zq0x", "a@b<c", "<é>")
+  found = notation.examples(plain, value => {
+    short = value.first_chars(plain.size + Int(limit))
+    notation.escape(short.replace(symbol, stand_in else ""))
+  })
+
+  expect found.all(((kind, _)) => kind != :missing_escape)
+}
