@@ -118,8 +118,11 @@ fn Run.misread(self, at: Size, found: Decoded, read: fn(Str) -> List<Decoded>?) 
   Fault { kind, output: @output, symptom: :wrong_value(wanted, value) }
 }
 
-// The token may not show it, since a tokenizer skips what has turned into a comment or a space.
 fn Run.is_unescaped(self, expected: Expected, found: Token) -> Bool {
+  // If the plain value is escaped itself, the token's text doesn't show where a value would go.
+  if not expected.written.slots().any(slot => @is_awkward(slot)) { return false }
+
+  // The token may not have it all, since a tokenizer skips what turns into a comment or a space.
   found.text == expected.written.fill(@values) or @output == @baseline.output.fill(@values)
 }
 
