@@ -179,6 +179,14 @@ test "a slot that's cut short in one of its places is a fault, and not an error"
   expect found.slots[0].examples[0].kind == :lost_characters
 }
 
+test "so is one that's cut short when its plain value has no letter to change" {
+  found = check_markup([Slot("city", plain: "東京")], values => {
+    link(escape(values[0].first_chars(3)), "it")
+  })
+
+  expect found.slots[0].examples[0].kind == :lost_characters
+}
+
 test "a plain value that overlaps the text beside it is an error, and not a fault" {
   expect check_markup(
     [Slot("year", plain: "2020")],
