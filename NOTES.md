@@ -24,6 +24,6 @@
 - A value that's stripped to nothing is reported as lost characters, even if its token vanishes too.
 - A printed example shows the output only within 40 bytes of where it differs from the harmless one. `example.output` has all of it.
 - No slots, no symbols, an empty symbol, two slots of one name, and a plain value that's empty or is inside another slot's are errors. So is a plain value, given or default, that's in the template's own data.
-- To find that out, the builder is given the plain value with its last ASCII letter or digit changed. If it refuses that, or there's none to change, it's given the value doubled, and cutting that back to the plain value is then taken for the same error. If it refuses that too, it's given each symbol and part of one, and it's the error if the plain value stays in the data for every one that it accepts. If it accepts none, the mistake can't be seen. These runs only locate the slot, and aren't judged or counted.
+- To find that out, the builder is given the plain value with its last ASCII letter or digit changed. If it refuses that or writes something malformed, or there's none to change, it's given the value doubled, and each symbol and part of one. It's then the error if the plain value stays behind in every output that can be read, and if there's none, the mistake can't be seen. These runs only locate the slot, and aren't judged or counted.
 - It's an error if a plain value also occurs where it overlaps itself or another, as `2020` does after the text `20`, or `11` does when its slot is written twice in a row.
 - The harmless run is repeated before the awkward ones and after them, and it's an error if it's different or refused either time. A builder that changes in between and then changes back may go unnoticed.

@@ -200,10 +200,9 @@ fn is_in_template<E>(
     return answer
   }
 
-  if is_left_single(harmless, slot, build, read_text) is some(answer) { return answer }
-
-  // A faulty builder might turn one symbol into the plain value, so they all have to agree.
+  // A faulty builder might turn any one of the others into the plain value, so they have to agree.
   var answers = List<Bool>()
+  if is_left_single(harmless, slot, build, read_text) is some(answer) { answers.push(answer) }
   for value in probes.combinations(symbols, 1) {
     if value.contains(plain) { continue }
     answers.push(is_left_behind(harmless, Fill { slot, value }, build, read_text) else continue)
@@ -212,7 +211,8 @@ fn is_in_template<E>(
   answers.has(true) and not answers.has(false)
 }
 
-// Whether the slot's plain value is still in the data with `fill`, or none if that's refused.
+// Whether the slot's plain value is still in the data with `fill`, or none if the builder refuses
+// it or writes something malformed.
 fn is_left_behind<E>(
   harmless: Baseline,
   fill: Fill,
@@ -221,11 +221,11 @@ fn is_left_behind<E>(
 ) -> Bool? fails E {
   values = probes.filled(harmless.plain_values, [fill])
   output = build(values) catch Refused(_) { return none }
-  tokens = read_text(output) else return false
+  tokens = try read_text(output)
   occurrences(harmless.plain_values[fill.slot], tokens) > 0 and not harmless.is_kept(tokens, values)
 }
 
-// Doubling the value doubles only the places that are the slot. This is none if that's refused.
+// Doubling the value doubles only the places that are the slot.
 fn is_left_single<E>(
   harmless: Baseline,
   slot: Size,
@@ -235,7 +235,7 @@ fn is_left_single<E>(
   plain_values = harmless.plain_values
   values = probes.filled(plain_values, [Fill { slot, value: plain_values[slot].repeat(2) }])
   output = build(values) catch Refused(_) { return none }
-  doubled = Baseline(plain_values, output, read_text(output) else return false)
+  doubled = Baseline(plain_values, output, try read_text(output))
   before = harmless.slots().count(each => each == slot)
   before <= doubled.slots().count(each => each == slot) < 2 * before
 }
