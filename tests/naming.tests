@@ -119,11 +119,12 @@ test "a builder that gets one symbol wrong has just that example, under the righ
 }
 
 test "a builder that escapes all that it writes is never said to lack an escape" (
+  notation: Notation,
+  pick: u8,
   stand_in: Text?,
   limit: u8,
 ) {
-  notation = each(Notation.all)
-  symbol = each(notation.symbol_list())
+  symbol = notation.symbol_list()[Int(pick) % notation.symbols.size]
   plain: Text = each("zq0x", "a@b<c", "<é>")
   found = notation.examples(plain, value => {
     short = value.first_chars(plain.size + Int(limit))
