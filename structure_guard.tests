@@ -302,6 +302,14 @@ test "a lost character doesn't hide a missing escape of the same one" {
     == [(:lost_characters, "\""), (:missing_escape, "x\"x")]
 }
 
+test "a value that's also written in capitals is changed, and doesn't lack an escape" {
+  found = check([Slot("name")], ["<"], values => {
+    link(escape(values[0].upper_ascii()), escape(values[0]))
+  }, markup.tokenize, markup.decode)
+
+  expect examples(found.slots[0]) == [(:changed_value, "<")]
+}
+
 test "a symbol that's in the plain value too doesn't hide the other symbols' faults" {
   found = check(
     [Slot("name", plain: "Jane Doe")],
