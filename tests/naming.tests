@@ -133,3 +133,31 @@ test "a builder that escapes all that it writes is never said to lack an escape"
 
   expect found.all(((kind, _)) => kind != :missing_escape)
 }
+
+// What a template may make of a value, which then doesn't look like the plain one.
+type Alteration = capitals | initial | backward | length
+
+fn Alteration.apply(self, value: Str) -> Text {
+  match self {
+    :capitals => value.upper_ascii()
+    :initial => value.first_chars(1)
+    :backward => value.char_list().reversed().map(char => "{char}").join("")
+    :length => "{value.size}"
+  }
+}
+
+test "an altered copy of a value only lacks an escape if it changes the structure" {
+  alteration = each(Alteration.all)
+  template = each(`<a b="$1">$0</a>`, `<a b="$0" c="($1)">`, `<b>$1</b>$0<i>$1</i>`)
+  is_escaped = each(true, false)
+  report = structure_guard.check([Slot("name")], ["<", "\""], values => {
+    altered = alteration.apply(values[0])
+    template
+      .replace("$0", markup.escape(values[0]))
+      .replace("$1", if is_escaped { markup.escape(altered) } else { altered })
+  }, markup.tokenize, markup.decode)
+
+  expect not report.passed()
+  expect report.slots[0].examples.any(example => example.kind == :missing_escape)
+    == (not is_escaped and alteration != :length)
+}
