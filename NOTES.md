@@ -21,6 +21,7 @@
 - Kinds are ranked as in README.md's table. A value that has an earlier example inside it gets no example of its own, unless its fault is more serious. A run with several faults is named for the most serious.
 - A slot, or a pair of slots, lists at most as many examples of each kind as there are symbols. The counts include every run, apart from those made to shorten or confirm an example.
 - Telling a missing or double escape from the other two kinds takes a plain value that's written as it is. If it's escaped itself, as `a@b.co` is in a URL, a value that comes back wrong is named as lost characters or a changed value.
+- If a value comes back intact and other data changes, as a copy of it in capitals does, that's a changed value. If the value is wrong too, it's taken to have spilled over, which is a missing escape.
 - A value that's stripped to nothing is reported as lost characters, even if its token vanishes too.
 - A printed example shows the output only within 40 bytes of where it differs from the harmless one. `example.output` has all of it.
 - No slots, no symbols, an empty symbol, two slots of one name, and a plain value that's empty or is inside another slot's are errors. So is a plain value, given or default, that's in the template's own data.

@@ -67,8 +67,29 @@ fn Run.has_same_shape(self, expected: Expected, found: Decoded) -> Bool {
 
 // A value that's stripped to nothing may take its token with it, but no escape is missing then.
 fn Run.broken(self, take symptom: Symptom, tokens: [Decoded]?) -> Fault {
-  kind: FaultKind = if @is_stripped(tokens) { :lost_characters } else { :missing_escape }
+  kind: FaultKind = if @is_stripped(tokens) {
+    :lost_characters
+  } else if tokens is some(found) and @has_only_other_data_changed(found) {
+    :changed_value
+  } else {
+    :missing_escape
+  }
+
   Fault { kind, output: @output, symptom }
+}
+
+// A copy of the value in another form, as in capitals, was taken for the template's own data.
+fn Run.has_only_other_data_changed(self, tokens: [Decoded]) -> Bool {
+  if tokens.size != @baseline.tokens.size { return false }
+  for at, expected in @baseline.tokens {
+    found = tokens[at]
+    if expected.is_met(found, @values) { continue }
+    is_data = expected.value is not none and found.value is not none
+    if not is_data or found.token.kind != expected.token.kind { return false }
+    if expected.slots().any(slot => @is_awkward(slot)) { return false }
+  }
+
+  true
 }
 
 fn Run.is_stripped(self, tokens: [Decoded]?) -> Bool {

@@ -65,6 +65,10 @@ test "a value that comes back as something else is changed" {
   expect kind("<b>X</b>", "<", each("<b>?</b>", "<b>&#60;</b>", "<b>\\&lt;</b>")) == :changed_value
 }
 
+test "a value that spills into the next token's data lacks an escape" {
+  expect kind("<b>X</b>!", "a?", "<b>a</b>?!") == :missing_escape
+}
+
 test "of a slot's two faults, the more serious is named" {
   expect kind(`<a b="X">X</a>`, "&lt;", `<a b="lt;">&lt;</a>`) == :missing_escape
 }
