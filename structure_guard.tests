@@ -396,3 +396,12 @@ test "a pair isn't shortened into a fault that one slot has alone" {
   expect not found.slots[1].passed()
   expect examples(found.slots[1]) == [(:missing_escape, ">>|>")]
 }
+
+test "an example stays short when its slot is at both ends of a long page" {
+  story = "word ".repeat(1000)
+  found = check([Slot("name")], ["<"], values => {
+    "<h1>{escape(values[0])}</h1>{story}by {escape(escape(values[0]))}"
+  }, markup.tokenize, markup.decode)
+
+  expect found.slots[0].examples.size == 1 and "{found}".size < 500
+}
