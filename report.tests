@@ -47,3 +47,25 @@ test "a short output is shown whole" (output: Text, plain_output: Text) {
   short = output.first_bytes(context_bytes)
   expect excerpt(short, plain_output) == quote(short)
 }
+
+test "an example takes little room, however long its output and its tokens are" (parts: [Text; 5]) {
+  filler = "é-".repeat(2000)
+  wanted = "{parts[0]}{filler}{parts[1]}{filler}"
+  found = each("{parts[2]}{filler}{parts[3]}{filler}{parts[4]}", "{wanted}{parts[2]}", "")
+  (old_token, new_token) =
+    (Token { kind: "text", text: wanted }, Token { kind: "text", text: found })
+  symptom: Symptom = each(
+    :wrong_value(wanted, found),
+    :wrong_token(old_token, new_token),
+    :wrong_token(old_token, none),
+    :wrong_token(none, new_token),
+    :undecodable_token(new_token),
+  )
+
+  var report = report_with(symptom)
+  report.plain_output = wanted
+  report.slots[1].examples[0].output = found
+
+  // Three texts are quoted, with 160 bytes of each at most. Quoting can make a byte into six.
+  expect "{report}".size < 3 * 160 * 6 + 400
+}
