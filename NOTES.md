@@ -23,7 +23,7 @@
 - Telling a missing or double escape from the other two kinds takes a plain value that's written as it is. If it's escaped itself, as `a@b.co` is in a URL, a value that comes back wrong is named as lost characters or a changed value.
 - If a value comes back intact and other data changes, as a copy of it in capitals does, that's a changed value. If the value is wrong too, it's taken to have spilled over, which is a missing escape.
 - A value that's stripped to nothing is reported as lost characters, even if its token vanishes too.
-- A printed example shows the output only within 40 bytes of where it differs from the harmless one. `example.output` has all of it.
+- A printed example shows an output, a token or what came back from 40 bytes before it first differs to 40 after it last does, and only the first and last 80 bytes of a longer stretch than 160. `example.output` and `example.symptom` have all of it.
 - No slots, no symbols, an empty symbol, two slots of one name, and a plain value that's empty or is inside another slot's are errors. So is a plain value, given or default, that's in the template's own data.
 - To find that out, the builder is given the plain value with its last ASCII letter or digit changed. If it refuses that or writes something malformed, or there's none to change, it's given the value doubled, and each symbol and part of one. It's then the error if the plain value stays behind in every output that can be read, and if there's none, the mistake can't be seen. These runs only locate the slot, and aren't judged or counted.
 - It's an error if a plain value also occurs where it overlaps itself or another, as `2020` does after the text `20`, or `11` does when its slot is written twice in a row.

@@ -73,27 +73,32 @@ fn Report.lines_of(self, example: Example) -> List<Text> {
 
 const context_bytes = 40
 
-// Quotes the part of an output that differs from the harmless one, with a little on either side.
-fn excerpt(output: Str, plain_output: Str) -> Text {
-  before = output.common_prefix(plain_output)
-  after = output[before.size..].common_suffix(plain_output[before.size..])
+// Quotes the part of a text that differs from another, with a little on either side. If that part
+// is long, as when a slot is at both ends of a page, its middle is left out.
+fn excerpt(text: Str, other: Str) -> Text {
+  before = text.common_prefix(other)
+  after = text[before.size..].common_suffix(other[before.size..])
   start = before.size - before.last_bytes(context_bytes).size
-  end = output.size - after.size + after.first_bytes(context_bytes).size
+  end = text.size - after.size + after.first_bytes(context_bytes).size
   opening = if start > 0 { "..." } else { "" }
-  closing = if end < output.size { "..." } else { "" }
-  "{opening}{quote(output[start..end])}{closing}"
+  closing = if end < text.size { "..." } else { "" }
+  part = text[start..end]
+  half = 2 * context_bytes
+  if part.size <= 2 * half { return "{opening}{quote(part)}{closing}" }
+  "{opening}{quote(part.first_bytes(half))}...{quote(part.last_bytes(half))}{closing}"
 }
 
 fn describe(symptom: Symptom) -> Text {
   match symptom {
     :unreadable_output => "the tokenizer rejected it"
     :wrong_token(wanted, found) =>
-      "it has {describe_token(found)} in place of {describe_token(wanted)}"
-    :undecodable_token(token) => "the decoder rejected {describe_token(token)}"
-    :wrong_value(wanted, found) => "{quote(wanted)} came back as {quote(found)}"
+      "it has {describe_token(found, wanted)} in place of {describe_token(wanted, found)}"
+    :undecodable_token(token) => "the decoder rejected {describe_token(token, none)}"
+    :wrong_value(wanted, found) => "{excerpt(wanted, found)} came back as {excerpt(found, wanted)}"
   }
 }
 
-fn describe_token(token: Token?) -> Text {
-  if token is some(each) { "{each.kind} {quote(each.text)}" } else { "the end" }
+fn describe_token(token: Token?, other: Token?) -> Text {
+  each = token else return "the end"
+  "{each.kind} {excerpt(each.text, other?.text else "")}"
 }

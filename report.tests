@@ -43,6 +43,19 @@ test "a long output is shown only around where it differs" {
   expect excerpt("{far}<{far}", "{far}zq0x{far}") == "...\"{near}<{near}\"..."
 }
 
+test "a long stretch that differs is shown at its two ends" {
+  far = "é".repeat(100)
+  near = "é".repeat(39)
+  expect excerpt("<<{far}>>", "a{far}b") == "\"<<{near}\"...\"{near}>>\""
+}
+
+test "a long value is shown where it came back wrong" {
+  far = "-".repeat(100)
+  near = "-".repeat(40)
+  expect describe(:wrong_value("{far}<", "{far}&lt;"))
+    == "...\"{near}<\" came back as ...\"{near}&lt;\""
+}
+
 test "a short output is shown whole" (output: Text, plain_output: Text) {
   short = output.first_bytes(context_bytes)
   expect excerpt(short, plain_output) == quote(short)
