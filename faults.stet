@@ -28,6 +28,7 @@ pub fn find_fault(
   read: fn(Str) -> List<Decoded>?,
 ) -> Fault? {
   claim (result is none) == (read(output) is some(tokens) and baseline.is_unchanged(tokens, values))
+  claim if result is some(fault) { fault.output == output }
 
   run = Run { baseline, values, output }
   tokens = read(output) else return run.broken(:unreadable_output, none)

@@ -28,6 +28,11 @@ pub fn run<E>(
     fails or result is :refused
   }
 
+  // A fault holds what the builder wrote.
+  claim if succeeds and result is :faulty(fault) {
+    build(given) returns written and fault.output == written
+  }
+
   values = probes.filled(harmless.plain_values, fills)
   output = build(values) catch Refused(_) { return :refused }
   if faults.find_fault(harmless, values, output, read) is some(fault) {
@@ -44,6 +49,13 @@ pub fn run_again<E>(
   build: fn([Text]) -> Text fails Refused | E,
   read: fn(Str) -> List<Decoded>?,
 ) -> Outcome fails E {
+  claim if succeeds {
+    last run(harmless: used, fills: tried) returned outcome
+      and used == harmless
+      and tried == fills
+      and outcome == result
+  }
+
   run(harmless, fills, build, read)
 }
 
