@@ -4,9 +4,13 @@
 - Is the empty value to be tried? The spec speaks of combinations of symbols, so it isn't. Trying it would fail correct HTML builders, since `<b></b>` has no text token.
 - The spec names three faults, but a value can also come back wrong in another way, as when a quote is replaced by `?`. That fails the slot too, as a fourth kind, "changed value".
 - Is a builder that refuses every value but its plain one to pass? The spec says that a refusal passes, so it does. But then nothing can show that the plain value in the output came from the slot, and not from the template.
+- Should a slot have to accept a second harmless value? Today it needn't. So a builder that only takes values starting with `ID1`, in a template that says `see ID1`, is blamed for lost characters, since it looks just like one that strips a second copy. And one that's malformed for the harmless values that locate its slot passes, if it refuses every awkward one.
+- Is a slot to pass while a fault of it and its neighbor is hidden by the neighbor's own? It does, by rule 5, though the report as a whole fails. The alternative is a third verdict, "undecided".
+- Is a slot that's written twice in a row its own neighbor? It isn't, so `lt;&` isn't tried for the symbol `&lt;`, and a builder that only escapes whole symbols passes. Listing the symbol's parts as symbols finds it.
+- Is it enough that the slot fails, with a true example, if the fault gets a milder name than it deserves? The cases are under "Other rules". Naming them exactly would need the tokenizer to say where each token is.
 
 ## Rules that must always hold
-1. A slot never passes if a value that was tried in it changed the structure around it, or didn't decode back exactly.
+1. A slot never passes if an awkward value that was tried in it changed the structure around it, or didn't decode back exactly.
 2. A builder that escapes correctly, or explicitly refuses what it can't write, is never blamed. No other failure counts as a refusal.
 3. Every combination of symbols up to the chosen length is tried in every slot, and every pair of symbols is tried across every two neighboring slots.
 4. Every example in a report was run again after it was shortened, and showed the same kind of fault.
@@ -15,16 +19,17 @@
 
 ## Other rules
 - If a pair of values shows a fault and one of them shows a fault alone, only that one's slot is blamed. Otherwise both are, and both list the example. So a fault of a pair can stay hidden until one slot's own fault is mended.
-- Neighbors are slots that follow each other in the output, with or without fixed text between them. A pair's run is in the counts of both slots.
+- Neighbors are slots that follow each other in the output, with or without fixed text between them. A pair's run is in the counts of both slots, unless it's faulty and so is one of its values alone. That value's run is then counted in its place.
 - Two symbols are also tried in one slot with its plain value between them.
 - Shortening only leaves out characters, never empties a value, and stops when no single character can go.
 - Kinds are ranked as in README.md's table. A value that has an earlier example inside it gets no example of its own, unless its fault is more serious. A run with several faults is named for the most serious.
-- A slot, or a pair of slots, lists at most as many examples of each kind as there are symbols. The counts include every run, apart from those made to shorten or confirm an example.
+- A slot, or a pair of slots, lists at most as many examples of each kind as there are symbols. The counts leave out the runs made to shorten or confirm an example, and those that clear one value of a pair.
 - Telling a missing or double escape from the other two kinds takes a plain value that's written as it is. If it's escaped itself, as `a@b.co` is in a URL, a value that comes back wrong is named as lost characters or a changed value.
+- A missing or double escape can get one of those names too if it's in just one of a slot's places, and either they share a token, or the tokenizer skips the part of the value that turned into a comment or a space.
 - If a value comes back intact and other data changes, as a copy of it in capitals does, that's a changed value. If the value is wrong too, it's taken to have spilled over, which is a missing escape.
 - A value that's stripped to nothing is reported as lost characters, even if its token vanishes too.
 - A printed example shows an output, a token or what came back from 40 bytes before it first differs to 40 after it last does, and only the first and last 80 bytes of a longer stretch than 160. `example.output` and `example.symptom` have all of it.
-- No slots, no symbols, an empty symbol, two slots of one name, and a plain value that's empty or is inside another slot's are errors. So is a plain value, given or default, that's in the template's own data.
+- No slots, no symbols, an empty symbol, two slots of one name, and a plain value that's empty or is inside another slot's are errors. So is a plain value, given or default, that's in the template's own data, or that the builder writes in place of other values.
 - To find that out, the builder is given the plain value with its last ASCII letter or digit changed. If it refuses that or writes something malformed, or there's none to change, it's given the value doubled, and each symbol and part of one. It's then the error if the plain value stays behind in every output that can be read, and if there's none, the mistake can't be seen. These runs only locate the slot, and aren't judged or counted.
 - It's an error if a plain value also occurs where it overlaps itself or another, as `2020` does after the text `20`, or `11` does when its slot is written twice in a row.
 - The harmless run is repeated before the awkward ones and after them, and it's an error if it's different or refused either time. A builder that changes in between and then changes back may go unnoticed.

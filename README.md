@@ -41,7 +41,7 @@ In a test, call `report.require_passed()`, which fails with the report unless ev
 | `slots` | `Slot("name")` for each value that the builder takes. The harmless run gives it a word such as `zq0x`, and finds the slot by that. If the builder needs something else, write `Slot("age", plain: "4711")`, with a value that's nowhere else in the output. |
 | `symbols` | Whatever means something in the notation. List whole escapes and longer marks too, such as `&lt;` and `]]>`. |
 | `build` | Makes the text from a value for each slot, in order. To refuse, it fails with `Refused {}`. Any other failure ends the check, and is passed on. |
-| `tokenize` | Splits a text into tokens, or returns none if it's malformed. A value has to lie within one token, whose kind doesn't depend on the value, so a CSV field has the same kind with or without quotes. A token may hold fixed text and other slots too. |
+| `tokenize` | Splits a text into tokens, or returns none if it's malformed. A token's `text` is as it was written, with its quotes and escapes. A value has to lie within one token, whose kind doesn't depend on the value, so a CSV field has the same kind with or without quotes. A token may hold fixed text and other slots too. |
 | `decode` | Returns what a token of data stands for. It returns none for malformed data, and for syntax, which then has to be the same in every run. If syntax rightly varies, as a length does, give its token a fixed text. |
 | `max_symbols` | The most symbols in one combination: 3 by default, and at least 2. |
 
@@ -55,17 +55,19 @@ Each slot gets every combination, and the beginnings and ends of symbols, alone 
 | `:missing_escape` | The structure changed, the output couldn't be read, or the value was written as it is and read as something else. |
 | `:double_escape` | What came back is still an escaped form of the value. |
 | `:lost_characters` | The value came back with characters left out. |
-| `:changed_value` | It came back wrong in another way. |
+| `:changed_value` | It came back wrong in another way, or other data changed with it. |
+
+A missing or double escape that leaves the structure as it was can get one of the last two names, above all if the slot's plain value needs escaping itself. The slot fails all the same.
 
 If the check can't be made, as when a slot isn't in the harmless output, its plain value is there for another reason, or the output differs from run to run, `check` fails with a `Problem`.
 
-A pass is evidence about the values that were tried, as your tokenizer and decoder read them. It says nothing of other symbols, longer combinations or the empty value. A builder that refuses every awkward value passes, so look at the counts.
+A pass is evidence about the values that were tried, as your tokenizer and decoder read them. It says nothing of other symbols, longer combinations, the empty value, or a symbol that two copies of one slot make between them. A builder that refuses every awkward value passes, so look at the counts.
 
 ## What's proved
 These hold of every report that `check` returns, for any number of slots and symbols:
 - It has a verdict for each slot, in order and under its name.
 - Every sequence of up to `max_symbols` symbols was run in every slot, and every two symbols across every two neighbors. Working out which slots are neighbors is only tested.
-- If a run was faulty with an awkward value in one slot, that slot fails. If it had values in two, both fail, unless one value is faulty alone, and then that one's slot does. So a report that passed had no faulty run, even among those made to shorten an example.
+- If a run was faulty with an awkward value in one slot, that slot fails. If it had values in two, both fail, unless one value is faulty alone, and then that one's slot does. So a report that passed had no faulty run, even among those made to shorten an example. The runs that locate a slot aren't judged.
 - A slot only fails if it had a faulty run alone, or in a pair whose values had no fault alone.
 - A slot fails exactly if it has an example, and each of its examples has an awkward value in that slot.
 - The last run of all had only the plain values, and still matched the baseline.
@@ -75,12 +77,13 @@ And these hold of each run, for a builder, a tokenizer and a decoder that only c
 - It counts as refused exactly when the builder fails with `Refused`.
 - It counts as intact exactly when its output has as many tokens as the baseline, of the same kinds, with the same syntax, and each token of data decodes to the baseline's text with the values in their places. Any other output is faulty.
 
-That an example still shows the same kind of fault is checked on every call: it's run again after shortening, and `check` fails if it doesn't. It's proved that no example in a report skipped this, and that each has that run's values, kind and output.
+That an example still shows the same kind of fault is checked on every call: it's run again after shortening, and `check` fails if it doesn't. It's proved that no example in a report skipped this, and that each has that run's values and kind, and what the builder wrote in it.
 
 The proofs stop at the baseline. Marking the slots' places in a text is proved to lose none of it, but that they're the right places is only tested. The claims also don't say when `check` fails with a `Problem`, or that it ends.
 
 ## What's only tested
 - Making the baseline and finding the slots in it, and the errors when that can't be done. Templates and plain values are drawn so that they often overlap, and each has to get the right verdicts or an error.
+- That a builder which changes for good, at any run of a check, gets an error.
 - That your tokenizer's and decoder's answers, and that baseline, are what each run is judged by.
 - The other values that are tried: those with harmless text around them, the parts of symbols, and the other cuts across neighbors. They're compared with a model, for up to 70 slots, 70 symbols or 40 symbols in a row.
-- The counts, the naming of faults, shortening, the choice of examples and the printed report. The tests use HTML, SQL, CSV and JSON builders whose faults are known.
+- The counts, the naming of faults, shortening, the choice of examples and the printed report. The tests use HTML, SQL, CSV, JSON, form and settings builders whose faults are known.
