@@ -49,6 +49,7 @@ pub fn run_again<E>(
   build: fn([Text]) -> Text fails Refused | E,
   read: fn(Str) -> List<Decoded>?,
 ) -> Outcome fails E {
+  claim every run(fills: tried) returned _ { tried == fills }
   claim if succeeds {
     last run(harmless: used, fills: tried) returned outcome
       and used == harmless
