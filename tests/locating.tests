@@ -66,3 +66,71 @@ test "a plain value that's in the template is an error, whatever its slot's own 
     n => "y = '4711' AND x = '{n.replace("2", two)}'"
   ) fails :unusable_plain_value("n")
 }
+
+// The slot is at $n and $m, and $d is data that's worked out from a harmless value.
+table Layout | template: Str {
+  alone      | "x = '$n'"
+  beside     | "y = '$d' AND x = '$n'"
+  within     | "x = '$n is $d'"
+  twice      | "y = '$m' AND x = '$n'"
+  one_token  | "x = '$m or $n'"
+}
+
+// Which harmless values a builder takes decides how its slot is located.
+table Manner      | plain: Str | refused: Str {
+  takes_similar   | "4711"     | ""
+  refuses_similar | "4711"     | "4712"
+  has_no_similar  | "*"        | ""
+}
+
+// What's written at $n and at the end of the query, where $m is the value as it should be.
+table Damage      | written: Str | ending: Str | kind: FaultKind {
+  breaks_out      | "$m'"        | ""          | :missing_escape
+  adds_tokens     | "$m' OR '"   | ""          | :missing_escape
+  adds_an_ending  | "$m"         | ";"         | :missing_escape
+  cannot_decode   | "$m\u{0}"    | ""          | :missing_escape
+  drops_the_value | ""           | ""          | :lost_characters
+  replaces_it     | "?"          | ""          | :changed_value
+}
+
+data Builder { layout: Layout, manner: Manner }
+
+fn Builder.write(self, value: Str, damage: Damage?) -> Text {
+  if value == @manner.refused or value.has('\'') { fail Refused {} }
+  derived = if value == @manner.plain or value.has(';') { "usual" } else { "other" }
+  query = @layout.template.replace("$n", damage?.written else "$m") + (damage?.ending else "")
+  query.replace("$m", value).replace("$d", derived)
+}
+
+fn Builder.check(self, build: fn(Str) -> Text fails Refused) -> Report {
+  slots = [Slot("n", @manner.plain)]
+  structure_guard.check(slots, sql.symbols, values => build(values[0]), sql.tokenize, sql.decode, 2)
+}
+
+// The values come from watching a check, so this covers any that it's taught to try later.
+test "a builder that's wrong for any one value that it's given fails, with that value" {
+  builder = Builder { layout: each(Layout.all), manner: each(Manner.all) }
+  var accepted = Set<Text>()
+  sound = builder.check(value => {
+    query = builder.write(value, none)
+    if value != builder.manner.plain { accepted.add(value) }
+    query
+  })
+
+  sound.require_passed()
+  expect accepted.any(value => not value.has(';'))
+  damage = each(Damage.all)
+  for unlucky in accepted {
+    report = builder.check(value => {
+      builder.write(value, if value == unlucky { damage } else { none })
+    })
+
+    // In one token, there's no telling a change in other data from a change in the value.
+    is_blurred = builder.layout == :within and damage == :drops_the_value and not unlucky.has(';')
+    kind = if is_blurred { FaultKind.changed_value } else { damage.kind }
+    expect not report.passed()
+    expect examples(report) == [(kind, unlucky, builder.write(unlucky, damage))]
+    expect (report.slots[0].intact + 1, report.slots[0].refused)
+      == (sound.slots[0].intact + Int(not unlucky.has(';')), sound.slots[0].refused)
+  }
+}
