@@ -4,13 +4,13 @@
 - Is the empty value to be tried? The spec speaks of combinations of symbols, so it isn't. Trying it would fail correct HTML builders, since `<b></b>` has no text token.
 - The spec names three faults, but a value can also come back wrong in another way, as when a quote is replaced by `?`. That fails the slot too, as a fourth kind, "changed value".
 - Is a builder that refuses every value but its plain one to pass? The spec says that a refusal passes, so it does. But then nothing can show that the plain value in the output came from the slot, and not from the template.
-- Should a slot have to accept a second harmless value? Today it needn't. So a builder that only takes values starting with `ID1`, in a template that says `see ID1`, is blamed for lost characters, since it looks just like one that strips a second copy. And one that's malformed for the harmless values that locate its slot passes, if it refuses every awkward one.
+- Should a slot have to accept a second harmless value? Today it needn't. So a builder that only takes values starting with `ID1`, in a template that says `see ID1`, is blamed for lost characters, since it looks just like one that strips a second copy.
 - Is a slot to pass while a fault of it and its neighbor is hidden by the neighbor's own? It does, by rule 5, though the report as a whole fails. The alternative is a third verdict, "undecided".
 - Is a slot that's written twice in a row its own neighbor? It isn't, so `lt;&` isn't tried for the symbol `&lt;`, and a builder that only escapes whole symbols passes. Listing the symbol's parts as symbols finds it.
 - Is it enough that the slot fails, with a true example, if the fault gets a milder name than it deserves? The cases are under "Other rules". Naming them exactly would need the tokenizer to say where each token is.
 
 ## Rules that must always hold
-1. A slot never passes if an awkward value that was tried in it changed the structure around it, or didn't decode back exactly.
+1. A slot never passes if any value that was tried in it changed the structure around it, or didn't come back.
 2. A builder that escapes correctly, or explicitly refuses what it can't write, is never blamed. No other failure counts as a refusal.
 3. Every combination of symbols up to the chosen length is tried in every slot, and every pair of symbols is tried across every two neighboring slots.
 4. Every example in a report was run again after it was shortened, and showed the same kind of fault.
@@ -30,6 +30,9 @@
 - A value that's stripped to nothing is reported as lost characters, even if its token vanishes too.
 - A printed example shows an output, a token or what came back from 40 bytes before it first differs to 40 after it last does, and only the first and last 80 bytes of a longer stretch than 160. `example.output` and `example.symptom` have all of it.
 - No slots, no symbols, an empty symbol, two slots of one name, and a plain value that's empty or is inside another slot's are errors. So is a plain value, given or default, that's in the template's own data, or that the builder writes in place of other values.
-- To find that out, the builder is given the plain value with its last ASCII letter or digit changed. If it refuses that or writes something malformed, or there's none to change, it's given the value doubled, and each symbol and part of one. It's then the error if the plain value stays behind in every output that can be read, and if there's none, the mistake can't be seen. These runs only locate the slot, and aren't judged or counted.
+- To find that out, the builder is given the plain value with its last ASCII letter or digit changed. If it refuses that or writes something malformed, or there's none to change, it's given the value doubled, and each symbol and part of one. It's then the error if the plain value stays behind in every output that can be read, and if there's none, the mistake can't be seen. These are the runs that locate the slot.
+- A run that locates a slot has to bring the value back once for each time that a token held the plain value, and leave all data such that it can be decoded. Its example is shortened and run again by the same rule. An error comes before any such fault.
+- A locating run is only counted if it's faulty. A symbol that's faulty both there and as an awkward value is two runs. Its example comes after the slot's others, and within the same limit.
+- If a locating value is lost from a token whose other data changes too, that's named as a changed value.
 - It's an error if a plain value also occurs where it overlaps itself or another, as `2020` does after the text `20`, or `11` does when its slot is written twice in a row.
 - The harmless run is repeated before the awkward ones and after them, and it's an error if it's different or refused either time. A builder that changes in between and then changes back may go unnoticed.

@@ -15,6 +15,10 @@ pub data Expected { token: Token, written: Pattern, value: Pattern? }
 
 pub data Baseline { plain_values: List<Text>, output: Pattern, tokens: List<Expected> }
 
+// What a run is held to. One that locates a slot has to keep the structure and bring back that
+// slot's value, but other data may be worked out from the value, as a total or a weekday is.
+pub type Rule = exact | locating(Size)
+
 pub fn Baseline.new(plain_values: [Text], output: Str, tokens: [Decoded]) -> Baseline {
   Baseline {
     plain_values,
@@ -45,12 +49,12 @@ pub fn Baseline.output_with(self, at: Size, values: [Text]) -> Text {
 }
 
 // The rule for passing: the output has the same tokens, and each value is back in its place.
-pub fn Baseline.is_kept(self, tokens: [Decoded], values: [Text]) -> Bool {
-  claim result == @is_unchanged(tokens, values)
+pub fn Baseline.is_kept(self, tokens: [Decoded], values: [Text], rule: Rule = :exact) -> Bool {
+  claim result == @is_unchanged(tokens, values, rule)
 
   if tokens.size != @tokens.size { return false }
   for at, expected in @tokens {
-    if not expected.is_met(tokens[at], values) { return false }
+    if not expected.is_met(tokens[at], values, rule) { return false }
   }
 
   true
@@ -58,12 +62,17 @@ pub fn Baseline.is_kept(self, tokens: [Decoded], values: [Text]) -> Bool {
 
 // Data may be spelled another way than in the harmless run, as when a CSV field gains quotes.
 // Syntax may not.
-pub fn Expected.is_met(self, found: Decoded, values: [Text]) -> Bool {
-  claim result == @is_matched(found, values)
+pub fn Expected.is_met(self, found: Decoded, values: [Text], rule: Rule) -> Bool {
+  claim result == @is_matched(found, values, rule)
 
   if found.token.kind != @token.kind { return false }
   pattern = @value else return found.token.text == @token.text
-  found.value is some(value) and value == pattern.fill(values)
+  value = found.value else return false
+  match rule {
+    :exact => value == pattern.fill(values)
+    :locating(slot) =>
+      value.count(values[slot]) >= pattern.pieces.count(each => each == :slot(slot))
+  }
 }
 
 pub fn Expected.slots(self) -> List<Size> {
@@ -72,15 +81,19 @@ pub fn Expected.slots(self) -> List<Size> {
 
 // The claims are written in terms of these definitions, which are never compiled.
 
-pub spec fn Baseline.is_unchanged(self, tokens: [Decoded], values: [Text]) -> Bool {
+pub spec fn Baseline.is_unchanged(self, tokens: [Decoded], values: [Text], rule: Rule) -> Bool {
   tokens.size == @tokens.size
-    and every at, expected in @tokens { expected.is_matched(tokens[at], values) }
+    and every at, expected in @tokens { expected.is_matched(tokens[at], values, rule) }
 }
 
-pub spec fn Expected.is_matched(self, found: Decoded, values: [Text]) -> Bool {
+pub spec fn Expected.is_matched(self, found: Decoded, values: [Text], rule: Rule) -> Bool {
   found.token.kind == @token.kind
     and if @value is some(pattern) {
-      found.value is some(value) and value.bytes == spelled(pattern.pieces, values)
+      found.value is some(value) and match rule {
+        :exact => value.bytes == spelled(pattern.pieces, values)
+        :locating(slot) => slot < values.size
+          and value.count(values[slot]) >= pattern.pieces.count(each => each == :slot(slot))
+      }
     } else {
       found.token.text == @token.text
     }

@@ -1,6 +1,6 @@
 // Names the fault in a run that didn't keep to the baseline.
 
-import ./baseline { Baseline, Decoded, Expected, Token }
+import ./baseline { Baseline, Decoded, Expected, Rule, Token }
 
 // From the most serious to the least.
 pub table FaultKind | title: Str {
@@ -26,17 +26,19 @@ pub fn find_fault(
   values: [Text],
   output: Str,
   read: fn(Str) -> List<Decoded>?,
+  rule: Rule = :exact,
 ) -> Fault? {
-  claim (result is none) == (read(output) is some(tokens) and baseline.is_unchanged(tokens, values))
+  claim (result is none)
+    == (read(output) is some(tokens) and baseline.is_unchanged(tokens, values, rule))
   claim if result is some(fault) { fault.output == output }
 
-  run = Run { baseline, values, output }
+  run = Run { baseline, values, output, rule }
   tokens = read(output) else return run.broken(:unreadable_output, none)
-  if baseline.is_kept(tokens, values) { return none }
+  if baseline.is_kept(tokens, values, rule) { return none }
   run.diagnose(tokens, read)
 }
 
-type Run { baseline: read Baseline, values: [Text], output: Str }
+type Run { baseline: read Baseline, values: [Text], output: Str, rule: Rule }
 
 // A change of structure comes first, even if an earlier token has a wrong value.
 fn Run.diagnose(self, tokens: [Decoded], read: fn(Str) -> List<Decoded>?) -> Fault {
@@ -52,7 +54,7 @@ fn Run.diagnose(self, tokens: [Decoded], read: fn(Str) -> List<Decoded>?) -> Fau
   // A slot may be written in several places, and be wrong in a different way in each.
   var faults = List<Fault>()
   for at, found in tokens {
-    if not expected[at].is_met(found, @values) { faults.push(@misread(at, found, read)) }
+    if not expected[at].is_met(found, @values, @rule) { faults.push(@misread(at, found, read)) }
   }
 
   faults.min_by(fault => Int(fault.kind)) else panic("the baseline wasn't kept, so a token differs")
@@ -62,7 +64,7 @@ fn Run.is_awkward(self, slot: Size) -> Bool { @values[slot] != @baseline.plain_v
 
 // Leaves out what the awkward values' own tokens say.
 fn Run.has_same_shape(self, expected: Expected, found: Decoded) -> Bool {
-  if expected.is_met(found, @values) { return true }
+  if expected.is_met(found, @values, @rule) { return true }
   found.token.kind == expected.token.kind and expected.slots().any(slot => @is_awkward(slot))
 }
 
@@ -84,7 +86,7 @@ fn Run.has_only_other_data_changed(self, tokens: [Decoded]) -> Bool {
   if tokens.size != @baseline.tokens.size { return false }
   for at, expected in @baseline.tokens {
     found = tokens[at]
-    if expected.is_met(found, @values) { continue }
+    if expected.is_met(found, @values, @rule) { continue }
     is_data = expected.value is not none and found.value is not none
     if not is_data or found.token.kind != expected.token.kind { return false }
     if expected.slots().any(slot => @is_awkward(slot)) { return false }

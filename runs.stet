@@ -1,18 +1,23 @@
 // Gives the builder some awkward values, and judges what it does.
 
-import ./baseline { Baseline, Decoded }
+import ./baseline { Baseline, Decoded, Rule }
 import ./faults { Fault }
 import ./probes { Fill }
 import ./report { Example, SlotReport }
 
 pub data Refused {}
 
-pub type Outcome = intact | refused | faulty(Fault)
+// An intact run holds what the builder wrote.
+pub type Outcome = intact(Text) | refused | faulty(Fault)
+
+// A faulty run that located a slot.
+pub data LocatingFault { fill: Fill, fault: Fault }
 
 // `read` tokenizes and decodes a text.
 pub fn run<E>(
   harmless: Baseline,
   fills: [Fill],
+  rule: Rule,
   build: fn([Text]) -> Text fails Refused | E,
   read: fn(Str) -> List<Decoded>?,
 ) -> Outcome fails E {
@@ -22,8 +27,8 @@ pub fn run<E>(
   claim (succeeds and result is :refused) == (build(given) fails Refused(_))
   claim if build(given) returns written {
     succeeds
-      and (result is :intact)
-        == (read(written) is some(tokens) and harmless.is_unchanged(tokens, given))
+      and (result is :intact(_))
+        == (read(written) is some(tokens) and harmless.is_unchanged(tokens, given, rule))
   } else {
     fails or result is :refused
   }
@@ -35,10 +40,10 @@ pub fn run<E>(
 
   values = probes.filled(harmless.plain_values, fills)
   output = build(values) catch Refused(_) { return :refused }
-  if faults.find_fault(harmless, values, output, read) is some(fault) {
+  if faults.find_fault(harmless, values, output, read, rule) is some(fault) {
     :faulty(fault)
   } else {
-    :intact
+    :intact(output)
   }
 }
 
@@ -46,6 +51,7 @@ pub fn run<E>(
 pub fn run_again<E>(
   harmless: Baseline,
   fills: [Fill],
+  rule: Rule,
   build: fn([Text]) -> Text fails Refused | E,
   read: fn(Str) -> List<Decoded>?,
 ) -> Outcome fails E {
@@ -57,7 +63,7 @@ pub fn run_again<E>(
       and outcome == result
   }
 
-  run(harmless, fills, build, read)
+  run(harmless, fills, rule, build, read)
 }
 
 // The claims are written in terms of these definitions, which are never compiled. Each is about the

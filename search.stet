@@ -1,13 +1,13 @@
 // Tries the awkward values, and keeps short examples of the faults that they show.
 
-import ./baseline { Baseline, Decoded }
+import ./baseline { Baseline, Decoded, Rule }
 import ./faults { FaultKind }
 import ./probes { Fill, has_same_slots, involves }
 import ./problems { Problem }
 import ./report { Example, SlotReport }
 import ./runs {
-  Outcome, Refused, follows_the_runs, had_every_combination, has_failed, run, run_again,
-  runs_are_within, was_tried,
+  LocatingFault, Outcome, Refused, follows_the_runs, had_every_combination, has_failed, run,
+  run_again, runs_are_within, was_tried,
 }
 import ./shorten
 
@@ -21,6 +21,7 @@ pub fn search<E>(
   harmless: Baseline,
   symbols: [Text],
   max_symbols: Int,
+  locating_faults: [LocatingFault],
   build: fn([Text]) -> Text fails Refused | E,
   read: fn(Str) -> List<Decoded>?,
 ) -> List<SlotReport> fails Problem | E {
@@ -52,6 +53,11 @@ pub fn search<E>(
     pairs = probes.divided_values(combinations, state.slots[left].plain, state.slots[right].plain)
     proof probes.has_every_pair(symbols, max_symbols, combinations, pairs)
     state.try_neighbors(left, right, pairs, build, read)
+  }
+
+  // These come last, so that their examples don't take the room of a symbol's.
+  for each in locating_faults {
+    state.record([each.fill], :locating(each.fill.slot), :faulty(each.fault), build, read)
   }
 
   state.slots
@@ -100,7 +106,7 @@ fn Search.try_one<E>(
 ) fails Problem | E {
   claim if succeeds { follows_the_runs(@slots, old @slots) and was_tried([fill]) }
 
-  @record([fill], run(@harmless, [fill], build, read), build, read)
+  @record([fill], :exact, run(@harmless, [fill], :exact, build, read), build, read)
 }
 
 // A fault counts against both slots, unless a value shows one without its neighbor's help.
@@ -116,14 +122,14 @@ fn Search.try_pair<E>(
   }
 
   fills = [left, right]
-  outcome = run(@harmless, fills, build, read)
+  outcome = run(@harmless, fills, :exact, build, read)
   if outcome is :faulty(_) {
     is_left_faulty = @fails_alone(left, build, read)
     is_right_faulty = @fails_alone(right, build, read)
     if is_left_faulty or is_right_faulty { return }
   }
 
-  @record(fills, outcome, build, read)
+  @record(fills, :exact, outcome, build, read)
 }
 
 // Runs one value of a faulty pair by itself. That run is only recorded if it's faulty too.
@@ -142,15 +148,16 @@ fn Search.fails_alone<E>(
     }
   }
 
-  outcome = run(@harmless, [fill], build, read)
+  outcome = run(@harmless, [fill], :exact, build, read)
   if outcome is not :faulty(_) { return false }
-  @record([fill], outcome, build, read)
+  @record([fill], :exact, outcome, build, read)
   true
 }
 
 fn Search.record<E>(
   edit self,
   fills: [Fill],
+  rule: Rule,
   outcome: Outcome,
   build: fn([Text]) -> Text fails Refused | E,
   read: fn(Str) -> List<Decoded>?,
@@ -174,7 +181,7 @@ fn Search.record<E>(
   }
 
   example = if outcome is :faulty(fault) and @needs_example(fills, fault.kind) {
-    short_example(@harmless, fills, fault.kind, build, read)
+    short_example(@harmless, fills, rule, fault.kind, build, read)
   } else {
     none
   }
@@ -190,7 +197,7 @@ fn add_run(edit slots: List<SlotReport>, fills: [Fill], outcome: Outcome, exampl
   for fill in fills {
     edit slot = slots[fill.slot]
     match outcome {
-      :intact => slot.intact += 1
+      :intact(_) => slot.intact += 1
       :refused => slot.refused += 1
       :faulty(_) => slot.faulty += 1
     }
@@ -245,6 +252,7 @@ fn is_inside(part: Str, whole: Str, padding: [Char]) -> Bool {
 fn short_example<E>(
   harmless: Baseline,
   fills: [Fill],
+  rule: Rule,
   kind: FaultKind,
   build: fn([Text]) -> Text fails Refused | E,
   read: fn(Str) -> List<Decoded>?,
@@ -265,8 +273,8 @@ fn short_example<E>(
       and fault.symptom == result.symptom
   }
 
-  short = shorten.shorten(fills, shorter => shows(harmless, shorter, kind, build, read))
-  :faulty(fault) = run_again(harmless, short, build, read) else fail Problem.not_repeatable
+  short = shorten.shorten(fills, shorter => shows(harmless, shorter, rule, kind, build, read))
+  :faulty(fault) = run_again(harmless, short, rule, build, read) else fail Problem.not_repeatable
   if fault.kind != kind { fail Problem.not_repeatable }
   Example { kind, fills: short, output: fault.output, symptom: fault.symptom }
 }
@@ -275,6 +283,7 @@ fn short_example<E>(
 fn shows<E>(
   harmless: Baseline,
   fills: [Fill],
+  rule: Rule,
   kind: FaultKind,
   build: fn([Text]) -> Text fails Refused | E,
   read: fn(Str) -> List<Decoded>?,
@@ -282,9 +291,10 @@ fn shows<E>(
   require fills.size > 0
   claim runs_are_within(fills)
 
-  :faulty(fault) = run(harmless, fills, build, read) else return false
+  :faulty(fault) = run(harmless, fills, rule, build, read) else return false
   fault.kind == kind
-    and (fills.size == 1 or not fills.any(fill => run(harmless, [fill], build, read) is :faulty(_)))
+    and (fills.size == 1
+      or not fills.any(fill => run(harmless, [fill], rule, build, read) is :faulty(_)))
 }
 
 // The claims are written in terms of these definitions, which are never compiled.

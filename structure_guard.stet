@@ -8,7 +8,7 @@ import ./faults
 import ./probes
 import ./problems
 import ./report
-import ./runs { run }
+import ./runs { LocatingFault, run }
 import ./search
 
 pub type Token = baseline.Token
@@ -92,12 +92,22 @@ pub fn check<E>(
   }
 
   // The baseline still held when all the other runs were over.
-  claim if succeeds { last run(fills: tried) returned :intact and tried.is_empty() }
+  claim if succeeds {
+    last run(fills: tried) returned :intact(_) and tried.is_empty()
+  }
 
   if symbols.is_empty() { fail Problem.no_symbols }
   if symbols.has("") { fail Problem.empty_symbol }
   plain_values = plain_values_of(slots)
-  harmless = harmless_run(slots, plain_values, symbols, build, text => read(text, tokenize, decode))
+  var locating_faults = List<LocatingFault>()
+  harmless = harmless_run(
+    slots,
+    plain_values,
+    symbols,
+    edit locating_faults,
+    build,
+    text => read(text, tokenize, decode),
+  )
   blank =
     List.filled_by(slots.size, at => SlotReport { name: slots[at].name, plain: plain_values[at] })
   found = search.search(
@@ -105,6 +115,7 @@ pub fn check<E>(
     harmless,
     symbols,
     max_symbols,
+    locating_faults,
     build,
     text => read(text, tokenize, decode),
   )
@@ -135,6 +146,7 @@ fn harmless_run<E>(
   slots: [Slot],
   plain_values: [Text],
   symbols: [Text],
+  edit faulty: List<LocatingFault>,
   build: fn([Text]) -> Text fails Refused | E,
   read_text: fn(Str) -> List<Decoded>?,
 ) -> Baseline fails Problem | E {
@@ -153,7 +165,7 @@ fn harmless_run<E>(
 
   for at, slot in slots {
     if not found.has(at) { fail Problem.slot_not_found(slot.name) }
-    if is_in_template(harmless, at, symbols, build, read_text) {
+    if is_in_template(harmless, at, symbols, edit faulty, build, read_text) {
       fail Problem.unusable_plain_value(slot.name)
     }
   }
@@ -168,7 +180,7 @@ fn repeat_harmless_run<E>(
   build: fn([Text]) -> Text fails Refused | E,
   read_text: fn(Str) -> List<Decoded>?,
 ) fails Problem | E {
-  if run(harmless, [], build, read_text) is not :intact { fail Problem.not_repeatable }
+  if run(harmless, [], :exact, build, read_text) is not :intact(_) { fail Problem.not_repeatable }
 }
 
 // Counts the places where a value begins in the tokens' data, even those that overlap.
@@ -191,53 +203,66 @@ fn is_in_template<E>(
   harmless: Baseline,
   slot: Size,
   symbols: [Text],
+  edit faulty: List<LocatingFault>,
   build: fn([Text]) -> Text fails Refused | E,
   read_text: fn(Str) -> List<Decoded>?,
 ) -> Bool fails E {
   plain = harmless.plain_values[slot]
-  if probes.similar(plain) is some(value)
-      and is_left_behind(harmless, Fill { slot, value }, build, read_text) is some(answer) {
-    return answer
+  if probes.similar(plain) is some(value) {
+    fill = Fill { slot, value }
+    if locating_run(harmless, fill, edit faulty, build, read_text) is some(tokens) {
+      return is_left_behind(harmless, fill, tokens)
+    }
   }
 
   // A faulty builder might turn any one of the others into the plain value, so they have to agree.
   var answers = List<Bool>()
-  if is_left_single(harmless, slot, build, read_text) is some(answer) { answers.push(answer) }
+  doubled = Fill { slot, value: plain.repeat(2) }
+  if locating_run(harmless, doubled, edit faulty, build, read_text) is some(tokens) {
+    answers.push(is_left_single(harmless, slot, tokens))
+  }
+
   for value in probes.combinations(symbols, 1) {
     if value.contains(plain) { continue }
-    answers.push(is_left_behind(harmless, Fill { slot, value }, build, read_text) else continue)
+    fill = Fill { slot, value }
+    tokens = locating_run(harmless, fill, edit faulty, build, read_text) else continue
+    answers.push(is_left_behind(harmless, fill, tokens))
   }
 
   answers.has(true) and not answers.has(false)
 }
 
-// Whether the slot's plain value is still in the data with `fill`, or none if the builder refuses
-// it or writes something malformed.
-fn is_left_behind<E>(
+// Returns the tokens of the output, or none if the builder refuses or writes something malformed.
+// A fault is only added to `faulty` for now, since the check may yet end in an error.
+fn locating_run<E>(
   harmless: Baseline,
   fill: Fill,
+  edit faulty: List<LocatingFault>,
   build: fn([Text]) -> Text fails Refused | E,
   read_text: fn(Str) -> List<Decoded>?,
-) -> Bool? fails E {
+) -> List<Decoded>? fails E {
+  match run(harmless, [fill], :locating(fill.slot), build, read_text) {
+    :refused => none
+    :intact(output) => read_text(output)
+    :faulty(fault) => {
+      faulty.push(LocatingFault { fill, fault })
+      read_text(fault.output)
+    }
+  }
+}
+
+// Whether the slot's plain value is still in the data of a run with `fill`.
+fn is_left_behind(harmless: Baseline, fill: Fill, tokens: [Decoded]) -> Bool {
   values = probes.filled(harmless.plain_values, [fill])
-  output = build(values) catch Refused(_) { return none }
-  tokens = try read_text(output)
   occurrences(harmless.plain_values[fill.slot], tokens) > 0 and not harmless.is_kept(tokens, values)
 }
 
-// Doubling the value doubles only the places that are the slot.
-fn is_left_single<E>(
-  harmless: Baseline,
-  slot: Size,
-  build: fn([Text]) -> Text fails Refused | E,
-  read_text: fn(Str) -> List<Decoded>?,
-) -> Bool? fails E {
-  plain_values = harmless.plain_values
-  values = probes.filled(plain_values, [Fill { slot, value: plain_values[slot].repeat(2) }])
-  output = build(values) catch Refused(_) { return none }
-  doubled = Baseline(plain_values, output, try read_text(output))
+// Doubling the value doubles only the places that are the slot. They're found from the tokens
+// alone.
+fn is_left_single(harmless: Baseline, slot: Size, doubled: [Decoded]) -> Bool {
   before = harmless.slots().count(each => each == slot)
-  before <= doubled.slots().count(each => each == slot) < 2 * before
+  after = Baseline(harmless.plain_values, "", doubled).slots().count(each => each == slot)
+  before <= after < 2 * before
 }
 
 fn read(

@@ -93,11 +93,11 @@ table Damage      | written: Str | ending: Str | kind: FaultKind {
   replaces_it     | "?"          | ""          | :changed_value
 }
 
-data Builder { layout: Layout, manner: Manner }
+data Builder { layout: Layout, manner: Manner, is_varied: Bool = true }
 
 fn Builder.write(self, value: Str, damage: Damage?) -> Text {
   if value == @manner.refused or value.has('\'') { fail Refused {} }
-  derived = if value == @manner.plain or value.has(';') { "usual" } else { "other" }
+  derived = if @is_varied and value != @manner.plain and not value.has(';') { "new" } else { "old" }
   query = @layout.template.replace("$n", damage?.written else "$m") + (damage?.ending else "")
   query.replace("$m", value).replace("$d", derived)
 }
@@ -121,16 +121,47 @@ test "a builder that's wrong for any one value that it's given fails, with that 
   expect accepted.any(value => not value.has(';'))
   damage = each(Damage.all)
   for unlucky in accepted {
-    report = builder.check(value => {
-      builder.write(value, if value == unlucky { damage } else { none })
+    // An awkward value may be shortened to a harmless one, and other data mustn't change then.
+    is_harmless = not unlucky.has(';')
+    broken = Builder { ..builder, is_varied: is_harmless }
+    report = broken.check(value => {
+      broken.write(value, if value == unlucky { damage } else { none })
     })
 
     // In one token, there's no telling a change in other data from a change in the value.
-    is_blurred = builder.layout == :within and damage == :drops_the_value and not unlucky.has(';')
+    is_blurred = builder.layout == :within and damage == :drops_the_value and is_harmless
     kind = if is_blurred { FaultKind.changed_value } else { damage.kind }
     expect not report.passed()
-    expect examples(report) == [(kind, unlucky, builder.write(unlucky, damage))]
+    expect examples(report) == [(kind, unlucky, broken.write(unlucky, damage))]
     expect (report.slots[0].intact + 1, report.slots[0].refused)
-      == (sound.slots[0].intact + Int(not unlucky.has(';')), sound.slots[0].refused)
+      == (sound.slots[0].intact + Int(is_harmless), sound.slots[0].refused)
   }
+}
+
+test "other data doesn't change how a fault is named, shortened or described" {
+  report = check_number(n => "y = '{parity(n)}' AND x = '{n.replace("2", "")}'")
+  expect examples(report) == [(:lost_characters, "2", "y = 'even' AND x = ''")]
+  expect report.slots[0].examples[0].symptom == :wrong_value("2", "")
+}
+
+test "other data that can't be decoded fails the slot" {
+  report = check_number(n => "x = '{n}' AND y = '{if n.has('2') { "\u{0}" } else { "" }}'")
+  expect examples(report) == [(:missing_escape, "2", "x = '2' AND y = '\u{0}'")]
+}
+
+test "a locating fault that's gone when it's run again is an error" {
+  var is_first = true
+  expect check_number(n => {
+    if n == "4711" or not replace(edit is_first, false) { "x = '{n}'" } else { "x = '" }
+  }) fails :not_repeatable
+}
+
+test "a locating fault fails only its own slot, and is listed after a symbol's" {
+  slots = [Slot("bad", plain: "4711"), Slot("good", plain: "5711")]
+  report = structure_guard.check(slots, sql.symbols, values => {
+    "x = '{values[0].replace("2", "'")}' AND y = '{values[1].replace("'", "''")}'"
+  }, sql.tokenize, sql.decode)
+
+  expect examples(report).map(each => each.1) == ["'", "2"]
+  expect report.slots[1].passed()
 }
