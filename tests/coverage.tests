@@ -71,7 +71,15 @@ fn Job.promised(self, plain: [Text]) -> Set<List<Text>> {
 
   for at in 1..@order.size {
     (left, right) = (@order[at - 1], @order[at])
-    if left == right { continue }
+    if left == right {
+      for (start, end) in (sequences + parts).flat_map(each => cuts(each)) {
+        promised.add(with_value(plain, left, end + start))
+        promised.add(with_value(plain, left, end + plain[left] + start))
+      }
+
+      continue
+    }
+
     for (start, end) in sequences.flat_map(each => cuts(each)) {
       promised.add(with_value(with_value(plain, left, start), right, end))
       promised.add(
@@ -111,6 +119,14 @@ fn expect_everything_tried(job: Job) {
   for at, slot in report.slots {
     expect slot.intact == given.count(values => values[at] != slot.plain and promised.has(values))
   }
+
+  // A value of one slot alone is only run once.
+  plain = report.slots.map(slot => slot.plain)
+  alone = given.filter(values => {
+    promised.has(values) and values.count(value => not plain.has(value)) == 1
+  })
+
+  expect Set.of(alone).size == alone.size
 }
 
 type SlotCount = Int where 1 <= it <= 6

@@ -1,6 +1,6 @@
 // Rule 3 in NOTES.md holds where two neighboring places are the same slot's.
 
-import structure_guard { Report, Slot }
+import structure_guard { Report, Slot, Token }
 import ./markup
 
 // Returns the report, and the values that the builder was given.
@@ -31,4 +31,46 @@ test "two copies pass if every ampersand is escaped" {
 test "two copies pass with fixed text between them, and are still neighbors" {
   (report, given) = check_twice(" ", escape_whole_symbol)
   expect report.passed() and given.has("lt;&")
+}
+
+type Places = List<u8> where it.size <= 6
+
+// This looks at what meets in the output, and not at how the values are made.
+test "every two symbols, and every symbol cut in two, meet between every two neighboring places" (
+  places: Places,
+) {
+  symbols: List<Text> = ["<", "&lt;", "é]>"]
+  var order = places.map(place => Int(place) % 3)
+  for slot in 0..3 { _ = order.push_unique(slot) }
+  var lines = List<List<Text>>()
+  report = structure_guard.check(
+    [Slot("a"), Slot("b"), Slot("c")],
+    symbols,
+    values => {
+      fields = order.map(slot => Text(values[slot]))
+      lines.push(fields)
+      fields.join("|")
+    },
+    line => line.split('|').map(text => Token { kind: "field", text }),
+    token => token.text,
+    2,
+  )
+
+  report.require_passed()
+  var meetings: List<(Text, Text)> = [
+    ("&", "lt;"),
+    ("&l", "t;"),
+    ("&lt", ";"),
+    ("é", "]>"),
+    ("é]", ">"),
+  ]
+  for first in symbols {
+    meetings.extend(symbols.map(second => (Text(first), Text(second))))
+  }
+
+  for at in 1..order.size {
+    for (end, start) in meetings {
+      expect lines.any(fields => fields[at - 1].ends_with(end) and fields[at].starts_with(start))
+    }
+  }
 }
