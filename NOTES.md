@@ -6,13 +6,12 @@
 - Is a builder that refuses every value but its plain one to pass? The spec says that a refusal passes, so it does. But then nothing can show that the plain value in the output came from the slot, and not from the template.
 - Should a slot have to accept a second harmless value? Today it needn't. So a builder that only takes values starting with `ID1`, in a template that says `see ID1`, is blamed for lost characters, since it looks just like one that strips a second copy.
 - Is a slot to pass while a fault of it and its neighbor is hidden by the neighbor's own? It does, by rule 5, though the report as a whole fails. The alternative is a third verdict, "undecided".
-- Is a slot that's written twice in a row its own neighbor? It isn't, so `lt;&` isn't tried for the symbol `&lt;`, and a builder that only escapes whole symbols passes. Listing the symbol's parts as symbols finds it.
 - Is it enough that the slot fails, with a true example, if the fault gets a milder name than it deserves? The cases are under "Other rules". Naming them exactly would need the tokenizer to say where each token is.
 
 ## Rules that must always hold
 1. A slot never passes if any value that was tried in it changed the structure around it, or didn't come back.
 2. A builder that escapes correctly, or explicitly refuses what it can't write, is never blamed. No other failure counts as a refusal.
-3. Every combination of symbols up to the chosen length is tried in every slot, and every pair of symbols is tried across every two neighboring slots.
+3. Every combination of symbols up to the chosen length is tried in every slot, and every two symbols, and every symbol cut in two, are tried across every two neighboring places, even if both are the same slot's.
 4. Every example in a report was run again after it was shortened, and showed the same kind of fault.
 5. A slot that fails has an example, and isn't blamed for a fault that its neighbor has alone.
 6. If the harmless run can't serve as a baseline, I get an error, and never a pass.
@@ -20,6 +19,7 @@
 ## Other rules
 - If a pair of values shows a fault and one of them shows a fault alone, only that one's slot is blamed. Otherwise both are, and both list the example. So a fault of a pair can stay hidden until one slot's own fault is mended.
 - Neighbors are slots that follow each other in the output, with or without fixed text between them. A pair's run is in the counts of both slots, unless it's faulty and so is one of its values alone. That value's run is then counted in its place.
+- A slot is its own neighbor only if no other slot comes between two of its places. The beginnings and ends of symbols are cut in two as well, for it as for a pair.
 - Two symbols are also tried in one slot with its plain value between them.
 - Shortening only leaves out characters, never empties a value, and stops when no single character can go.
 - Kinds are ranked as in README.md's table. A value that has an earlier example inside it gets no example of its own, unless its fault is more serious. A run with several faults is named for the most serious.

@@ -45,7 +45,7 @@ In a test, call `report.require_passed()`, which fails with the report unless ev
 | `decode` | Returns what a token of data stands for. It returns none for malformed data, and for syntax, which then has to be the same in every run. If syntax rightly varies, as a length does, give its token a fixed text. |
 | `max_symbols` | The most symbols in one combination: 3 by default, and at least 2. |
 
-Each slot gets every combination, and the beginnings and ends of symbols, alone and with harmless text around them. Each two slots that are neighbors in the output get every combination cut in two. The number of runs grows as the number of symbols to the power of `max_symbols`. With a simple builder, 5 slots and 12 symbols took 0.1 s, and 20 slots and 20 symbols took 5 s, or 30 s when every run was faulty.
+Each slot gets every combination, and the beginnings and ends of symbols, alone and with harmless text around them. Each two slots that are neighbors in the output get every combination cut in two. A slot that follows itself is its own neighbor, and gets the second part and then the first, as in `lt;&`, with and without its plain value between them. The number of runs grows as the number of symbols to the power of `max_symbols`. With a simple builder, 5 slots and 12 symbols took 0.1 s, and 20 slots and 20 symbols took 5 s, or 30 s when every run was faulty.
 
 ## What you get
 `report.passed()` is the verdict, and `report.slots` has each slot's verdict, counts of runs and `examples`. `report.values_of(example)` returns what to give the builder to see one again.
@@ -61,7 +61,7 @@ A missing or double escape that leaves the structure as it was can get one of th
 
 If the check can't be made, as when a slot isn't in the harmless output, its plain value is there for another reason, or the output differs from run to run, `check` fails with a `Problem`.
 
-A pass is evidence about the values that were tried, as your tokenizer and decoder read them. It says nothing of other symbols, longer combinations, the empty value, or a symbol that two copies of one slot make between them. A builder that refuses every awkward value passes, so look at the counts.
+A pass is evidence about the values that were tried, as your tokenizer and decoder read them. It says nothing of other symbols, longer combinations or the empty value. A builder that refuses every awkward value passes, so look at the counts.
 
 ## What's proved
 These hold of every report that `check` returns, for any number of slots and symbols:

@@ -64,7 +64,12 @@ fn extended(starts: [Text], symbols: [Text]) -> List<Text> {
 
 // Returns the values to try in one slot. A builder may treat the ends of a value differently from
 // its middle, as when it trims, so the slot's plain value is put around and between the symbols.
-pub fn slot_values(combinations: [Text], symbols: [Text], plain: Str) -> List<Text> {
+pub fn slot_values(
+  combinations: [Text],
+  symbols: [Text],
+  plain: Str,
+  follows_itself: Bool = false,
+) -> List<Text> {
   claim every each in combinations { result.has(each) }
 
   var values = Set<Text>()
@@ -80,7 +85,22 @@ pub fn slot_values(combinations: [Text], symbols: [Text], plain: Str) -> List<Te
     values.extend(symbols.map(second => "{first}{plain}{second}"))
   }
 
+  if follows_itself { values.extend(turned_values(combinations, plain)) }
   values.keys()
+}
+
+// Returns values that spell a combination where two copies of them meet. Each is the combination's
+// second part and then its first, with or without harmless text between them.
+fn turned_values(combinations: [Text], plain: Str) -> List<Text> {
+  var values = List<Text>()
+  for each in combinations {
+    for (left, right) in divisions(each) {
+      values.push(right + left)
+      values.push("{right}{plain}{left}")
+    }
+  }
+
+  values
 }
 
 // Returns the values to try in two neighboring slots: each combination cut in two, alone and with
@@ -120,6 +140,15 @@ pub fn neighbors(order: [Size]) -> List<(Size, Size)> {
   }
 
   pairs
+}
+
+// Given the slots in the order of the output, returns whether `slot` ever follows itself.
+pub fn is_own_neighbor(order: [Size], slot: Size) -> Bool {
+  for at in 1..order.size {
+    if order[at - 1] == slot and order[at] == slot { return true }
+  }
+
+  false
 }
 
 // Returns each way to cut a text between two characters.

@@ -23,6 +23,15 @@ test "a slot gets each combination alone, and with harmless text on either side 
     == ["<", "p<", "<p", "p<p", "<<", "p<<", "<<p", "p<<p", "<p<"]
 }
 
+test "a slot that follows itself also gets each combination turned round, but no value twice" {
+  expect slot_values(["<<", "]é"], ["<"], "p", follows_itself: true)
+    == slot_values(["<<", "]é"], ["<"], "p") + ["é]", "ép]"]
+}
+
+test "a slot is only its own neighbor if no other comes between" {
+  expect [0, 1, 2].map(slot => is_own_neighbor([1, 0, 0, 1, 2], Size(slot))) == [true, false, false]
+}
+
 test "neighbors get each combination cut between every two characters" {
   expect divided_values(["<", "]é>"], "p", "q")
     == [("]", "é>"), ("p]", "é>q"), ("]é", ">"), ("p]é", ">q")]

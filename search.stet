@@ -37,15 +37,17 @@ pub fn search<E>(
 
   var state = Search { harmless, symbols, slots }
   combinations = probes.combinations(symbols, max_symbols)
+  order = harmless.slots()
   for slot in 0..state.slots.size {
     invariant follows_the_runs(state.slots, old slots)
     invariant every done in 0..slot { had_every_combination(done, symbols, max_symbols) }
 
-    values = probes.slot_values(combinations, symbols, state.slots[slot].plain)
+    follows_itself = probes.is_own_neighbor(order, slot)
+    values = probes.slot_values(combinations, symbols, state.slots[slot].plain, follows_itself)
     state.try_slot(slot, values, build, read)
   }
 
-  neighbors = probes.neighbors(harmless.slots())
+  neighbors = probes.neighbors(order)
   for done, (left, right) in neighbors {
     invariant follows_the_runs(state.slots, old slots)
     invariant every pair in neighbors[..done] { runs.had_every_pair(pair.0, pair.1, symbols) }
