@@ -71,6 +71,9 @@ pub fn slot_values(
   follows_itself: Bool = false,
 ) -> List<Text> {
   claim every each in combinations { result.has(each) }
+  claim if follows_itself {
+    every each in combinations { has_each_turn(result, each) }
+  }
 
   var values = Set<Text>()
   for done, each in combinations {
@@ -92,9 +95,14 @@ pub fn slot_values(
 // Returns values that spell a combination where two copies of them meet. Each is the combination's
 // second part and then its first, with or without harmless text between them.
 fn turned_values(combinations: [Text], plain: Str) -> List<Text> {
+  claim every each in combinations { has_each_turn(result, each) }
+
   var values = List<Text>()
   for each in combinations {
-    for (left, right) in divisions(each) {
+    halves = divisions(each)
+    for count, (left, right) in halves {
+      invariant every half in halves[..count] { has_text(values, half.1.bytes + half.0.bytes) }
+
       values.push(right + left)
       values.push("{right}{plain}{left}")
     }
@@ -144,6 +152,8 @@ pub fn neighbors(order: [Size]) -> List<(Size, Size)> {
 
 // Given the slots in the order of the output, returns whether `slot` ever follows itself.
 pub fn is_own_neighbor(order: [Size], slot: Size) -> Bool {
+  claim result == any at in 1..order.size { order[at - 1] == slot and order[at] == slot }
+
   for at in 1..order.size {
     if order[at - 1] == slot and order[at] == slot { return true }
   }
@@ -196,27 +206,76 @@ pub spec fn has_each_cut(pairs: [(Text, Text)], text: Str) -> Bool {
   }
 }
 
-// Two symbols make a combination, and one of the ways to cut that is between them.
-pub proof fn has_every_pair(
-  symbols: [Text],
-  max_symbols: Int,
-  combinations: [Text],
-  pairs: [(Text, Text)],
-) {
-  require max_symbols >= 2 and not symbols.has("")
+pub spec fn has_each_turn(values: [Text], text: Str) -> Bool {
+  every at in 1..text.size {
+    if text.is_boundary(at) { has_text(values, text.bytes[at..] + text.bytes[..at]) }
+  }
+}
+
+pub spec fn has_ones_and_twos(combinations: [Text], symbols: [Text]) -> Bool {
+  every first in symbols {
+    combinations.has(first)
+      and every second in symbols { has_text(combinations, first.bytes + second.bytes) }
+  }
+}
+
+// One symbol makes a combination, and so do two.
+pub proof fn has_short_ones(symbols: [Text], max_symbols: Int, combinations: [Text]) {
+  require max_symbols >= 2
   require every picks: List<Text> {
     if is_choice(picks, symbols, max_symbols) { has_text(combinations, joined(picks)) }
   }
 
-  require every each in combinations { has_each_cut(pairs, each) }
-  claim every first in symbols {
-    every second in symbols { pairs.has((first, second)) }
+  claim has_ones_and_twos(combinations, symbols)
+
+  prove every symbol in symbols { combinations.has(symbol) } by {
+    prove is_choice([symbol], symbols, max_symbols)
+    prove joined([symbol]) == symbol.bytes by { unfold joined([symbol]) 2 }
+    prove has_text(combinations, symbol.bytes)
+  }
+
+  prove every first in symbols {
+    every second in symbols { has_text(combinations, first.bytes + second.bytes) }
   } by {
     prove is_choice([first, second], symbols, max_symbols)
     prove joined([first, second]) == first.bytes + second.bytes by {
       unfold joined([first, second]) 3
     }
+  }
+}
 
-    prove has_text(combinations, first.bytes + second.bytes)
+// One of the ways to cut a combination of two symbols is between them.
+pub proof fn has_every_pair(symbols: [Text], combinations: [Text], pairs: [(Text, Text)]) {
+  require has_ones_and_twos(combinations, symbols) and not symbols.has("")
+  require every each in combinations { has_each_cut(pairs, each) }
+  claim every first in symbols {
+    every second in symbols { pairs.has((first, second)) }
+  } by {
+    prove every each in combinations {
+      if each.bytes == first.bytes + second.bytes {
+        each.is_boundary(first.size)
+          and each[..first.size] == first
+          and each[first.size..] == second
+      }
+    }
+  }
+}
+
+// So they also meet between two copies of a value that's turned round.
+pub proof fn has_every_turn(symbols: [Text], combinations: [Text], values: [Text]) {
+  require has_ones_and_twos(combinations, symbols) and not symbols.has("")
+  claim every first in symbols {
+    every second in symbols {
+      if every each in combinations { has_each_turn(values, each) } {
+        has_text(values, second.bytes + first.bytes)
+      }
+    }
+  } by {
+    prove every each in combinations {
+      if each.bytes == first.bytes + second.bytes {
+        each.is_boundary(first.size)
+          and each.bytes[first.size..] + each.bytes[..first.size] == second.bytes + first.bytes
+      }
+    }
   }
 }

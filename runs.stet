@@ -33,7 +33,8 @@ pub fn run<E>(
     fails or result is :refused
   }
 
-  // A fault holds what the builder wrote.
+  // The outcome holds what the builder wrote.
+  claim if succeeds and result is :intact(kept) { build(given) returns written and kept == written }
   claim if succeeds and result is :faulty(fault) {
     build(given) returns written and fault.output == written
   }
@@ -57,8 +58,9 @@ pub fn run_again<E>(
 ) -> Outcome fails E {
   claim every run(fills: tried) returned _ { tried == fills }
   claim if succeeds {
-    last run(harmless: used, fills: tried) returned outcome
+    last run(harmless: used, fills: tried, rule: applied) returned outcome
       and used == harmless
+      and applied == rule
       and tried == fills
       and outcome == result
   }
@@ -104,7 +106,9 @@ pub spec fn deserves_blame(slot: Int) -> Bool {
 }
 
 pub spec fn was_sound_alone(fill: Fill) -> Bool {
-  any run(fills: alone) returned outcome { alone == [fill] and outcome is not :faulty(_) }
+  any run(fills: alone, rule: applied) returned outcome {
+    alone == [fill] and applied is :exact and outcome is not :faulty(_)
+  }
 }
 
 pub spec fn blame_is_deserved(slots: [SlotReport]) -> Bool {
@@ -144,18 +148,48 @@ pub spec fn follows_the_runs(slots: [SlotReport], before: [SlotReport]) -> Bool 
     }
 }
 
+// The same, where `earlier` has the faults of runs that were made before.
+pub spec fn follows_all_runs(
+  slots: [SlotReport],
+  before: [SlotReport],
+  earlier: [LocatingFault],
+) -> Bool {
+  new_examples_were_rerun(slots, before)
+    and faults_are_blamed(slots)
+    and only_bystanders_are_spared(slots)
+    and (every each in earlier { has_failed(slots, each.fill.slot) })
+    and every at, slot in slots {
+      slot.faulty == 0 or deserves_blame(at) or any each in earlier { each.fill.slot == at }
+    }
+}
+
+// `faulty` has gained the faulty runs, and nothing else, since it was `before`.
+pub spec fn lists_the_faults(faulty: [LocatingFault], before: [LocatingFault]) -> Bool {
+  (every each in before { faulty.has(each) })
+    and (every each in faulty { before.has(each) or was_faulty_alone(each.fill) })
+    and every run(fills: tried) returned outcome {
+      outcome is not :faulty(_) or any each in faulty { tried == [each.fill] }
+    }
+}
+
+// A run that only locates a slot doesn't count as trying its value.
 pub spec fn was_tried(fills: [Fill]) -> Bool {
-  any run(fills: tried) returned _ { tried == fills }
+  any run(fills: tried, rule: applied) returned _ { tried == fills and applied is :exact }
+}
+
+pub spec fn had_value(slot: Int, bytes: [u8]) -> Bool {
+  any run(fills: tried, rule: applied) returned _ {
+    tried.size == 1
+      and tried[0].slot == slot
+      and tried[0].value.bytes == bytes
+      and applied is :exact
+  }
 }
 
 // Every sequence of up to `max_symbols` symbols was the value of this slot in a run.
 pub spec fn had_every_combination(slot: Int, symbols: [Text], max_symbols: Int) -> Bool {
   every picks: List<Text> {
-    if probes.is_choice(picks, symbols, max_symbols) {
-      any run(fills: tried) returned _ {
-        tried.size == 1 and tried[0].slot == slot and tried[0].value.bytes == probes.joined(picks)
-      }
-    }
+    if probes.is_choice(picks, symbols, max_symbols) { had_value(slot, probes.joined(picks)) }
   }
 }
 
@@ -168,8 +202,41 @@ pub spec fn had_every_pair(left: Size, right: Size, symbols: [Text]) -> Bool {
   }
 }
 
+// The two parts of every symbol were the values of these two slots in a run.
+pub spec fn had_every_cut(left: Size, right: Size, symbols: [Text]) -> Bool {
+  every symbol in symbols {
+    every at in 1..symbol.size {
+      if symbol.is_boundary(at) {
+        was_tried([
+          Fill { slot: left, value: symbol[..at] },
+          Fill { slot: right, value: symbol[at..] },
+        ])
+      }
+    }
+  }
+}
+
+// For every two symbols, and the two parts of every symbol, this slot had a value that ends with
+// the first and begins with the second, so that they meet between two copies of it.
+pub spec fn had_every_turn(slot: Int, symbols: [Text]) -> Bool {
+  every first in symbols {
+    (every second in symbols { had_value(slot, second.bytes + first.bytes) })
+      and every at in 1..first.size {
+        if first.is_boundary(at) { had_value(slot, first.bytes[at..] + first.bytes[..at]) }
+      }
+  }
+}
+
 pub spec fn neighbors_had_every_pair(order: [Size], symbols: [Text]) -> Bool {
   every at in 1..order.size {
-    order[at - 1] == order[at] or had_every_pair(order[at - 1], order[at], symbols)
+    order[at - 1] == order[at]
+      or (had_every_pair(order[at - 1], order[at], symbols)
+        and had_every_cut(order[at - 1], order[at], symbols))
+  }
+}
+
+pub spec fn repeats_had_every_turn(order: [Size], symbols: [Text]) -> Bool {
+  every at in 1..order.size {
+    order[at - 1] != order[at] or had_every_turn(order[at], symbols)
   }
 }

@@ -6,8 +6,8 @@ import ./probes { Fill, has_same_slots, involves }
 import ./problems { Problem }
 import ./report { Example, SlotReport }
 import ./runs {
-  LocatingFault, Outcome, Refused, follows_the_runs, had_every_combination, has_failed, run,
-  run_again, runs_are_within, was_tried,
+  LocatingFault, Outcome, Refused, follows_all_runs, follows_the_runs, had_every_combination,
+  has_failed, run, run_again, runs_are_within, was_tried,
 }
 import ./shorten
 
@@ -27,38 +27,52 @@ pub fn search<E>(
 ) -> List<SlotReport> fails Problem | E {
   require not symbols.is_empty() and not symbols.has("") and max_symbols >= 2
   require slots.all(slot => slot.passed() and slot.examples.is_empty())
+  require harmless.slots().all(slot => slot < slots.size)
   claim if succeeds { has_same_names(result, slots) and shows_its_faults(result) }
-  claim if succeeds { follows_the_runs(result, slots) }
+  claim if succeeds { follows_all_runs(result, slots, locating_faults) }
   claim if succeeds {
     every slot in 0..slots.size { had_every_combination(slot, symbols, max_symbols) }
   }
 
   claim if succeeds { runs.neighbors_had_every_pair(harmless.slots(), symbols) }
+  claim if succeeds { runs.repeats_had_every_turn(harmless.slots(), symbols) }
 
   var state = Search { harmless, symbols, slots }
   combinations = probes.combinations(symbols, max_symbols)
   order = harmless.slots()
+  proof probes.has_short_ones(symbols, max_symbols, combinations)
   for slot in 0..state.slots.size {
     invariant follows_the_runs(state.slots, old slots)
     invariant every done in 0..slot { had_every_combination(done, symbols, max_symbols) }
+    invariant every at in 1..order.size {
+      if order[at - 1] == order[at] and order[at] < slot { runs.had_every_turn(order[at], symbols) }
+    }
 
     follows_itself = probes.is_own_neighbor(order, slot)
     values = probes.slot_values(combinations, symbols, state.slots[slot].plain, follows_itself)
+    proof probes.has_every_turn(symbols, combinations, values)
     state.try_slot(slot, values, build, read)
+    prove if follows_itself { runs.had_every_turn(slot, symbols) }
   }
 
+  prove runs.repeats_had_every_turn(order, symbols)
   neighbors = probes.neighbors(order)
   for done, (left, right) in neighbors {
     invariant follows_the_runs(state.slots, old slots)
     invariant every pair in neighbors[..done] { runs.had_every_pair(pair.0, pair.1, symbols) }
+    invariant every pair in neighbors[..done] { runs.had_every_cut(pair.0, pair.1, symbols) }
 
     pairs = probes.divided_values(combinations, state.slots[left].plain, state.slots[right].plain)
-    proof probes.has_every_pair(symbols, max_symbols, combinations, pairs)
+    proof probes.has_every_pair(symbols, combinations, pairs)
     state.try_neighbors(left, right, pairs, build, read)
   }
 
+  prove runs.neighbors_had_every_pair(order, symbols)
+
   // These come last, so that their examples don't take the room of a symbol's.
-  for each in locating_faults {
+  for done, each in locating_faults {
+    invariant follows_all_runs(state.slots, old slots, locating_faults[..done])
+
     state.record([each.fill], :locating(each.fill.slot), :faulty(each.fault), build, read)
   }
 
@@ -263,8 +277,8 @@ fn short_example<E>(
   claim runs_are_within(fills)
   claim if succeeds { runs.was_rerun(result) }
   claim if succeeds { result.kind == kind and has_same_slots(result.fills, fills) }
-  claim before run_again(fills: again) {
-    last shorten.shorten returned shortest and again == shortest
+  claim before run_again(fills: again, rule: applied) {
+    last shorten.shorten returned shortest and again == shortest and applied == rule
   }
 
   claim if succeeds {

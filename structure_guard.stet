@@ -55,7 +55,8 @@ pub fn check<E>(
       and every at, slot in slots { result.slots[at].name == slot.name }
   }
 
-  // Every combination is tried in every slot, and every two symbols across every two neighbors.
+  // Every combination is tried in every slot, and every two symbols, and every symbol cut in two,
+  // across every two neighboring places, even if both are one slot's.
   claim if succeeds {
     every slot in 0..slots.size { runs.had_every_combination(slot, symbols, max_symbols) }
   }
@@ -64,7 +65,12 @@ pub fn check<E>(
     last harmless_run returned made and runs.neighbors_had_every_pair(made.slots(), symbols)
   }
 
-  // Every faulty run fails a slot that it had an awkward value in, so a pass means there was none.
+  claim if succeeds {
+    last harmless_run returned made and runs.repeats_had_every_turn(made.slots(), symbols)
+  }
+
+  // Every faulty run fails a slot that it tried a value in, even if that was only to locate the
+  // slot. So a pass means there was none.
   claim if succeeds { runs.faults_are_blamed(result.slots) }
   claim if succeeds and result.passed() {
     every run returned outcome { outcome is not :faulty(_) }
@@ -150,6 +156,8 @@ fn harmless_run<E>(
   build: fn([Text]) -> Text fails Refused | E,
   read_text: fn(Str) -> List<Decoded>?,
 ) -> Baseline fails Problem | E {
+  claim if succeeds { runs.lists_the_faults(faulty, old faulty) }
+
   output = build(plain_values) catch Refused(_) { fail Problem.plain_values_refused }
   tokens = read_text(output) else fail Problem.plain_output_unreadable(output)
   harmless = Baseline(plain_values, output, tokens)
@@ -207,6 +215,8 @@ fn is_in_template<E>(
   build: fn([Text]) -> Text fails Refused | E,
   read_text: fn(Str) -> List<Decoded>?,
 ) -> Bool fails E {
+  claim if succeeds { runs.lists_the_faults(faulty, old faulty) }
+
   plain = harmless.plain_values[slot]
   if probes.similar(plain) is some(value) {
     fill = Fill { slot, value }
@@ -241,6 +251,8 @@ fn locating_run<E>(
   build: fn([Text]) -> Text fails Refused | E,
   read_text: fn(Str) -> List<Decoded>?,
 ) -> List<Decoded>? fails E {
+  claim if succeeds { runs.lists_the_faults(faulty, old faulty) }
+
   match run(harmless, [fill], :locating(fill.slot), build, read_text) {
     :refused => none
     :intact(output) => read_text(output)
