@@ -230,14 +230,17 @@ pub proof fn has_short_ones(symbols: [Text], max_symbols: Int, combinations: [Te
 
   prove every symbol in symbols { combinations.has(symbol) } by {
     prove is_choice([symbol], symbols, max_symbols)
+
+    // Joining one symbol gives that symbol.
     prove joined([symbol]) == symbol.bytes by { unfold joined([symbol]) 2 }
-    prove has_text(combinations, symbol.bytes)
   }
 
   prove every first in symbols {
     every second in symbols { has_text(combinations, first.bytes + second.bytes) }
   } by {
     prove is_choice([first, second], symbols, max_symbols)
+
+    // Joining two gives one after the other.
     prove joined([first, second]) == first.bytes + second.bytes by {
       unfold joined([first, second]) 3
     }
