@@ -74,6 +74,7 @@ table Layout | template: Str {
   within     | "x = '$n is $d'"
   twice      | "y = '$m' AND x = '$n'"
   one_token  | "x = '$m or $n'"
+  lookalike  | "x = '$n of 4712'"
 }
 
 // Which harmless values a builder takes decides how its slot is located.
@@ -142,6 +143,16 @@ test "other data doesn't change how a fault is named, shortened or described" {
   report = check_number(n => "y = '{parity(n)}' AND x = '{n.replace("2", "")}'")
   expect examples(report) == [(:lost_characters, "2", "y = 'even' AND x = ''")]
   expect report.slots[0].examples[0].symptom == :wrong_value("2", "")
+}
+
+test "a copy of the value in the token's own text doesn't stand in for it" {
+  report = check_number(n => "x = 'page {n.replace("2", "")} of 4712'")
+  expect examples(report) == [(:lost_characters, "2", "x = 'page  of 4712'")]
+}
+
+test "data that happened to equal the value may change too" {
+  report = check_number(n => "x = '{n} comes before {(n.to_int() else 0) + 1}'")
+  expect report.passed()
 }
 
 test "other data that can't be decoded fails the slot" {
