@@ -31,7 +31,7 @@
 - A printed example shows an output, a token or what came back from 40 bytes before it first differs to 40 after it last does, and only the first and last 80 bytes of a longer stretch than 160. `example.output` and `example.symptom` have all of it.
 - No slots, no symbols, an empty symbol, two slots of one name, and a plain value that's empty or is inside another slot's are errors. So is a plain value, given or default, that's in the template's own data, or that the builder writes in place of other values.
 - To find that out, the builder is given the plain value with its last ASCII letter or digit changed. If it refuses that or writes something malformed, or there's none to change, it's given the value doubled, and each symbol and part of one. It's then the error if the plain value stays behind in every output that can be read, and if there's none, the mistake can't be seen. These are the runs that locate the slot.
-- A run that locates a slot has to bring the value back once for each time that a token held the plain value, and leave all data such that it can be decoded. Its example is shortened and run again by the same rule. An error comes before any such fault.
+- A run that locates a slot has to bring the value back once for each time that a token held the plain value, and all data has to decode. If the rest of that token is unchanged, a copy of the value in it doesn't stand in for the slot's. Its example is shortened and run again by the same rule. An error comes before any such fault.
 - A locating run is only counted if it's faulty. A symbol that's faulty both there and as an awkward value is two runs. Its example comes after the slot's others, and within the same limit.
 - If a locating value is lost from a token whose other data changes too, that's named as a changed value.
 - It's an error if a plain value also occurs where it overlaps itself or another, as `2020` does after the text `20`, or `11` does when its slot is written twice in a row.

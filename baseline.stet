@@ -70,8 +70,7 @@ pub fn Expected.is_met(self, found: Decoded, values: [Text], rule: Rule) -> Bool
   value = found.value else return false
   match rule {
     :exact => value == pattern.fill(values)
-    :locating(slot) =>
-      value.count(values[slot]) >= pattern.pieces.count(each => each == :slot(slot))
+    :locating(slot) => value.count(values[slot]) >= pattern.copies_due(slot, value, values)
   }
 }
 
@@ -92,7 +91,7 @@ pub spec fn Expected.is_matched(self, found: Decoded, values: [Text], rule: Rule
       found.value is some(value) and match rule {
         :exact => value.bytes == spelled(pattern.pieces, values)
         :locating(slot) => slot < values.size
-          and value.count(values[slot]) >= pattern.pieces.count(each => each == :slot(slot))
+          and value.count(values[slot]) >= pattern.copies_due(slot, value, values)
       }
     } else {
       found.token.text == @token.text

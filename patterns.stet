@@ -55,6 +55,16 @@ pub fn Pattern.value_of(self, slot: Size, text: Str, values: [Text]) -> Text? {
   if @fill(tried) == text { tried[slot] } else { none }
 }
 
+// Returns how many copies of a slot's value `text` needs in order to have one for each of its
+// holes. If all that's around the holes is still there, the copies in that don't stand in for them.
+pub fn Pattern.copies_due(self, slot: Size, text: Str, values: [Text]) -> Int {
+  if @value_of(slot, text, values) is none { return @pieces.count(piece => piece == :slot(slot)) }
+  @pieces.sum(piece => match piece {
+    :fixed(fixed) => fixed.count(values[slot])
+    :slot(other) => values[other].count(values[slot])
+  })
+}
+
 // Returns the slot of each hole, from left to right.
 pub fn Pattern.slots(self) -> List<Size> {
   @pieces.filter_map(piece => if piece is :slot(slot) { slot } else { none })

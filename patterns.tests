@@ -23,3 +23,10 @@ test "a slot's value can be read back out of a filled pattern" (first: Text, sec
 test "no value is read out of a text that doesn't fit the pattern" {
   expect Pattern("<A-A>", plain).value_of(0, each("", "<x-y>", "[x-x]", "<éx-x>"), plain) is none
 }
+
+test "copies of a value around its holes are only due while all of that is unchanged" {
+  pattern = Pattern("A, A, B or c", ["A", "B"])
+  expect pattern.copies_due(0, ", , bc or c", ["c", "bc"]) == 4
+  expect pattern.copies_due(0, "c, c, bc or d", ["c", "bc"]) == 2
+  expect Pattern("c", ["A"]).copies_due(0, "c", ["c"]) == 0
+}
