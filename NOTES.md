@@ -1,12 +1,7 @@
 # Notes
 
 ## Open questions
-- Is the empty value to be tried? The spec speaks of combinations of symbols, so it isn't. Trying it would fail correct HTML builders, since `<b></b>` has no text token.
-- The spec names three faults, but a value can also come back wrong in another way, as when a quote is replaced by `?`. That fails the slot too, as a fourth kind, "changed value".
-- Is a builder that refuses every value but its plain one to pass? The spec says that a refusal passes, so it does. But then nothing can show that the plain value in the output came from the slot, and not from the template.
-- Should a slot have to accept a second harmless value? Today it needn't. So a builder that only takes values starting with `ID1`, in a template that says `see ID1`, is blamed for lost characters, since it looks just like one that strips a second copy.
-- Is a slot to pass while a fault of it and its neighbor is hidden by the neighbor's own? It does, by rule 5, though the report as a whole fails. The alternative is a third verdict, "undecided".
-- Is it enough that the slot fails, with a true example, if the fault gets a milder name than it deserves? The cases are under "Other rules". Naming them exactly would need the tokenizer to say where each token is.
+- Should a locating value that comes back with something added fail its slot? It doesn't, so a builder that takes only digits and writes `2` as `22` passes. `47122` has `4712` in it, and the rest looks just like data that's worked out from the value, as a check digit is.
 
 ## Rules that must always hold
 1. A slot never passes if any value that was tried in it changed the structure around it, or didn't come back.
@@ -31,6 +26,7 @@
 - A printed example shows an output, a token or what came back from 40 bytes before it first differs to 40 after it last does, and only the first and last 80 bytes of a longer stretch than 160. `example.output` and `example.symptom` have all of it.
 - No slots, no symbols, an empty symbol, two slots of one name, and a plain value that's empty or is inside another slot's are errors. So is a plain value, given or default, that's in the template's own data, or that the builder writes in place of other values.
 - To find that out, the builder is given the plain value with its last ASCII letter or digit changed. If it refuses that or writes something malformed, or there's none to change, it's given the value doubled, and each symbol and part of one. It's then the error if the plain value stays behind in every output that can be read, and if there's none, the mistake can't be seen. These are the runs that locate the slot.
+- A builder needn't accept any value but its plain one. Nothing then shows that the plain value in the output came from the slot, and not from the template.
 - A run that locates a slot has to bring the value back once for each time that a token held the plain value, and all data has to decode. If the rest of that token is unchanged, a copy of the value in it doesn't stand in for the slot's. Its example is shortened and run again by the same rule. An error comes before any such fault.
 - A locating run is only counted if it's faulty. A symbol that's faulty both there and as an awkward value is two runs. Its example comes after the slot's others, and within the same limit.
 - If a locating value is lost from a token whose other data changes too, that's named as a changed value.

@@ -47,6 +47,8 @@ In a test, call `report.require_passed()`, which fails with the report unless ev
 
 Each slot gets every combination, and the beginnings and ends of symbols, alone and with harmless text around them. Each two slots that are neighbors in the output get every combination cut in two. A slot that follows itself is its own neighbor, and gets the second part and then the first, as in `lt;&`, with and without its plain value between them. The number of runs grows as the number of symbols to the power of `max_symbols`. With a simple builder, 5 slots and 12 symbols took 0.1 s, and 20 slots and 20 symbols took 5 s, or 30 s when every run was faulty.
 
+To locate a slot, the check also gives it a value like its plain one, such as `4712` for `4711`, and a few others if that doesn't settle it. Such a run fails the slot if the output can't be read, its structure differs, or the value is missing from a token that held the plain value. Other data may differ in it, as a total or a weekday would. It's only in the counts if it's faulty.
+
 ## What you get
 `report.passed()` is the verdict, and `report.slots` has each slot's verdict, counts of runs and `examples`. `report.values_of(example)` returns what to give the builder to see one again.
 
@@ -61,21 +63,24 @@ A missing or double escape that leaves the structure as it was can get one of th
 
 If the check can't be made, as when a slot isn't in the harmless output, its plain value is there for another reason, or the output differs from run to run, `check` fails with a `Problem`.
 
-A pass is evidence about the values that were tried, as your tokenizer and decoder read them. It says nothing of other symbols, longer combinations or the empty value. A builder that refuses every awkward value passes, so look at the counts.
+A pass is evidence about the values that were tried, as your tokenizer and decoder read them. It says nothing of other symbols, longer combinations or the empty value. A builder that refuses every awkward value passes, so look at the counts. There are two more limits:
+- A slot's pass is only final once its neighbors pass too, since a neighbor's own fault can hide a fault of the pair.
+- A plain value that's also in the template can get a correct builder blamed, if that builder insists on it as a prefix. Choose one that's nowhere else in the output.
 
 ## What's proved
 These hold of every report that `check` returns, for any number of slots and symbols:
 - It has a verdict for each slot, in order and under its name.
-- Every sequence of up to `max_symbols` symbols was run in every slot, and every two symbols across every two neighbors. Working out which slots are neighbors is only tested.
-- If a run was faulty with an awkward value in one slot, that slot fails. If it had values in two, both fail, unless one value is faulty alone, and then that one's slot does. So a report that passed had no faulty run, even among those made to shorten an example. The runs that locate a slot aren't judged.
+- Every sequence of up to `max_symbols` symbols was run in every slot, and every two symbols, and every symbol cut in two, across every two neighboring places. If both places are one slot's, it was given the second part and then the first. Working out the order of the places is only tested.
+- If a run was faulty with a value in one slot, that slot fails. If it had values in two, both fail, unless one value is faulty alone, and then that one's slot does. So a report that passed had no faulty run, even among those made to locate a slot or to shorten an example. That no value reaches the builder outside a run is only tested.
 - A slot only fails if it had a faulty run alone, or in a pair whose values had no fault alone.
-- A slot fails exactly if it has an example, and each of its examples has an awkward value in that slot.
+- A slot fails exactly if it has an example, and each of its examples has a value that was tried in that slot.
 - The last run of all had only the plain values, and still matched the baseline.
 - `require_passed()` fails exactly if a slot did.
 
 And these hold of each run, for a builder, a tokenizer and a decoder that only compute:
 - It counts as refused exactly when the builder fails with `Refused`.
 - It counts as intact exactly when its output has as many tokens as the baseline, of the same kinds, with the same syntax, and each token of data decodes to the baseline's text with the values in their places. Any other output is faulty.
+- A run that locates a slot, or shortens or confirms the example from one, is held to the same tokens, kinds and syntax. Each token of data has to decode, and have the slot's value in it as often as is due. Working out how often is only tested.
 
 That an example still shows the same kind of fault is checked on every call: it's run again after shortening, and `check` fails if it doesn't. It's proved that no example in a report skipped this, and that each has that run's values and kind, and what the builder wrote in it.
 
@@ -84,6 +89,6 @@ The proofs stop at the baseline. Marking the slots' places in a text is proved t
 ## What's only tested
 - Making the baseline and finding the slots in it, and the errors when that can't be done. Templates and plain values are drawn so that they often overlap, and each has to get the right verdicts or an error.
 - That a builder which changes for good, at any run of a check, gets an error.
-- That your tokenizer's and decoder's answers, and that baseline, are what each run is judged by.
-- The other values that are tried: those with harmless text around them, the parts of symbols, and the other cuts across neighbors. They're compared with a model, for up to 70 slots, 70 symbols or 40 symbols in a row.
+- That your tokenizer's and decoder's answers, and that baseline, are what each run is judged by, and that only the runs about locating a slot let other data differ. A builder is broken for each value that it's given in turn, and has to fail with that value.
+- The other values that are tried: those with harmless text around or between them, the parts of symbols, and the other cuts across neighbors. They're compared with a model, for up to 70 slots, 70 symbols or 40 symbols in a row.
 - The counts, the naming of faults, shortening, the choice of examples and the printed report. The tests use HTML, SQL, CSV, JSON, form and settings builders whose faults are known.

@@ -5,7 +5,8 @@ import ./baseline { Token }
 import ./faults { FaultKind, Symptom }
 import ./probes { Fill }
 
-// A run that shows a fault. `fills` has the awkward values, and the other slots had plain ones.
+// A run that shows a fault. `fills` has the values that were tried, and the other slots had plain
+// ones.
 pub data Example { kind: FaultKind, fills: List<Fill>, output: Text, symptom: Symptom }
 
 // The counts are of runs: those whose values came back intact, were refused, or showed a fault.

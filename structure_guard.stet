@@ -82,7 +82,7 @@ pub fn check<E>(
   // No slot fails without a faulty run, or for a fault that its neighbor has alone.
   claim if succeeds { runs.blame_is_deserved(result.slots) }
 
-  // A slot fails exactly if it has an example, and each of its examples has an awkward value in it.
+  // A slot fails exactly if it has an example, and each of its examples tries a value in it.
   claim if succeeds {
     every at, slot in result.slots {
       slot.passed() == slot.examples.is_empty()
