@@ -1,15 +1,17 @@
 # Notes
 
 ## Open questions
-- Should a locating value that comes back with something added fail its slot? It doesn't, so a builder that takes only digits and writes `2` as `22` passes. `47122` has `4712` in it, and the rest looks just like data that's worked out from the value, as a check digit is.
+None.
 
 ## Rules that must always hold
 1. A slot never passes if any value that was tried in it changed the structure around it, or didn't come back.
-2. A builder that escapes correctly, or explicitly refuses what it can't write, is never blamed. No other failure counts as a refusal.
+2. A builder that escapes correctly is never blamed, and neither is one that explicitly refuses only values that aren't required. No other failure counts as a refusal.
 3. Every combination of symbols up to the chosen length is tried in every slot, and every two symbols, and every symbol cut in two, are tried across every two neighboring places, even if both are the same slot's.
-4. Every example in a report was run again after it was shortened, and showed the same kind of fault.
+4. Every example in a report was run again, after any shortening, and showed the same kind of fault.
 5. A slot that fails has an example, and isn't blamed for a fault that its neighbor has alone.
 6. If the harmless run can't serve as a baseline, I get an error, and never a pass.
+7. A slot passes only if the builder accepted every one of its required values, and each came back exactly.
+8. Every symbol is tried, after filler, at every position where it fits within a slot's length.
 
 ## Other rules
 - If a pair of values shows a fault and one of them shows a fault alone, only that one's slot is blamed. Otherwise both are, and both list the example. So a fault of a pair can stay hidden until one slot's own fault is mended.
@@ -17,8 +19,8 @@
 - A slot is its own neighbor only if no other slot comes between two of its places. The beginnings and ends of symbols are cut in two as well, for it as for a pair.
 - Two symbols are also tried in one slot with its plain value between them.
 - Shortening only leaves out characters, never empties a value, and stops when no single character can go.
-- Kinds are ranked as in README.md's table. A value that has an earlier example inside it gets no example of its own, unless its fault is more serious. A run with several faults is named for the most serious.
-- A slot, or a pair of slots, lists at most as many examples of each kind as there are symbols. The counts leave out the runs made to shorten or confirm an example, and those that clear one value of a pair.
+- Kinds are ranked as in README.md's table. A value that has an earlier example inside it gets no example of its own, unless its fault is more serious. The empty value isn't taken to be inside any other. A run with several faults is named for the most serious.
+- A slot, or a pair of slots, lists at most as many examples of each kind as there are symbols, apart from refused values. The counts leave out the runs made to shorten or confirm an example, and those that clear one value of a pair.
 - Telling a missing or double escape from the other two kinds takes a plain value that's written as it is. If it's escaped itself, as `a@b.co` is in a URL, a value that comes back wrong is named as lost characters or a changed value.
 - A missing or double escape can get one of those names too if it's in just one of a slot's places, and either they share a token, or the tokenizer skips the part of the value that turned into a comment or a space.
 - If a value comes back intact and other data changes, as a copy of it in capitals does, that's a changed value. If the value is wrong too, it's taken to have spilled over, which is a missing escape.
@@ -26,9 +28,15 @@
 - A printed example shows an output, a token or what came back from 40 bytes before it first differs to 40 after it last does, and only the first and last 80 bytes of a longer stretch than 160. `example.output` and `example.symptom` have all of it.
 - No slots, no symbols, an empty symbol, two slots of one name, and a plain value that's empty or is inside another slot's are errors. So is a plain value, given or default, that's in the template's own data, or that the builder writes in place of other values.
 - To find that out, the builder is given the plain value with its last ASCII letter or digit changed. If it refuses that or writes something malformed, or there's none to change, it's given the value doubled, and each symbol and part of one. It's then the error if the plain value stays behind in every output that can be read, and if there's none, the mistake can't be seen. These are the runs that locate the slot.
-- A builder needn't accept any value but its plain one. Nothing then shows that the plain value in the output came from the slot, and not from the template.
+- A builder needn't accept any value but its plain one and its required ones. Nothing then shows that the plain value in the output came from the slot, and not from the template.
 - A run that locates a slot has to bring the value back once for each time that a token held the plain value, and all data has to decode. If the rest of that token is unchanged, a copy of the value in it doesn't stand in for the slot's. Its example is shortened and run again by the same rule. An error comes before any such fault.
-- A locating run is only counted if it's faulty. A symbol that's faulty both there and as an awkward value is two runs. Its example comes after the slot's others, and within the same limit.
+- A locating run is only counted if it's faulty. A symbol that's faulty both there and as an awkward value is two runs. So is a required value that's faulty both ways. Its example comes after the slot's others, apart from refused values, and within the same limit.
 - If a locating value is lost from a token whose other data changes too, that's named as a changed value.
 - It's an error if a plain value also occurs where it overlaps itself or another, as `2020` does after the text `20`, or `11` does when its slot is written twice in a row.
 - The harmless run is repeated before the awkward ones and after them, and it's an error if it's different or refused either time. A builder that changes in between and then changes back may go unnoticed.
+- A slot gets the values that it would have without settings, then those of its length from the shortest up, and then its other required values. Their examples are in that order.
+- In a required value's run, data in a token that holds no slot may differ, but still has to decode. A token that holds another slot may not differ.
+- Only a required value's own run has to be accepted. A refusal is no fault if the value is one of a pair, locates the slot, or turns up while an example is shortened.
+- Every refused required value gets one example, which is run again but not shortened. These come last, in the order given. It's an error if the builder accepts the value that time.
+- A value counts once in its slot, however often it's listed or made up. One slot's settings change no other slot's verdict or counts.
+- In a printed example's first line, a value of more than 40 characters shows its first 20, its last 20 and its length, whether or not its slot has settings.
