@@ -64,12 +64,22 @@ fn SlotReport.summary(self) -> Text {
 
 // Values are quoted, since they're often quotes, spaces and line breaks themselves.
 fn Report.lines_of(self, example: Example) -> List<Text> {
-  values = example.fills.map(fill => "{@slots[fill.slot].name} = {quote(fill.value)}")
+  values = example.fills.map(fill => "{@slots[fill.slot].name} = {abridged(fill.value)}")
   [
     "  {example.kind.title} with {values.join(" and ")}",
     "    the output was {excerpt(example.output, @plain_output)}",
     "    {describe(example.symptom)}",
   ]
+}
+
+const end_chars = 20
+
+// Quotes a value, or its two ends and its length if it's long.
+fn abridged(value: Str) -> Text {
+  length = value.char_count()
+  if length <= 2 * end_chars { return quote(value) }
+  ending = value[value.first_chars(length - end_chars).size..]
+  "{quote(value.first_chars(end_chars))}...{quote(ending)} ({length} characters)"
 }
 
 const context_bytes = 40

@@ -22,6 +22,16 @@ test "a report has a line for each slot, and three for each example" {
   ]
 }
 
+test "a value of more than 40 characters is shown by its ends and its length" {
+  half = "é".repeat(19)
+  var report = report_with(:unreadable_output)
+  report.slots[1].examples[0].fills[0].value = "<{half}{half}>"
+  report.slots[1].examples[0].fills[1].value = "\n{half}-{half}\""
+  expect "{report}".lines()[2]
+    == "  missing escape with first = \"<{half}{half}>\""
+      + " and last = \"\\n{half}\"...\"{half}\\\"\" (41 characters)"
+}
+
 test "each symptom is put in words" {
   comma = Token { kind: "comma", text: "," }
   expect describe(:wrong_token(none, comma)) == `it has comma "," in place of the end`
