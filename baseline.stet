@@ -17,7 +17,8 @@ pub data Baseline { plain_values: List<Text>, output: Pattern, tokens: List<Expe
 
 // What a run is held to. One that locates a slot has to keep the structure and bring back that
 // slot's value, but other data may be worked out from the value, as a total or a weekday is.
-pub type Rule = exact | locating(Size)
+// One with a required value may differ only in the data of tokens that hold no slot.
+pub type Rule = exact | required | locating(Size)
 
 pub fn Baseline.new(plain_values: [Text], output: Str, tokens: [Decoded]) -> Baseline {
   Baseline {
@@ -70,6 +71,7 @@ pub fn Expected.is_met(self, found: Decoded, values: [Text], rule: Rule) -> Bool
   value = found.value else return false
   match rule {
     :exact => value == pattern.fill(values)
+    :required => pattern.hole_count() == 0 or value == pattern.fill(values)
     :locating(slot) => value.count(values[slot]) >= pattern.copies_due(slot, value, values)
   }
 }
@@ -90,6 +92,8 @@ pub spec fn Expected.is_matched(self, found: Decoded, values: [Text], rule: Rule
     and if @value is some(pattern) {
       found.value is some(value) and match rule {
         :exact => value.bytes == spelled(pattern.pieces, values)
+        :required => (every piece in pattern.pieces { piece is :fixed(_) })
+          or value.bytes == spelled(pattern.pieces, values)
         :locating(slot) => slot < values.size
           and value.count(values[slot]) >= pattern.copies_due(slot, value, values)
       }

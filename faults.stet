@@ -178,6 +178,9 @@ fn Run.is_escaped_again(
     var values = copy @values
     values[slot] = "{quote}{pattern.value_of(slot, value, @values) else return false}{quote}"
     tokens = read(@baseline.output_with(at, values)) else return false
+
+    // A quote that ends the token early leaves it empty, whatever came back.
+    if @values[slot].is_empty() and tokens.size != @baseline.tokens.size { return false }
     again = tokens.get(at)?.value else return false
     if again == wanted { return true }
     if again.size >= value.size { return false }

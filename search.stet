@@ -2,6 +2,7 @@
 
 import ./baseline { Baseline, Decoded, Rule }
 import ./faults { FaultKind }
+import ./inputs { Slot }
 import ./probes { Fill, has_same_slots, involves }
 import ./problems { Problem }
 import ./report { Example, SlotReport }
@@ -15,9 +16,10 @@ type Search { harmless: read Baseline, symbols: [Text], slots: List<SlotReport> 
   claim not @symbols.is_empty()
   claim shows_its_faults(@slots)
 
-// `slots` has a blank report for each slot. `read` tokenizes and decodes a text.
+// `slots` has a blank report for each slot that's `given`. `read` tokenizes and decodes a text.
 pub fn search<E>(
   take slots: List<SlotReport>,
+  given: [Slot],
   harmless: Baseline,
   symbols: [Text],
   max_symbols: Int,
@@ -27,6 +29,7 @@ pub fn search<E>(
 ) -> List<SlotReport> fails Problem | E {
   require not symbols.is_empty() and not symbols.has("") and max_symbols >= 2
   require slots.all(slot => slot.passed() and slot.examples.is_empty())
+  require given.size == slots.size
   require harmless.slots().all(slot => slot < slots.size)
   claim if succeeds { has_same_names(result, slots) and shows_its_faults(result) }
   claim if succeeds { follows_all_runs(result, slots, locating_faults) }
@@ -51,7 +54,7 @@ pub fn search<E>(
     follows_itself = probes.is_own_neighbor(order, slot)
     values = probes.slot_values(combinations, symbols, state.slots[slot].plain, follows_itself)
     proof probes.has_every_turn(symbols, combinations, values)
-    state.try_slot(slot, values, build, read)
+    state.try_slot(slot, given[slot], values, build, read)
     prove if follows_itself { runs.had_every_turn(slot, symbols) }
   }
 
@@ -82,6 +85,7 @@ pub fn search<E>(
 fn Search.try_slot<E>(
   edit self,
   slot: Size,
+  given: Slot,
   values: [Text],
   build: fn([Text]) -> Text fails Refused | E,
   read: fn(Str) -> List<Decoded>?,
@@ -91,7 +95,13 @@ fn Search.try_slot<E>(
     every value in values { was_tried([Fill { slot, value }]) }
   }
 
-  for value in values { @try_one(Fill { slot, value }, build, read) }
+  for value in values { @try_one(Fill { slot, value }, :exact, build, read) }
+
+  // A required value that's awkward too has had its run, under the stricter rule.
+  awkward = Set.of(values)
+  for value in Set.of(given.required) {
+    if not awkward.has(value) { @try_one(Fill { slot, value }, :required, build, read) }
+  }
 }
 
 fn Search.try_neighbors<E>(
@@ -117,12 +127,15 @@ fn Search.try_neighbors<E>(
 fn Search.try_one<E>(
   edit self,
   fill: Fill,
+  rule: Rule,
   build: fn([Text]) -> Text fails Refused | E,
   read: fn(Str) -> List<Decoded>?,
 ) fails Problem | E {
-  claim if succeeds { follows_the_runs(@slots, old @slots) and was_tried([fill]) }
+  claim if succeeds {
+    follows_the_runs(@slots, old @slots) and (rule is not :exact or was_tried([fill]))
+  }
 
-  @record([fill], :exact, run(@harmless, [fill], :exact, build, read), build, read)
+  @record([fill], rule, run(@harmless, [fill], rule, build, read), build, read)
 }
 
 // A fault counts against both slots, unless a value shows one without its neighbor's help.
@@ -252,8 +265,9 @@ fn Search.padding(self, slot: Size) -> List<Char> {
   @slots[slot].plain.char_list().filter(char => not special.has(char))
 }
 
-// Any other characters will do for the padding in `part`.
+// Any other characters will do for the padding in `part`. The empty value's fault is its own.
 fn is_inside(part: Str, whole: Str, padding: [Char]) -> Bool {
+  if part.is_empty() { return whole.is_empty() }
   chars = whole.char_list()
   var rest = chars[..]
   for char in part.chars {

@@ -5,12 +5,14 @@ pub module
 
 import ./baseline { Baseline, Decoded }
 import ./faults
+import ./inputs
 import ./probes
 import ./problems
 import ./report
 import ./runs { LocatingFault, run }
 import ./search
 
+pub type Slot = inputs.Slot
 pub type Token = baseline.Token
 pub type Report = report.Report
 pub type SlotReport = report.SlotReport
@@ -20,13 +22,6 @@ pub type FaultKind = faults.FaultKind
 pub type Symptom = faults.Symptom
 pub type Problem = problems.Problem
 pub type Failed = report.Failed
-
-// A place in the template where a value goes. `plain` is its value in the harmless run, and is how
-// the slot is found in the output, so it mustn't occur in the template's own text. Give one only if
-// the builder wouldn't accept a short word such as "zq0x".
-pub data Slot { name: Text, plain: Text? }
-
-pub fn Slot.new(take name: Text, take plain: Text? = none) -> Slot { Slot { name, plain } }
 
 // What a builder fails with to say that it won't write the values that it was given.
 pub type Refused = runs.Refused
@@ -118,6 +113,7 @@ pub fn check<E>(
     List.filled_by(slots.size, at => SlotReport { name: slots[at].name, plain: plain_values[at] })
   found = search.search(
     blank,
+    slots,
     harmless,
     symbols,
     max_symbols,
