@@ -8,6 +8,7 @@ pub table FaultKind | title: Str {
   double_escape     | "double escape"
   lost_characters   | "lost characters"
   changed_value     | "changed value"
+  refused_value     | "refused value"
 }
 
 // What was seen to be wrong. A token is none if the tokens had run out.
@@ -16,6 +17,7 @@ pub type Symptom =
   | wrong_token(Token?, Token?)  // The baseline's token, and then the one in its place.
   | undecodable_token(Token)
   | wrong_value(Text, Text)  // What a token should have decoded to, and then what it did.
+  | refusal                  // The builder refused a required value.
 
 pub data Fault { kind: FaultKind, output: Text, symptom: Symptom }
 

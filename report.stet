@@ -6,10 +6,11 @@ import ./faults { FaultKind, Symptom }
 import ./probes { Fill }
 
 // A run that shows a fault. `fills` has the values that were tried, and the other slots had plain
-// ones.
+// ones. A refused value's `output` is empty.
 pub data Example { kind: FaultKind, fills: List<Fill>, output: Text, symptom: Symptom }
 
 // The counts are of runs: those whose values came back intact, were refused, or showed a fault.
+// Refusing a required value is a fault.
 pub data SlotReport {
   name: Text,
   plain: Text,
@@ -65,11 +66,13 @@ fn SlotReport.summary(self) -> Text {
 // Values are quoted, since they're often quotes, spaces and line breaks themselves.
 fn Report.lines_of(self, example: Example) -> List<Text> {
   values = example.fills.map(fill => "{@slots[fill.slot].name} = {abridged(fill.value)}")
-  [
-    "  {example.kind.title} with {values.join(" and ")}",
-    "    the output was {excerpt(example.output, @plain_output)}",
-    "    {describe(example.symptom)}",
-  ]
+  var lines: List<Text> = ["  {example.kind.title} with {values.join(" and ")}"]
+  if example.symptom is not :refusal {
+    lines.push("    the output was {excerpt(example.output, @plain_output)}")
+  }
+
+  lines.push("    {describe(example.symptom)}")
+  lines
 }
 
 const end_chars = 20
@@ -106,6 +109,7 @@ fn describe(symptom: Symptom) -> Text {
       "it has {describe_token(found, wanted)} in place of {describe_token(wanted, found)}"
     :undecodable_token(token) => "the decoder rejected {describe_token(token, none)}"
     :wrong_value(wanted, found) => "{excerpt(wanted, found)} came back as {excerpt(found, wanted)}"
+    :refusal => "the builder refused it"
   }
 }
 

@@ -17,6 +17,7 @@ type Search { harmless: read Baseline, symbols: [Text], slots: List<SlotReport> 
   claim shows_its_faults(@slots)
 
 // `slots` has a blank report for each slot that's `given`. `read` tokenizes and decodes a text.
+// A required value that's refused isn't counted yet, and is put in `refusals` for `add_refusals`.
 pub fn search<E>(
   take slots: List<SlotReport>,
   given: [Slot],
@@ -24,6 +25,7 @@ pub fn search<E>(
   symbols: [Text],
   max_symbols: Int,
   locating_faults: [LocatingFault],
+  edit refusals: Set<Fill>,
   build: fn([Text]) -> Text fails Refused | E,
   read: fn(Str) -> List<Decoded>?,
 ) -> List<SlotReport> fails Problem | E {
@@ -54,7 +56,7 @@ pub fn search<E>(
     follows_itself = probes.is_own_neighbor(order, slot)
     values = probes.slot_values(combinations, symbols, state.slots[slot].plain, follows_itself)
     proof probes.has_every_turn(symbols, combinations, values)
-    state.try_slot(slot, given[slot], values, build, read)
+    state.try_slot(slot, given[slot], values, edit refusals, build, read)
     prove if follows_itself { runs.had_every_turn(slot, symbols) }
   }
 
@@ -82,11 +84,46 @@ pub fn search<E>(
   state.slots
 }
 
+// Counts each refusal of a required value as a fault, and lists it after the slot's other examples.
+pub fn add_refusals<E>(
+  edit slots: List<SlotReport>,
+  given: [Slot],
+  refusals: Set<Fill>,
+  harmless: Baseline,
+  build: fn([Text]) -> Text fails Refused | E,
+  read: fn(Str) -> List<Decoded>?,
+) fails Problem | E {
+  for slot, each in given {
+    for value in Set.of(each.required) {
+      fill = Fill { slot, value }
+      if refusals.has(fill) { add_refusal(edit slots, fill, harmless, build, read) }
+    }
+  }
+}
+
+// The value isn't shortened, since the builder is free to refuse a part of it.
+fn add_refusal<E>(
+  edit slots: List<SlotReport>,
+  fill: Fill,
+  harmless: Baseline,
+  build: fn([Text]) -> Text fails Refused | E,
+  read: fn(Str) -> List<Decoded>?,
+) fails Problem | E {
+  if run_again(harmless, [fill], :required, build, read) is not :refused {
+    fail Problem.not_repeatable
+  }
+
+  edit slot = slots[fill.slot]
+  slot.faulty += 1
+  slot.examples.push(Example { kind: :refused_value, fills: [fill], output: "", symptom: :refusal })
+}
+
 fn Search.try_slot<E>(
   edit self,
   slot: Size,
   given: Slot,
   values: [Text],
+  edit refusals: Set<Fill>,
   build: fn([Text]) -> Text fails Refused | E,
   read: fn(Str) -> List<Decoded>?,
 ) fails Problem | E {
@@ -95,12 +132,38 @@ fn Search.try_slot<E>(
     every value in values { was_tried([Fill { slot, value }]) }
   }
 
-  for value in values { @try_one(Fill { slot, value }, :exact, build, read) }
+  required = Set.of(given.required)
+  @try_values(slot, values, :exact, required, edit refusals, build, read)
 
   // A required value that's awkward too has had its run, under the stricter rule.
   awkward = Set.of(values)
-  for value in Set.of(given.required) {
-    if not awkward.has(value) { @try_one(Fill { slot, value }, :required, build, read) }
+  others = required.keys().filter(value => not awkward.has(value))
+  @try_values(slot, others, :required, required, edit refusals, build, read)
+}
+
+fn Search.try_values<E>(
+  edit self,
+  slot: Size,
+  values: [Text],
+  rule: Rule,
+  required: Set<Text>,
+  edit refusals: Set<Fill>,
+  build: fn([Text]) -> Text fails Refused | E,
+  read: fn(Str) -> List<Decoded>?,
+) fails Problem | E {
+  claim if succeeds { follows_the_runs(@slots, old @slots) }
+  claim if succeeds and rule is :exact {
+    every value in values { was_tried([Fill { slot, value }]) }
+  }
+
+  for value in values {
+    fill = Fill { slot, value }
+    outcome = run(@harmless, [fill], rule, build, read)
+    if outcome is :refused and required.has(value) {
+      refusals.add(fill)
+    } else {
+      @record([fill], rule, outcome, build, read)
+    }
   }
 }
 
@@ -122,20 +185,6 @@ fn Search.try_neighbors<E>(
   for (first, second) in pairs {
     @try_pair(Fill { slot: left, value: first }, Fill { slot: right, value: second }, build, read)
   }
-}
-
-fn Search.try_one<E>(
-  edit self,
-  fill: Fill,
-  rule: Rule,
-  build: fn([Text]) -> Text fails Refused | E,
-  read: fn(Str) -> List<Decoded>?,
-) fails Problem | E {
-  claim if succeeds {
-    follows_the_runs(@slots, old @slots) and (rule is not :exact or was_tried([fill]))
-  }
-
-  @record([fill], rule, run(@harmless, [fill], rule, build, read), build, read)
 }
 
 // A fault counts against both slots, unless a value shows one without its neighbor's help.

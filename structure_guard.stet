@@ -32,8 +32,8 @@ pub type MaxSymbols = Int where it >= 2
 // Tries combinations of up to `max_symbols` symbols in each slot, and divided across each two slots
 // that are neighbors in the output.
 //
-// - `build` is given a value for each slot, in the order of `slots`. It may fail with `Refused`.
-//   Any other failure ends the check, and is passed on.
+// - `build` is given a value for each slot, in the order of `slots`. It may fail with `Refused`,
+//   which is only a fault for a required value. Any other failure ends the check, and is passed on.
 // - `tokenize` returns none for a text that's malformed.
 // - `decode` returns what a token of data stands for, and none for syntax or for malformed data.
 pub fn check<E>(
@@ -111,13 +111,24 @@ pub fn check<E>(
   )
   blank =
     List.filled_by(slots.size, at => SlotReport { name: slots[at].name, plain: plain_values[at] })
-  found = search.search(
+  var refusals = Set<Fill>()
+  var found = search.search(
     blank,
     slots,
     harmless,
     symbols,
     max_symbols,
     locating_faults,
+    edit refusals,
+    build,
+    text => read(text, tokenize, decode),
+  )
+
+  search.add_refusals(
+    edit found,
+    slots,
+    refusals,
+    harmless,
     build,
     text => read(text, tokenize, decode),
   )

@@ -109,6 +109,7 @@ test "a builder that gets one symbol wrong has just that example, under the righ
     :double_escape => notation.escape(notation.escape(symbol))
     :lost_characters => ""
     :changed_value => "?"
+    :refused_value => return  // No way of writing a symbol is a refusal.
   }
 
   found = notation.examples(none, value => {

@@ -130,3 +130,100 @@ test "the empty value needs a tokenizer that keeps an empty token" {
 
   expect report.passed() == is_kept
 }
+
+fn query_without_quotes(value: Str) -> Text {
+  if value.has('\'') { fail Refused {} }
+  query(value)
+}
+
+test "refusing a required value fails the slot, and refusing one that contains it doesn't" {
+  report = check(name_slot(), query_without_quotes)
+  expect examples(report.slots[0]) == [(:refused_value, "O'Brien", ""), (:refused_value, "'", "")]
+  expect "{report}".lines() == [
+    "name: FAILED (15 intact, 46 refused, 2 faulty)",
+    `  refused value with name = "O'Brien"`,
+    "    the builder refused it",
+    `  refused value with name = "'"`,
+    "    the builder refused it",
+  ]
+}
+
+test "every refusal is listed once, in the order given, after a pair's and a locating example" {
+  required: List<Text> = ["a'b", "", "''", "a'b", "'", "Zoë", "a'bc"]
+  slots = [Slot("first", required: required), Slot("second")]
+  report = structure_guard.check(slots, sql.symbols, values => {
+    if values[0].is_empty() or values[0].has('\'') { fail Refused {} }
+    ending = if values == [";", ";"] { ";" } else { "" }
+    "{query(values[0].replace("ë", "e").replace("y", ""))} AND {query(values[1])}{ending}"
+  }, sql.tokenize, sql.decode)
+
+  expect examples(report.slots[0]).map(each => (each.0, each.1)) == [
+    (:changed_value, "ë"),
+    (:missing_escape, ";|;"),
+    (:lost_characters, "y"),
+    (:refused_value, "a'b"),
+    (:refused_value, ""),
+    (:refused_value, "''"),
+    (:refused_value, "'"),
+    (:refused_value, "a'bc"),
+  ]
+}
+
+test "a refused value is run again, and it's an error if it's accepted then" {
+  later = each("x = 'Ann'", "x = '")
+  var is_first = true
+  expect check(Slot("name", required: ["Ann"]), name => {
+    if name != "Ann" { return query(name) }
+    if replace(edit is_first, false) { fail Refused {} }
+    later
+  }) fails :not_repeatable
+}
+
+test "a required value that locates its slot is only counted once when it's refused" {
+  report = check(number_slot(), n => if n == "4711" { query(n) } else { fail Refused {} })
+  expect counts(report.slots[0]) == (0, 60, 1)
+  expect examples(report.slots[0]) == [(:refused_value, "4712", "")]
+}
+
+test "a refused required value doesn't spare its neighbor the fault of a pair" {
+  required = each<List<Text>>([], [";"])
+  slots = [Slot("first", required: required), Slot("second")]
+  report = structure_guard.check(slots, sql.symbols, values => {
+    if values == [";", "zq1x"] { fail Refused {} }
+    "{query(values[0])} AND {query(values[1])}{if values == [";", ";"] { ";" } else { "" }}"
+  }, sql.tokenize, sql.decode)
+
+  expect counts(report.slots[1]) == (99, 0, 1)
+}
+
+// What a builder does with one value.
+table Mishap | kind: FaultKind {
+  refuses    | :refused_value
+  breaks_out | :missing_escape
+  adds_text  | :changed_value
+}
+
+test "a slot passes with any required values, unless the builder is wrong for one of them" (
+  before: List<Text>,
+  unlucky: Text,
+  after: List<Text>,
+  mishap: Mishap,
+) {
+  // The notation has no way to write a NUL, and a wrong plain value is an error.
+  required = (before + [unlucky] + after).map(value => value.replace("\u{0}", "0"))
+  slot = Slot("name", required: required)
+  expect check(slot, query).passed()
+  wrong = required[before.size]
+  if wrong == "zq0x" { return }
+  report = check(slot, name => {
+    if name != wrong { return query(name) }
+    match mishap {
+      :refuses => fail Refused {}
+      :breaks_out => "{query(name)}'"
+      :adds_text => query("{name}!")
+    }
+  })
+
+  expect not report.passed()
+  expect examples(report.slots[0]).map(each => (each.0, each.1)) == [(mishap.kind, wrong)]
+}
