@@ -9,8 +9,18 @@ pub data Slot {
 
   // Real values that the builder has to accept, and bring back exactly.
   required: List<Text> = [],
+
+  // The slot also gets long values, of every number of characters up to this one.
+  length: Int? = none,
 }
 
-pub fn Slot.new(take name: Text, take plain: Text? = none, take required: List<Text> = []) -> Slot {
-  Slot { name, plain, required }
+pub const max_length = 4096
+
+pub fn Slot.new(
+  take name: Text,
+  take plain: Text? = none,
+  take required: List<Text> = [],
+  length: Int? = none,
+) -> Slot {
+  Slot { name, plain, required, length }
 }

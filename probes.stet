@@ -111,6 +111,25 @@ fn turned_values(combinations: [Text], plain: Str) -> List<Text> {
   values
 }
 
+// Returns the values of exactly `length` characters that show where a builder cuts or folds its
+// text: filler alone, filler and then a symbol, and a symbol repeated.
+pub fn values_of_length(length: Int, symbols: [Text], plain: Str) -> List<Text> {
+  var values = Set<Text>()
+  values.add(filler(plain, length))
+  for symbol in symbols {
+    width = symbol.char_count()
+    if width < length { values.add(filler(plain, length - width) + symbol) }
+    if length % width == 0 { values.add(symbol.repeat(length / width)) }
+  }
+
+  values.keys()
+}
+
+// Returns the plain value, repeated and cut to `length` characters.
+pub fn filler(plain: Str, length: Int) -> Text {
+  plain.repeat(length.ceil_div(plain.char_count())).first_chars(length)
+}
+
 // Returns the values to try in two neighboring slots: each combination cut in two, alone and with
 // harmless text on the sides that face away from each other.
 pub fn divided_values(

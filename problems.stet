@@ -1,6 +1,7 @@
 // Why a check couldn't be made. None of these says whether the builder is safe.
 
 import json
+import ./inputs { max_length }
 
 pub type Problem =
   | no_slots
@@ -12,6 +13,7 @@ pub type Problem =
   | plain_values_refused
   | plain_output_unreadable(Text)  // This holds the output.
   | not_repeatable
+  | length_out_of_range(Text)  // This holds a slot's name.
 
 Problem is Shown {
   fn text(self) -> Text {
@@ -26,6 +28,8 @@ Problem is Shown {
       :plain_output_unreadable(output) =>
         "the tokenizer rejected the harmless run: {json.quote(output)}"
       :not_repeatable => "the same values gave different results on two runs"
+      :length_out_of_range(name) =>
+        "the length of {name} isn't from 1 to {max_length.with_commas()}"
     }
   }
 }

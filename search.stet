@@ -135,9 +135,22 @@ fn Search.try_slot<E>(
   required = Set.of(given.required)
   @try_values(slot, values, :exact, required, edit refusals, build, read)
 
+  // The long values are made one length at a time, since together they take 16 MB for each symbol.
+  usual = Set.of(values)
+  plain = copy @slots[slot].plain
+  longest = given.length else 0
+  for length in 1..=longest {
+    unseen = probes.values_of_length(length, @symbols, plain).filter(value => not usual.has(value))
+    @try_values(slot, unseen, :exact, required, edit refusals, build, read)
+  }
+
   // A required value that's awkward too has had its run, under the stricter rule.
-  awkward = Set.of(values)
-  others = required.keys().filter(value => not awkward.has(value))
+  others = required.keys().filter(value => {
+    length = value.char_count()
+    is_long = 1 <= length <= longest and probes.values_of_length(length, @symbols, plain).has(value)
+    not usual.has(value) and not is_long
+  })
+
   @try_values(slot, others, :required, required, edit refusals, build, read)
 }
 

@@ -30,7 +30,7 @@ pub type Refused = runs.Refused
 pub type MaxSymbols = Int where it >= 2
 
 // Tries combinations of up to `max_symbols` symbols in each slot, and divided across each two slots
-// that are neighbors in the output.
+// that are neighbors in the output. A slot also gets its required values, and those of its length.
 //
 // - `build` is given a value for each slot, in the order of `slots`. It may fail with `Refused`,
 //   which is only a fault for a required value. Any other failure ends the check, and is passed on.
@@ -100,6 +100,12 @@ pub fn check<E>(
   if symbols.is_empty() { fail Problem.no_symbols }
   if symbols.has("") { fail Problem.empty_symbol }
   plain_values = plain_values_of(slots)
+  for slot in slots {
+    if slot.length is some(length) and not (1 <= length <= inputs.max_length) {
+      fail Problem.length_out_of_range(slot.name)
+    }
+  }
+
   var locating_faults = List<LocatingFault>()
   harmless = harmless_run(
     slots,
