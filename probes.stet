@@ -113,21 +113,35 @@ fn turned_values(combinations: [Text], plain: Str) -> List<Text> {
 
 // Returns the values of exactly `length` characters that show where a builder cuts or folds its
 // text: filler alone, filler and then a symbol, and a symbol repeated.
-pub fn values_of_length(length: Int, symbols: [Text], plain: Str) -> List<Text> {
+pub fn values_of_length(length: Size, symbols: [Text], plain: Str) -> List<Text> {
+  claim every symbol in symbols { has_one_ending_in(result, symbol, length) }
+
   var values = Set<Text>()
   values.add(filler(plain, length))
-  for symbol in symbols {
+  for done, symbol in symbols {
+    invariant every earlier in symbols[..done] { has_one_ending_in(values.keys(), earlier, length) }
+
     width = symbol.char_count()
-    if width < length { values.add(filler(plain, length - width) + symbol) }
+    if width < length { values.add(after_filler(symbol, plain, length - width)) }
     if length % width == 0 { values.add(symbol.repeat(length / width)) }
   }
 
   values.keys()
 }
 
+fn after_filler(symbol: Str, plain: Str, position: Size) -> Text {
+  claim has_symbol_at(result.bytes, symbol.bytes, position)
+
+  filler(plain, position) + symbol
+}
+
 // Returns the plain value, repeated and cut to `length` characters.
-pub fn filler(plain: Str, length: Int) -> Text {
-  plain.repeat(length.ceil_div(plain.char_count())).first_chars(length)
+fn filler(plain: Str, length: Size) -> Text {
+  claim result.char_count() == length
+
+  copies = length.ceil_div(plain.char_count())
+  proof chars_of_copies(plain, copies)
+  plain.repeat(copies).first_chars(length)
 }
 
 // Returns the values to try in two neighboring slots: each combination cut in two, alone and with
@@ -211,6 +225,17 @@ pub spec fn is_choice(picks: [Text], symbols: [Text], max_symbols: Int) -> Bool 
 pub spec fn joined(picks: [Text]) -> [u8] {
   last = picks.last() else return []
   joined(picks[..picks.size - 1]) + last.bytes
+}
+
+// The value is `position` characters, and then the symbol.
+pub spec fn has_symbol_at(value: [u8], symbol: [u8], position: Int) -> Bool {
+  start = value.size - symbol.size
+  start >= 0 and value[start..] == symbol and value[..start].char_count() == position
+}
+
+pub spec fn has_one_ending_in(values: [Text], symbol: Str, length: Int) -> Bool {
+  position = length - symbol.char_count()
+  position < 1 or any value in values { has_symbol_at(value.bytes, symbol.bytes, position) }
 }
 
 pub spec fn has_text(texts: [Text], bytes: [u8]) -> Bool {
@@ -300,4 +325,21 @@ pub proof fn has_every_turn(symbols: [Text], combinations: [Text], values: [Text
       }
     }
   }
+}
+
+proof fn chars_of_copies(text: Str, copies: Int) {
+  require copies >= 0
+  claim text.repeat(copies).bytes.char_count() == copies * text.char_count()
+
+  if copies > 0 {
+    chars_of_copies(text, copies - 1)
+    prove text.repeat(copies).bytes == text.repeat(copies - 1).bytes + text.bytes
+    chars_add_up(text.repeat(copies - 1).bytes, text.bytes)
+  }
+}
+
+proof fn chars_add_up(start: [u8], end: [u8]) {
+  claim (start + end).char_count() == start.char_count() + end.char_count()
+
+  if end.size > 0 { chars_add_up(start, end[..end.size - 1]) }
 }

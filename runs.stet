@@ -2,6 +2,7 @@
 
 import ./baseline { Baseline, Decoded, Rule }
 import ./faults { Fault }
+import ./inputs { Slot }
 import ./probes { Fill }
 import ./report { Example, SlotReport }
 
@@ -111,8 +112,44 @@ pub spec fn was_sound_alone(fill: Fill) -> Bool {
   }
 }
 
-pub spec fn blame_is_deserved(slots: [SlotReport]) -> Bool {
-  every at, slot in slots { slot.faulty == 0 or deserves_blame(at) }
+pub spec fn blame_is_deserved(slots: [SlotReport], given: [Slot]) -> Bool {
+  slots.size == given.size and every at, slot in slots {
+    slot.faulty == 0 or deserves_blame(at) or refused_a_required_value(at, given[at])
+  }
+}
+
+pub spec fn refused_a_required_value(slot: Int, given: Slot) -> Bool {
+  any run(fills: tried) returned :refused {
+    tried.size == 1 and tried[0].slot == slot and given.required.has(tried[0].value)
+  }
+}
+
+// The value had a run of its own, in which it came back exactly.
+pub spec fn was_carried(fill: Fill) -> Bool {
+  any run(fills: tried, rule: applied) returned :intact(_) {
+    tried == [fill] and applied is :exact | :required
+  }
+}
+
+// The value was carried, or its slot has failed, or it's among the refusals that will fail it.
+pub spec fn is_settled(fill: Fill, slots: [SlotReport], refusals: Set<Fill>) -> Bool {
+  was_carried(fill) or has_failed(slots, fill.slot) or refusals.has(fill)
+}
+
+pub spec fn are_settled(given: [Slot], slots: [SlotReport], refusals: Set<Fill>) -> Bool {
+  every slot, each in given {
+    every value in each.required { is_settled(Fill { slot, value }, slots, refusals) }
+  }
+}
+
+// The example is of a required value that a confirming run saw refused.
+pub spec fn is_confirmed_refusal(example: Example, slot: Int, given: Slot) -> Bool {
+  example.kind is :refused_value
+    and example.output.is_empty()
+    and example.fills.size == 1
+    and example.fills[0].slot == slot
+    and given.required.has(example.fills[0].value)
+    and any run_again(fills: again) returned :refused { again == example.fills }
 }
 
 // The example is what a confirming run showed.
@@ -186,10 +223,34 @@ pub spec fn had_value(slot: Int, bytes: [u8]) -> Bool {
   }
 }
 
+pub spec fn had_each(slot: Int, values: [Text]) -> Bool {
+  every value in values { had_value(slot, value.bytes) }
+}
+
 // Every sequence of up to `max_symbols` symbols was the value of this slot in a run.
 pub spec fn had_every_combination(slot: Int, symbols: [Text], max_symbols: Int) -> Bool {
   every picks: List<Text> {
     if probes.is_choice(picks, symbols, max_symbols) { had_value(slot, probes.joined(picks)) }
+  }
+}
+
+// Every symbol was tried in this slot after every number of characters that leaves room for it.
+pub spec fn had_every_position(slot: Int, symbols: [Text], length: Int) -> Bool {
+  every symbol in symbols {
+    every position in 1..=length - symbol.char_count() { had_symbol_at(slot, symbol, position) }
+  }
+}
+
+pub spec fn had_every_length(given: [Slot], symbols: [Text]) -> Bool {
+  every slot, each in given { had_every_position(slot, symbols, each.length else 0) }
+}
+
+pub spec fn had_symbol_at(slot: Int, symbol: Str, position: Int) -> Bool {
+  any run(fills: tried, rule: applied) returned _ {
+    tried.size == 1
+      and tried[0].slot == slot
+      and probes.has_symbol_at(tried[0].value.bytes, symbol.bytes, position)
+      and applied is :exact
   }
 }
 

@@ -7,8 +7,9 @@ import ./probes { Fill, has_same_slots, involves }
 import ./problems { Problem }
 import ./report { Example, SlotReport }
 import ./runs {
-  LocatingFault, Outcome, Refused, follows_all_runs, follows_the_runs, had_every_combination,
-  has_failed, run, run_again, runs_are_within, was_tried,
+  LocatingFault, Outcome, Refused, are_settled, follows_all_runs, follows_the_runs,
+  had_every_combination, had_every_length, has_failed, is_settled, run, run_again, runs_are_within,
+  was_tried,
 }
 import ./shorten
 
@@ -39,6 +40,10 @@ pub fn search<E>(
     every slot in 0..slots.size { had_every_combination(slot, symbols, max_symbols) }
   }
 
+  claim if succeeds {
+    had_every_length(given, symbols) and are_settled(given, result, refusals)
+  }
+
   claim if succeeds { runs.neighbors_had_every_pair(harmless.slots(), symbols) }
   claim if succeeds { runs.repeats_had_every_turn(harmless.slots(), symbols) }
 
@@ -46,37 +51,14 @@ pub fn search<E>(
   combinations = probes.combinations(symbols, max_symbols)
   order = harmless.slots()
   proof probes.has_short_ones(symbols, max_symbols, combinations)
-  for slot in 0..state.slots.size {
-    invariant follows_the_runs(state.slots, old slots)
-    invariant every done in 0..slot { had_every_combination(done, symbols, max_symbols) }
-    invariant every at in 1..order.size {
-      if order[at - 1] == order[at] and order[at] < slot { runs.had_every_turn(order[at], symbols) }
-    }
-
-    follows_itself = probes.is_own_neighbor(order, slot)
-    values = probes.slot_values(combinations, symbols, state.slots[slot].plain, follows_itself)
-    proof probes.has_every_turn(symbols, combinations, values)
-    state.try_slot(slot, given[slot], values, edit refusals, build, read)
-    prove if follows_itself { runs.had_every_turn(slot, symbols) }
-  }
-
-  prove runs.repeats_had_every_turn(order, symbols)
-  neighbors = probes.neighbors(order)
-  for done, (left, right) in neighbors {
-    invariant follows_the_runs(state.slots, old slots)
-    invariant every pair in neighbors[..done] { runs.had_every_pair(pair.0, pair.1, symbols) }
-    invariant every pair in neighbors[..done] { runs.had_every_cut(pair.0, pair.1, symbols) }
-
-    pairs = probes.divided_values(combinations, state.slots[left].plain, state.slots[right].plain)
-    proof probes.has_every_pair(symbols, combinations, pairs)
-    state.try_neighbors(left, right, pairs, build, read)
-  }
-
-  prove runs.neighbors_had_every_pair(order, symbols)
+  state.try_slots(given, combinations, order, edit refusals, build, read)
+  prove every slot in 0..given.size { had_every_combination(slot, symbols, max_symbols) }
+  state.try_all_neighbors(combinations, order, build, read)
 
   // These come last, so that their examples don't take the room of a symbol's.
   for done, each in locating_faults {
     invariant follows_all_runs(state.slots, old slots, locating_faults[..done])
+    invariant are_settled(given, state.slots, refusals)
 
     state.record([each.fill], :locating(each.fill.slot), :faulty(each.fault), build, read)
   }
@@ -93,8 +75,27 @@ pub fn add_refusals<E>(
   build: fn([Text]) -> Text fails Refused | E,
   read: fn(Str) -> List<Decoded>?,
 ) fails Problem | E {
+  require slots.size == given.size
+  claim if succeeds { gained_refusals(slots, old slots, given) }
+  claim if succeeds {
+    every slot, each in given { refusals_have_failed(slot, each.required, slots, refusals) }
+  }
+
   for slot, each in given {
-    for value in Set.of(each.required) {
+    invariant gained_refusals(slots, old slots, given)
+    invariant every done in 0..slot {
+      refusals_have_failed(done, given[done].required, slots, refusals)
+    }
+
+    values = Set.of(each.required).keys()
+    for count, value in values {
+      invariant gained_refusals(slots, old slots, given)
+      invariant every done in 0..slot {
+        refusals_have_failed(done, given[done].required, slots, refusals)
+      }
+
+      invariant refusals_have_failed(slot, values[..count], slots, refusals)
+
       fill = Fill { slot, value }
       if refusals.has(fill) { add_refusal(edit slots, fill, harmless, build, read) }
     }
@@ -118,6 +119,48 @@ fn add_refusal<E>(
   slot.examples.push(Example { kind: :refused_value, fills: [fill], output: "", symptom: :refusal })
 }
 
+// `order` has the slots as the output has them.
+fn Search.try_slots<E>(
+  edit self,
+  given: [Slot],
+  combinations: [Text],
+  order: [Size],
+  edit refusals: Set<Fill>,
+  build: fn([Text]) -> Text fails Refused | E,
+  read: fn(Str) -> List<Decoded>?,
+) fails Problem | E {
+  proved require probes.has_ones_and_twos(combinations, @symbols) and not @symbols.has("")
+  proved require given.size == @slots.size and order.all(slot => slot < given.size)
+  claim if succeeds { follows_the_runs(@slots, old @slots) }
+  claim if succeeds {
+    every slot in 0..given.size { runs.had_each(slot, combinations) }
+  }
+
+  claim if succeeds {
+    had_every_length(given, @symbols) and are_settled(given, @slots, refusals)
+  }
+
+  claim if succeeds { runs.repeats_had_every_turn(order, @symbols) }
+
+  for slot, each in given {
+    invariant follows_the_runs(@slots, old @slots)
+    invariant every done in 0..slot { runs.had_each(done, combinations) }
+    invariant had_every_length(given[..slot], @symbols)
+    invariant are_settled(given[..slot], @slots, refusals)
+    invariant every at in 1..order.size {
+      if order[at - 1] == order[at] and order[at] < slot {
+        runs.had_every_turn(order[at], @symbols)
+      }
+    }
+
+    follows_itself = probes.is_own_neighbor(order, slot)
+    values = probes.slot_values(combinations, @symbols, @slots[slot].plain, follows_itself)
+    proof probes.has_every_turn(@symbols, combinations, values)
+    @try_slot(slot, each, values, edit refusals, build, read)
+    prove if follows_itself { runs.had_every_turn(slot, @symbols) }
+  }
+}
+
 fn Search.try_slot<E>(
   edit self,
   slot: Size,
@@ -132,25 +175,34 @@ fn Search.try_slot<E>(
     every value in values { was_tried([Fill { slot, value }]) }
   }
 
+  claim if succeeds { runs.had_every_position(slot, @symbols, given.length else 0) }
+  claim if succeeds { refusals.has_all(old refusals) }
+  claim if succeeds {
+    every value in given.required { is_settled(Fill { slot, value }, @slots, refusals) }
+  }
+
   required = Set.of(given.required)
+  var tried = Set.of(values)
   @try_values(slot, values, :exact, required, edit refusals, build, read)
 
   // The long values are made one length at a time, since together they take 16 MB for each symbol.
-  usual = Set.of(values)
-  plain = copy @slots[slot].plain
-  longest = given.length else 0
-  for length in 1..=longest {
-    unseen = probes.values_of_length(length, @symbols, plain).filter(value => not usual.has(value))
+  for shorter in 0..(given.length else 0) {
+    invariant follows_the_runs(@slots, old @slots) and refusals.has_all(old refusals)
+    invariant runs.had_every_position(slot, @symbols, shorter)
+    invariant every value in tried { was_tried([Fill { slot, value }]) }
+    invariant every value in tried {
+      if required.has(value) { is_settled(Fill { slot, value }, @slots, refusals) }
+    }
+
+    long = probes.values_of_length(shorter + 1, @symbols, @slots[slot].plain)
+    unseen = long.filter(value => not tried.has(value))
     @try_values(slot, unseen, :exact, required, edit refusals, build, read)
+    prove every value in long { was_tried([Fill { slot, value }]) }
+    tried.extend(unseen.filter(value => required.has(value)))
   }
 
   // A required value that's awkward too has had its run, under the stricter rule.
-  others = required.keys().filter(value => {
-    length = value.char_count()
-    is_long = 1 <= length <= longest and probes.values_of_length(length, @symbols, plain).has(value)
-    not usual.has(value) and not is_long
-  })
-
+  others = required.keys().filter(value => not tried.has(value))
   @try_values(slot, others, :required, required, edit refusals, build, read)
 }
 
@@ -164,12 +216,26 @@ fn Search.try_values<E>(
   build: fn([Text]) -> Text fails Refused | E,
   read: fn(Str) -> List<Decoded>?,
 ) fails Problem | E {
+  require rule is :exact | :required
   claim if succeeds { follows_the_runs(@slots, old @slots) }
   claim if succeeds and rule is :exact {
     every value in values { was_tried([Fill { slot, value }]) }
   }
 
-  for value in values {
+  claim if succeeds {
+    every value in values {
+      if required.has(value) { is_settled(Fill { slot, value }, @slots, refusals) }
+    }
+  }
+
+  claim refusals.has_all(old refusals)
+
+  for done, value in values {
+    invariant follows_the_runs(@slots, old @slots) and refusals.has_all(old refusals)
+    invariant every value in values[..done] {
+      if required.has(value) { is_settled(Fill { slot, value }, @slots, refusals) }
+    }
+
     fill = Fill { slot, value }
     outcome = run(@harmless, [fill], rule, build, read)
     if outcome is :refused and required.has(value) {
@@ -177,6 +243,29 @@ fn Search.try_values<E>(
     } else {
       @record([fill], rule, outcome, build, read)
     }
+  }
+}
+
+fn Search.try_all_neighbors<E>(
+  edit self,
+  combinations: [Text],
+  order: [Size],
+  build: fn([Text]) -> Text fails Refused | E,
+  read: fn(Str) -> List<Decoded>?,
+) fails Problem | E {
+  proved require probes.has_ones_and_twos(combinations, @symbols) and not @symbols.has("")
+  claim if succeeds { follows_the_runs(@slots, old @slots) }
+  claim if succeeds { runs.neighbors_had_every_pair(order, @symbols) }
+
+  neighbors = probes.neighbors(order)
+  for done, (left, right) in neighbors {
+    invariant follows_the_runs(@slots, old @slots)
+    invariant every pair in neighbors[..done] { runs.had_every_pair(pair.0, pair.1, @symbols) }
+    invariant every pair in neighbors[..done] { runs.had_every_cut(pair.0, pair.1, @symbols) }
+
+    pairs = probes.divided_values(combinations, @slots[left].plain, @slots[right].plain)
+    proof probes.has_every_pair(@symbols, combinations, pairs)
+    @try_neighbors(left, right, pairs, build, read)
   }
 }
 
@@ -400,6 +489,31 @@ spec fn shows_its_faults(slots: [SlotReport]) -> Bool {
         and every fill in example.fills { fill.slot < slots.size and slots[fill.slot].faulty > 0 }
     }
   }
+}
+
+spec fn refusals_have_failed(
+  slot: Size,
+  values: [Text],
+  slots: [SlotReport],
+  refusals: Set<Fill>,
+) -> Bool {
+  has_failed(slots, slot) or every value in values { not refusals.has(Fill { slot, value }) }
+}
+
+// Whether all that `slots` has gained since `before` is refusals of required values.
+spec fn gained_refusals(slots: [SlotReport], before: [SlotReport], given: [Slot]) -> Bool {
+  has_same_names(slots, before)
+    and slots.size == given.size
+    and (every run returned outcome { outcome is :refused })
+    and every at, slot in slots {
+      (slot == before[at]
+          or (slot.faulty > 0
+            and slot.examples.size > 0
+            and runs.refused_a_required_value(at, given[at])))
+        and every example in slot.examples {
+          before[at].examples.has(example) or runs.is_confirmed_refusal(example, at, given[at])
+        }
+    }
 }
 
 spec fn has_same_names(slots: [SlotReport], others: [SlotReport]) -> Bool {

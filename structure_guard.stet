@@ -64,6 +64,9 @@ pub fn check<E>(
     last harmless_run returned made and runs.repeats_had_every_turn(made.slots(), symbols)
   }
 
+  // Every symbol is tried at every position within a slot's length.
+  claim if succeeds { runs.had_every_length(slots, symbols) }
+
   // Every faulty run fails a slot that it tried a value in, even if that was only to locate the
   // slot. So a pass means there was none.
   claim if succeeds { runs.faults_are_blamed(result.slots) }
@@ -74,8 +77,18 @@ pub fn check<E>(
   // It fails both slots of a pair, unless one of the values has a fault alone.
   claim if succeeds { runs.only_bystanders_are_spared(result.slots) }
 
-  // No slot fails without a faulty run, or for a fault that its neighbor has alone.
-  claim if succeeds { runs.blame_is_deserved(result.slots) }
+  // No slot fails without a faulty run or a required value that was refused, or for a fault that
+  // its neighbor has alone.
+  claim if succeeds { runs.blame_is_deserved(result.slots, slots) }
+
+  // A slot only passes if each of its required values was accepted, and came back exactly.
+  claim if succeeds {
+    every slot, given in slots {
+      if result.slots[slot].passed() {
+        every value in given.required { runs.was_carried(Fill { slot, value }) }
+      }
+    }
+  }
 
   // A slot fails exactly if it has an example, and each of its examples tries a value in it.
   claim if succeeds {
@@ -87,8 +100,10 @@ pub fn check<E>(
 
   // Every example is what was seen when its values were run again.
   claim if succeeds {
-    every slot in result.slots {
-      every example in slot.examples { runs.was_rerun(example) }
+    every at, slot in result.slots {
+      every example in slot.examples {
+        runs.was_rerun(example) or runs.is_confirmed_refusal(example, at, slots[at])
+      }
     }
   }
 
