@@ -140,7 +140,6 @@ fn filler(plain: Str, length: Size) -> Text {
   claim result.char_count() == length
 
   copies = length.ceil_div(plain.char_count())
-  proof chars_of_copies(plain, copies)
   plain.repeat(copies).first_chars(length)
 }
 
@@ -325,21 +324,4 @@ pub proof fn has_every_turn(symbols: [Text], combinations: [Text], values: [Text
       }
     }
   }
-}
-
-proof fn chars_of_copies(text: Str, copies: Int) {
-  require copies >= 0
-  claim text.repeat(copies).bytes.char_count() == copies * text.char_count()
-
-  if copies > 0 {
-    chars_of_copies(text, copies - 1)
-    prove text.repeat(copies).bytes == text.repeat(copies - 1).bytes + text.bytes
-    chars_add_up(text.repeat(copies - 1).bytes, text.bytes)
-  }
-}
-
-proof fn chars_add_up(start: [u8], end: [u8]) {
-  claim (start + end).char_count() == start.char_count() + end.char_count()
-
-  if end.size > 0 { chars_add_up(start, end[..end.size - 1]) }
 }

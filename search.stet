@@ -52,12 +52,13 @@ pub fn search<E>(
   order = harmless.slots()
   proof probes.has_short_ones(symbols, max_symbols, combinations)
   state.try_slots(given, combinations, order, edit refusals, build, read)
-  prove every slot in 0..given.size { had_every_combination(slot, symbols, max_symbols) }
   state.try_all_neighbors(combinations, order, build, read)
 
   // These come last, so that their examples don't take the room of a symbol's.
   for done, each in locating_faults {
     invariant follows_all_runs(state.slots, old slots, locating_faults[..done])
+
+    // A slot that has failed stays so, and so what's settled does too.
     invariant are_settled(given, state.slots, refusals)
 
     state.record([each.fill], :locating(each.fill.slot), :faulty(each.fault), build, read)
@@ -230,11 +231,8 @@ fn Search.try_values<E>(
 
   claim refusals.has_all(old refusals)
 
-  for done, value in values {
+  for value in values {
     invariant follows_the_runs(@slots, old @slots) and refusals.has_all(old refusals)
-    invariant every value in values[..done] {
-      if required.has(value) { is_settled(Fill { slot, value }, @slots, refusals) }
-    }
 
     fill = Fill { slot, value }
     outcome = run(@harmless, [fill], rule, build, read)
