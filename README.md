@@ -1,5 +1,5 @@
 # structure_guard
-Checks that values placed into generated markup, queries or delimited text stay data. You give it your builder, a tokenizer and a decoder, and the notation's special symbols. It fills each slot with combinations of those symbols, and compares the tokens with those of a harmless run. A slot passes only if, every time, the structure is unchanged and the value decodes back exactly, or the builder explicitly refuses it.
+Checks that values placed into generated markup, queries or delimited text stay data. You give it your builder, a tokenizer and a decoder, and the notation's special symbols. It fills each slot with combinations of those symbols, and compares the tokens with those of a harmless run. A slot passes only if, every time, the structure is unchanged and the value decodes back exactly, or the builder explicitly refuses a value that you didn't require.
 
 Add it to a project with `stet add DIR acme/structure_guard`, where DIR is this folder. This program checks a builder that escapes `&` but forgets `=`:
 
@@ -38,7 +38,7 @@ In a test, call `report.require_passed()`, which fails with the report unless ev
 ## What you supply
 | Argument of `check` | What it is |
 |-|-|
-| `slots` | `Slot("name")` for each value that the builder takes. The harmless run gives it a word such as `zq0x`, and finds the slot by that. If the builder needs something else, write `Slot("age", plain: "4711")`, with a value that's nowhere else in the output. |
+| `slots` | `Slot("name")` for each value that the builder takes. The harmless run gives it a word such as `zq0x`, and finds the slot by that. If the builder needs something else, write `Slot("age", plain: "4711")`, with a value that's nowhere else in the output. It also takes `required` and `length`, which are described below. |
 | `symbols` | Whatever means something in the notation. List whole escapes and longer marks too, such as `&lt;` and `]]>`. |
 | `build` | Makes the text from a value for each slot, in order. To refuse, it fails with `Refused {}`. Any other failure ends the check, and is passed on. |
 | `tokenize` | Splits a text into tokens, or returns none if it's malformed. A token's `text` is as it was written, with its quotes and escapes. A value has to lie within one token, whose kind doesn't depend on the value, so a CSV field has the same kind with or without quotes. A token may hold fixed text and other slots too. |
@@ -49,6 +49,46 @@ Each slot gets every combination, and the beginnings and ends of symbols, alone 
 
 To locate a slot, the check also gives it a value like its plain one, such as `4712` for `4711`, and a few others if that doesn't settle it. Such a run fails the slot if the output can't be read, its structure differs, or the value is missing from a token that held the plain value. Other data may differ in it, as a total or a weekday would. It's only in the counts if it's faulty.
 
+## What a slot has to carry
+A builder could pass by refusing every quote, or by going wrong only on long values. A slot has two optional settings against that. This builder does both:
+
+```stet
+import acme/structure_guard { Refused, Slot, Token }
+
+fn build(values: [Text]) -> Text {
+  if values[0].has('\'') { fail Refused {} }
+  values[0].percent_encode().first_chars(60)
+}
+
+fn tokenize(text: Str) -> List<Token>? { [Token { kind: "value", text }] }
+fn decode(token: Token) -> Text? { token.text.percent_decode() }
+
+fn main() {
+  name = Slot("name", required: ["O'Brien", "Zoë", ""], length: 60)
+  report = structure_guard.check([name], ["%"], build, tokenize, decode)
+  Console.print("{report}")
+}
+```
+```text
+name: FAILED (148 intact, 0 refused, 43 faulty)
+  lost characters with name = "%%%%%%%%%%%%%%%%%%%%%"
+    the output was "%25%25%25%25%25%25%25%25%25%25%25%25%25%25%25%25%25%25%25%25"
+    "%%%%%%%%%%%%%%%%%%%%%" came back as "%%%%%%%%%%%%%%%%%%%%"
+  missing escape with name = "zq0xzq0xzq0xzq0xzq0x"..."xzq0xzq0xzq0xzq0xzq%" (59 characters)
+    the output was "zq0xzq0xzq0xzq0xzq0xzq0xzq0xzq0xzq0xzq0xzq0xzq0xzq0xzq0xzq%2"
+    the decoder rejected value "zq0xzq0xzq0xzq0xzq0xzq0xzq0xzq0xzq0xzq0xzq0xzq0xzq0xzq0xzq%2"
+  refused value with name = "O'Brien"
+    the builder refused it
+```
+
+**`required`** lists real values that the builder has to accept. Each is run in its slot, with plain values in the others. The structure has to be unchanged, and every token that holds a slot has to decode exactly. Data in a token that holds no slot may differ, as a total would. Refusing a required value fails the slot, and counts as a faulty run. Refusing any other is no fault, even if it contains a required one. You can require the empty value, but your tokenizer then has to keep an empty token in its place, as between `<b>` and `</b>`.
+
+**`length`** is a number of characters (code points) from 1 to 4,096, and any other is a `Problem`. Filler is the slot's plain value, repeated and cut to any number of characters. The slot also gets every value up to its length that's filler alone, filler and then one symbol, or one symbol repeated, so you needn't know where your builder cuts or folds its text. These are ordinary awkward values: they may be refused, and no other data may change with them. They aren't divided across neighbors. A length takes no other value away, and doesn't limit required ones.
+
+A value counts once in its slot. One that's both required and awkward mustn't be refused, and no other data may change with it.
+
+With a simple builder, a length of 4,096 took under a second with 20 symbols, or up to 5 s when the builder cut its text. Shortening a fault that needs a long value takes many runs: about 50,000 for 4,000 characters, and 900,000, or two minutes, for a required value that needed 16,000.
+
 ## What you get
 `report.passed()` is the verdict, and `report.slots` has each slot's verdict, counts of runs and `examples`. `report.values_of(example)` returns what to give the builder to see one again.
 
@@ -58,12 +98,14 @@ To locate a slot, the check also gives it a value like its plain one, such as `4
 | `:double_escape` | What came back is still an escaped form of the value. |
 | `:lost_characters` | The value came back with characters left out. |
 | `:changed_value` | It came back wrong in another way, or other data changed with it. |
+| `:refused_value` | The builder refused a required value. Each of these is listed, after the other examples, with an empty `output`. |
 
-A missing or double escape that leaves the structure as it was can get one of the last two names, above all if the slot's plain value needs escaping itself. The slot fails all the same.
+A missing or double escape that leaves the structure as it was can be named as lost characters or a changed value, above all if the slot's plain value needs escaping itself. The slot fails all the same.
 
 If the check can't be made, as when a slot isn't in the harmless output, its plain value is there for another reason, or the output differs from run to run, `check` fails with a `Problem`.
 
-A pass is evidence about the values that were tried, as your tokenizer and decoder read them. It says nothing of other symbols, longer combinations or the empty value. A builder that refuses every awkward value passes, so look at the counts. There are two more limits:
+A pass is evidence about the values that were tried, as your tokenizer and decoder read them. It says nothing of other symbols or longer combinations, or of the empty value unless it's required. A builder that refuses every awkward value passes unless one is required, so look at the counts. There are three more limits:
+- A locating value that comes back with something added fails nothing, so a builder that takes only digits and writes `4712` as `47122` passes. A required value closes that gap: require `4712`, and it fails.
 - A slot's pass is only final once its neighbors pass too, since a neighbor's own fault can hide a fault of the pair.
 - A plain value that's also in the template can get a correct builder blamed, if that builder insists on it as a prefix. Choose one that's nowhere else in the output.
 
@@ -71,24 +113,28 @@ A pass is evidence about the values that were tried, as your tokenizer and decod
 These hold of every report that `check` returns, for any number of slots and symbols:
 - It has a verdict for each slot, in order and under its name.
 - Every sequence of up to `max_symbols` symbols was run in every slot, and every two symbols, and every symbol cut in two, across every two neighboring places. If both places are one slot's, it was given the second part and then the first. Working out the order of the places is only tested.
+- If a slot has a length, every symbol was run in it after every number of characters that leaves room for the symbol. That those characters are filler is only tested.
+- A slot only passes if each of its required values had a run of its own that was intact.
 - If a run was faulty with a value in one slot, that slot fails. If it had values in two, both fail, unless one value is faulty alone, and then that one's slot does. So a report that passed had no faulty run, even among those made to locate a slot or to shorten an example. That no value reaches the builder outside a run is only tested.
-- A slot only fails if it had a faulty run alone, or in a pair whose values had no fault alone.
+- A slot only fails if it had a faulty run alone, or in a pair whose values had no fault alone, or if the builder refused one of its required values.
 - A slot fails exactly if it has an example, and each of its examples has a value that was tried in that slot.
 - The last run of all had only the plain values, and still matched the baseline.
 - `require_passed()` fails exactly if a slot did.
 
 And these hold of each run, for a builder, a tokenizer and a decoder that only compute:
-- It counts as refused exactly when the builder fails with `Refused`.
+- It's a refusal exactly when the builder fails with `Refused`.
 - It counts as intact exactly when its output has as many tokens as the baseline, of the same kinds, with the same syntax, and each token of data decodes to the baseline's text with the values in their places. Any other output is faulty.
+- A run with a required value that isn't awkward too, or that shortens or confirms the example from one, is held to the same, except that a token of data that holds no slot only has to decode.
 - A run that locates a slot, or shortens or confirms the example from one, is held to the same tokens, kinds and syntax. Each token of data has to decode, and have the slot's value in it as often as is due. Working out how often is only tested.
 
-That an example still shows the same kind of fault is checked on every call: it's run again after shortening, and `check` fails if it doesn't. It's proved that no example in a report skipped this, and that each has that run's values and kind, and what the builder wrote in it.
+That an example still shows the same kind of fault is checked on every call: it's run again after any shortening, and `check` fails if it doesn't. It's proved that no example in a report skipped this, and that each has that run's values and kind, and what the builder wrote in it. If the builder refused, the example is a refused value that the slot requires, with an empty output.
 
 The proofs stop at the baseline. Marking the slots' places in a text is proved to lose none of it, but that they're the right places is only tested. The claims also don't say when `check` fails with a `Problem`, or that it ends.
 
 ## What's only tested
 - Making the baseline and finding the slots in it, and the errors when that can't be done. Templates and plain values are drawn so that they often overlap, and each has to get the right verdicts or an error.
 - That a builder which changes for good, at any run of a check, gets an error.
-- That your tokenizer's and decoder's answers, and that baseline, are what each run is judged by, and that only the runs about locating a slot let other data differ. A builder is broken for each value that it's given in turn, and has to fail with that value.
+- That your tokenizer's and decoder's answers, and that baseline, are what each run is judged by, and that only the runs about locating a slot, or about a required value that isn't awkward, let other data differ. A builder is broken for each value that it's given in turn, and has to fail with that value.
 - The other values that are tried: those with harmless text around or between them, the parts of symbols, and the other cuts across neighbors. They're compared with a model, for up to 70 slots, 70 symbols or 40 symbols in a row.
+- The values that a length adds, which are compared with a model for lengths up to 40. That a value is run once, that every refused required value is listed and in order, and that one slot's settings leave the others' counts alone.
 - The counts, the naming of faults, shortening, the choice of examples and the printed report. The tests use HTML, SQL, CSV, JSON, form and settings builders whose faults are known.
