@@ -1,17 +1,19 @@
 # Notes
 
 ## Open questions
-- Should other data be allowed to differ for the values of a length? It isn't, since they're ordinary awkward values. So a digits-only builder that also writes `odd` or `even` passes with a required value, but fails with a length, as `4` is filler for `4711`. Rule 2 could be read as forbidding that.
+None.
 
 ## Rules that must always hold
 1. A slot never passes if any value that was tried in it changed the structure around it, or didn't come back.
 2. A builder that escapes correctly is never blamed, and neither is one that explicitly refuses only values that aren't required. No other failure counts as a refusal.
-3. Every combination of symbols up to the chosen length is tried in every slot, and every two symbols, and every symbol cut in two, are tried across every two neighboring places, even if both are the same slot's.
+3. Every combination of symbols up to the chosen length is tried in every slot that's checked, and every two symbols, and every symbol cut in two, are tried across every two neighboring places, even if both are the same slot's, unless neither is checked.
 4. Every example in a report was run again, after any shortening, and showed the same kind of fault.
 5. A slot that fails has an example, and isn't blamed for a fault that its neighbor has alone.
 6. If the harmless run can't serve as a baseline, I get an error, and never a pass.
 7. A slot passes only if the builder accepted every one of its required values, and each came back exactly.
-8. Every symbol is tried, after filler, at every position where it fits within a slot's length.
+8. Every symbol is tried, after filler, at every position where it fits within the length of a slot that's checked.
+9. A slot that I didn't name in `only` is never shown as passed or as failed, and is always listed as not checked.
+10. A check with every slot named gives the same report as one without `only`.
 
 ## Other rules
 - If a pair of values shows a fault and one of them shows a fault alone, only that one's slot is blamed. Otherwise both are, and both list the example. So a fault of a pair can stay hidden until one slot's own fault is mended.
@@ -40,3 +42,6 @@
 - Every refused required value gets one example, which is run again but not shortened. These come last, in the order given. It's an error if the builder accepts the value that time.
 - A value counts once in its slot, however often it's listed or made up. One slot's settings change no other slot's verdict or counts.
 - In a printed example's first line, a value of more than 40 characters shows its first 20, its last 20 and its length, whether or not its slot has settings.
+- A named slot gets the verdict, counts and examples that it would without `only`. So it's still paired with a neighbor that isn't named, and that neighbor's value in a faulty pair is still run alone. Leaving a slot out doesn't make neighbors of those on either side.
+- A slot that isn't named is still located, so that its errors are found. A fault in those runs isn't reported.
+- Names in `only` have to match exactly. If several are no slot's, the error gives the first. Mistakes in the symbols or the slots come before those in `only`, and all of them before the builder is called.
