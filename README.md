@@ -85,6 +85,10 @@ name: FAILED (148 intact, 0 refused, 43 faulty)
 
 **`length`** is a number of characters (code points) from 1 to 4,096, and any other is a `Problem`. Filler is the slot's plain value, repeated and cut to any number of characters. The slot also gets every value up to its length that's filler alone, filler and then one symbol, or one symbol repeated, so you needn't know where your builder cuts or folds its text. These are ordinary awkward values: they may be refused, and no other data may change with them. They aren't divided across neighbors. A length takes no other value away, and doesn't limit required ones.
 
+So a length fails a correct builder that also writes data worked out from the value, such as its size or a checksum. There are two things that you can do:
+- Have your tokenizer give that data a token of its own with a fixed text, so that it's the same in every run. That data then isn't checked.
+- Or leave out the length, and list the long values that matter as `required`, since a token that holds no slot may differ for those. This only helps if that data doesn't change with the other awkward values, as when the builder takes only digits and refuses them all.
+
 A value counts once in its slot. One that's both required and awkward mustn't be refused, and no other data may change with it.
 
 With a simple builder, a length of 4,096 took under a second with 20 symbols, or up to 5 s when the builder cut its text. Shortening a fault that needs a long value takes many runs: about 50,000 for 4,000 characters, and 900,000, or two minutes, for a required value that needed 16,000.

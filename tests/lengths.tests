@@ -55,6 +55,40 @@ test "a required value that the length makes too is held to the stricter rule" {
   expect report.slots[0].faulty == faulty
 }
 
+// The builder takes only digits, and writes how many there are in a second field.
+fn check_with_size(slot: Slot, tokenize: fn(Str) -> List<Token>?) -> Report {
+  structure_guard.check(
+    [slot],
+    ["|"],
+    values => {
+      if not values[0].bytes.all(byte => byte.is_digit()) { fail Refused {} }
+      "{values[0]}|{values[0].size}"
+    },
+    tokenize,
+    token => token.text,
+  )
+}
+
+fn fields(line: Str) -> List<Token>? { line.split('|').map(text => Token { kind: "field", text }) }
+
+test "a length fails a builder that also writes data worked out from the value" {
+  report = check_with_size(Slot("n", plain: "4711", length: 12), fields)
+  expect examples(report.slots[0]) == [(:changed_value, "4")]
+}
+
+test "that builder passes if the data's token has a fixed text" {
+  report = check_with_size(Slot("n", plain: "4711", length: 12), line => {
+    [Token { kind: "field", text: line.cut('|').0 }, Token { kind: "size", text: "" }]
+  })
+
+  expect report.passed() and report.slots[0].intact == 12
+}
+
+test "or if a long value is required in place of the length" {
+  report = check_with_size(Slot("n", plain: "4711", required: ["123456789012"]), fields)
+  expect report.passed() and report.slots[0].intact == 1
+}
+
 test "a short length takes no value away" {
   expect counts(check(name_slot(1), escape).slots[0]) == (61, 0, 0)
 }
