@@ -20,16 +20,32 @@ pub data SlotReport {
   examples: List<Example> = [],
 }
 
-// The slots are in the order that they were given. `plain_output` is that of the harmless run.
-pub data Report { slots: List<SlotReport>, plain_output: Text }
+// A slot that was left out of a check. `position` is among all the slots, as a Fill's `slot` is.
+pub data UncheckedSlot { position: Size, name: Text, plain: Text }
+
+// Each slot is in `slots` or in `unchecked`, and both are in the order that the slots were given.
+// `plain_output` is that of the harmless run.
+pub data Report { slots: List<SlotReport>, plain_output: Text, unchecked: List<UncheckedSlot> = [] }
 
 pub fn SlotReport.passed(self) -> Bool { @faulty == 0 }
 
 pub fn Report.passed(self) -> Bool { @slots.all(slot => slot.passed()) }
 
+// Returns the names of the slots that were left out.
+pub fn Report.not_checked(self) -> List<Text> { @unchecked.map(slot => slot.name) }
+
 // Returns what to give the builder to see an example again.
 pub fn Report.values_of(self, example: Example) -> List<Text> {
-  probes.filled(@slots.map(slot => slot.plain), example.fills)
+  var plain_values: List<Text> = @slots.map(slot => slot.plain)
+  for slot in @unchecked { plain_values.insert(slot.position, slot.plain) }
+  probes.filled(plain_values, example.fills)
+}
+
+// Returns every slot's name. An example of a pair may have a value in one that wasn't checked.
+fn Report.all_names(self) -> List<Text> {
+  var names: List<Text> = @slots.map(slot => slot.name)
+  for slot in @unchecked { names.insert(slot.position, slot.name) }
+  names
 }
 
 // What `require_passed` fails with.
@@ -48,12 +64,14 @@ Failed is Shown {
 
 Report is Shown {
   fn text(self) -> Text {
+    names = @all_names()
     var lines = List<Text>()
     for slot in @slots {
       lines.push(slot.summary())
-      for example in slot.examples { lines.append(@lines_of(example)) }
+      for example in slot.examples { lines.append(@lines_of(example, names)) }
     }
 
+    if not @unchecked.is_empty() { lines.push("not checked: {@not_checked().join(", ")}") }
     lines.join("\n")
   }
 }
@@ -64,8 +82,8 @@ fn SlotReport.summary(self) -> Text {
 }
 
 // Values are quoted, since they're often quotes, spaces and line breaks themselves.
-fn Report.lines_of(self, example: Example) -> List<Text> {
-  values = example.fills.map(fill => "{@slots[fill.slot].name} = {abridged(fill.value)}")
+fn Report.lines_of(self, example: Example, names: [Text]) -> List<Text> {
+  values = example.fills.map(fill => "{names[fill.slot]} = {abridged(fill.value)}")
   var lines: List<Text> = ["  {example.kind.title} with {values.join(" and ")}"]
   if example.symptom is not :refusal {
     lines.push("    the output was {excerpt(example.output, @plain_output)}")

@@ -22,6 +22,35 @@ test "a report has a line for each slot, and three for each example" {
   ]
 }
 
+// The slots on either side of `last` are left out, and its example has a value in one of them.
+fn partial_report() -> Report {
+  whole = report_with(:unreadable_output)
+  unchecked = [
+    UncheckedSlot { position: 0, name: "id", plain: "1" },
+    UncheckedSlot { position: 2, name: "first", plain: "a" },
+  ]
+
+  Report { ..whole, slots: [whole.slots[1]], unchecked }
+}
+
+test "the slots that were left out are listed last, and an example can still name them" {
+  expect partial_report().not_checked() == ["id", "first"]
+  expect "{partial_report()}".lines() == [
+    "last: FAILED (5 intact, 0 refused, 2 faulty)",
+    `  missing escape with first = "\n" and last = "\""`,
+    `    the output was "a\n\""`,
+    "    the tokenizer rejected it",
+    "not checked: id, first",
+  ]
+}
+
+test "an example's values include those of the slots that were left out" {
+  partial = partial_report()
+  example = partial.slots[0].examples[0]
+  expect partial.values_of(example) == ["1", "\"", "\n"]
+  expect partial.values_of(Example { ..example, fills: example.fills[1..] }) == ["1", "\"", "a"]
+}
+
 test "a value of more than 40 characters is shown by its ends and its length" {
   half = "é".repeat(19)
   var report = report_with(:unreadable_output)

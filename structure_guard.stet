@@ -16,6 +16,7 @@ pub type Slot = inputs.Slot
 pub type Token = baseline.Token
 pub type Report = report.Report
 pub type SlotReport = report.SlotReport
+pub type UncheckedSlot = report.UncheckedSlot
 pub type Example = report.Example
 pub type Fill = probes.Fill
 pub type FaultKind = faults.FaultKind
