@@ -14,6 +14,8 @@ pub type Problem =
   | plain_output_unreadable(Text)  // This holds the output.
   | not_repeatable
   | length_out_of_range(Text)  // This holds a slot's name.
+  | no_slots_named
+  | unknown_slot(Text)  // This holds a name in `only`.
 
 Problem is Shown {
   fn text(self) -> Text {
@@ -30,6 +32,8 @@ Problem is Shown {
       :not_repeatable => "the same values gave different results on two runs"
       :length_out_of_range(name) =>
         "the length of {name} isn't from 1 to {max_length.with_commas()}"
+      :no_slots_named => "the list of slots to check is empty"
+      :unknown_slot(name) => "there is no slot named {name}"
     }
   }
 }

@@ -27,6 +27,26 @@ pub data UncheckedSlot { position: Size, name: Text, plain: Text }
 // `plain_output` is that of the harmless run.
 pub data Report { slots: List<SlotReport>, plain_output: Text, unchecked: List<UncheckedSlot> = [] }
 
+// `found` has every slot. What was seen of one that isn't `checked` is no verdict, and is dropped.
+pub fn of_checked(
+  take found: List<SlotReport>,
+  checked: [Bool],
+  take plain_output: Text,
+) -> Report {
+  require checked.size == found.size
+
+  var slots = List<SlotReport>(), unchecked = List<UncheckedSlot>()
+  for position, slot in take found {
+    if checked[position] {
+      slots.push(slot)
+    } else {
+      unchecked.push(UncheckedSlot { position, name: slot.name, plain: slot.plain })
+    }
+  }
+
+  Report { slots, plain_output, unchecked }
+}
+
 pub fn SlotReport.passed(self) -> Bool { @faulty == 0 }
 
 pub fn Report.passed(self) -> Bool { @slots.all(slot => slot.passed()) }

@@ -19,9 +19,11 @@ type Search { harmless: read Baseline, symbols: [Text], slots: List<SlotReport> 
 
 // `slots` has a blank report for each slot that's `given`. `read` tokenizes and decodes a text.
 // A required value that's refused isn't counted yet, and is put in `refusals` for `add_refusals`.
+// A slot that isn't `checked` is only tried beside one that is, so its report is incomplete.
 pub fn search<E>(
   take slots: List<SlotReport>,
   given: [Slot],
+  checked: [Bool],
   harmless: Baseline,
   symbols: [Text],
   max_symbols: Int,
@@ -32,7 +34,7 @@ pub fn search<E>(
 ) -> List<SlotReport> fails Problem | E {
   require not symbols.is_empty() and not symbols.has("") and max_symbols >= 2
   require slots.all(slot => slot.passed() and slot.examples.is_empty())
-  require given.size == slots.size
+  require given.size == slots.size and checked.size == slots.size
   require harmless.slots().all(slot => slot < slots.size)
   claim if succeeds { has_same_names(result, slots) and shows_its_faults(result) }
   claim if succeeds { follows_all_runs(result, slots, locating_faults) }
@@ -51,8 +53,8 @@ pub fn search<E>(
   combinations = probes.combinations(symbols, max_symbols)
   order = harmless.slots()
   proof probes.has_short_ones(symbols, max_symbols, combinations)
-  state.try_slots(given, combinations, order, edit refusals, build, read)
-  state.try_all_neighbors(combinations, order, build, read)
+  state.try_slots(given, checked, combinations, order, edit refusals, build, read)
+  state.try_all_neighbors(checked, combinations, order, build, read)
 
   // These come last, so that their examples don't take the room of a symbol's.
   for done, each in locating_faults {
@@ -124,6 +126,7 @@ fn add_refusal<E>(
 fn Search.try_slots<E>(
   edit self,
   given: [Slot],
+  checked: [Bool],
   combinations: [Text],
   order: [Size],
   edit refusals: Set<Fill>,
@@ -154,6 +157,7 @@ fn Search.try_slots<E>(
       }
     }
 
+    if not checked[slot] { continue }
     follows_itself = probes.is_own_neighbor(order, slot)
     values = probes.slot_values(combinations, @symbols, @slots[slot].plain, follows_itself)
     proof probes.has_every_turn(@symbols, combinations, values)
@@ -246,6 +250,7 @@ fn Search.try_values<E>(
 
 fn Search.try_all_neighbors<E>(
   edit self,
+  checked: [Bool],
   combinations: [Text],
   order: [Size],
   build: fn([Text]) -> Text fails Refused | E,
@@ -261,6 +266,7 @@ fn Search.try_all_neighbors<E>(
     invariant every pair in neighbors[..done] { runs.had_every_pair(pair.0, pair.1, @symbols) }
     invariant every pair in neighbors[..done] { runs.had_every_cut(pair.0, pair.1, @symbols) }
 
+    if not checked[left] and not checked[right] { continue }
     pairs = probes.divided_values(combinations, @slots[left].plain, @slots[right].plain)
     proof probes.has_every_pair(@symbols, combinations, pairs)
     @try_neighbors(left, right, pairs, build, read)

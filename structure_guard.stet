@@ -37,6 +37,8 @@ pub type MaxSymbols = Int where it >= 2
 //   which is only a fault for a required value. Any other failure ends the check, and is passed on.
 // - `tokenize` returns none for a text that's malformed.
 // - `decode` returns what a token of data stands for, and none for syntax or for malformed data.
+// - `only` names the slots to give verdicts on, if that isn't all of them. The others are still
+//   located, and get values beside a neighbor that's named.
 pub fn check<E>(
   slots: [Slot],
   symbols: [Text],
@@ -44,6 +46,7 @@ pub fn check<E>(
   tokenize: fn(Str) -> List<Token>?,
   decode: fn(Token) -> Text?,
   max_symbols: MaxSymbols = 3,
+  only: [Text]? = none,
 ) -> Report fails Problem | E {
   // There's a verdict for each slot, under its name.
   claim if succeeds {
@@ -122,6 +125,7 @@ pub fn check<E>(
     }
   }
 
+  checked = checked_slots(slots, only)
   var locating_faults = List<LocatingFault>()
   harmless = harmless_run(
     slots,
@@ -137,6 +141,7 @@ pub fn check<E>(
   var found = search.search(
     blank,
     slots,
+    checked,
     harmless,
     symbols,
     max_symbols,
@@ -157,7 +162,18 @@ pub fn check<E>(
 
   // A clock may have ticked since, or the builder may have begun to refuse everything.
   repeat_harmless_run(harmless, build, text => read(text, tokenize, decode))
-  Report { slots: found, plain_output: harmless.output.fill(plain_values) }
+  report.of_checked(found, checked, harmless.output.fill(plain_values))
+}
+
+// Returns whether each slot is to get a verdict.
+fn checked_slots(slots: [Slot], only: [Text]?) -> List<Bool> fails Problem {
+  names = only else return List.filled(slots.size, true)
+  if names.is_empty() { fail :no_slots_named }
+  for name in names {
+    if not slots.any(slot => slot.name == name) { fail :unknown_slot(name) }
+  }
+
+  slots.map(slot => names.has(slot.name))
 }
 
 fn plain_values_of(slots: [Slot]) -> List<Text> fails Problem {
