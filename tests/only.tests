@@ -129,3 +129,97 @@ test "a fault that takes two slots fails either one when it's named alone" {
   expect report.slots[0].examples.map(each => report.values_of(each)) == [["zq0x", ";", ";"]]
   expect "{report}".lines()[1] == `  missing escape with city = ";" and zip = ";"`
 }
+
+// What a builder does with one slot's value. The last goes wrong only along with another slot.
+type Habit = escapes | refuses | forgets | drops | breaks_when_located | breaks_in_a_pair
+
+type Places = List<u8> where it.size <= 6
+
+data Job { places: Places, habits: [Habit; 4], is_named: [Bool; 4] }
+
+// The plain value is longer than the length, so that no filler looks like a harmless run.
+fn Job.slots(self) -> List<Slot> {
+  List.filled_by(4, at => Slot("s{at}", plain: "slot{at}a", required: ["O'Brien"], length: 5))
+}
+
+// Returns the slots as the output has them.
+fn Job.order(self) -> List<Int> {
+  var order = @places.map(place => Int(place) % 4)
+  for slot in 0..4 { _ = order.push_unique(slot) }
+  order
+}
+
+fn Job.write(self, slot: Int, values: [Text]) -> Text {
+  value = values[slot]
+  match @habits[slot] {
+    :escapes => escape(value)
+    :refuses => if value.has('\'') { fail Refused {} } else { value }
+    :forgets => value
+    :drops => escape(value).replace(";", "")
+    :breaks_when_located => escape(value).replace("b", "'")
+    :breaks_in_a_pair => if values.count(each => each == ";") == 2 { "'" } else { escape(value) }
+  }
+}
+
+// Returns the report, and what the builder was given.
+fn Job.check(self, only: [Text]?) -> (Report, List<List<Text>>) {
+  order = @order()
+  var given = List<List<Text>>()
+  report = check(@slots(), only, values => {
+    given.push(values)
+    order.map(slot => "'{@write(slot, values)}'").join(", ")
+  })
+
+  (report, given)
+}
+
+fn Job.names(self, is_named: Bool) -> List<Text> {
+  [0, 1, 2, 3].filter(at => @is_named[at] == is_named).map(at => "s{at}")
+}
+
+test "a named slot is reported just as in a check of them all, and the others are listed" (
+  job: Job,
+) {
+  (named, others) = (job.names(true), job.names(false))
+  if named.is_empty() {
+    expect job.check(named) fails :no_slots_named
+    return
+  }
+
+  (whole, _) = job.check(none)
+  (report, _) = job.check(named.reversed() + named)
+  expect report.slots == whole.slots.filter(slot => named.has(slot.name))
+  expect report.not_checked() == others
+  expect report.passed() == whole.slots.all(slot => slot.passed() or others.has(slot.name))
+  for example in report.slots.flat_map(slot => slot.examples) {
+    expect report.values_of(example) == whole.values_of(example)
+  }
+
+  var lines = List<Text>(), is_shown = false
+  for line in "{whole}".lines() {
+    if not line.starts_with(" ") { is_shown = named.has(line.cut(':').0) }
+    if is_shown { lines.push(line) }
+  }
+
+  if others.is_empty() {
+    expect report == whole
+  } else {
+    lines.push("not checked: {others.join(", ")}")
+  }
+
+  expect "{report}" == lines.join("\n")
+}
+
+test "a sound builder gets just the runs that are in a named slot or that locate one" (
+  places: Places,
+  is_named: [Bool; 4],
+) {
+  var job = Job { places, habits: [:escapes; 4], is_named }
+  job.is_named[each(0..4)] = true
+  (_, all_runs) = job.check(none)
+  (_, runs) = job.check(job.names(true))
+  expect runs == all_runs.filter(values => {
+    is_harmless = [0, 1, 2, 3].all(at => values[at] == "slot{at}a" or values[at] == "slot{at}b")
+    is_harmless or [0, 1, 2, 3].any(at => job.is_named[at] and values[at] != "slot{at}a")
+  })
+}
