@@ -28,15 +28,17 @@ pub data UncheckedSlot { position: Size, name: Text, plain: Text }
 pub data Report { slots: List<SlotReport>, plain_output: Text, unchecked: List<UncheckedSlot> = [] }
 
 // `found` has every slot. What was seen of one that isn't `checked` is no verdict, and is dropped.
-pub fn of_checked(
-  take found: List<SlotReport>,
-  checked: [Bool],
-  take plain_output: Text,
-) -> Report {
+pub fn of_checked(found: [SlotReport], checked: [Bool], take plain_output: Text) -> Report {
   require checked.size == found.size
+  claim are_copied(result.slots, found, positions(checked, true))
+  claim are_listed(result.unchecked, found, positions(checked, false))
+  claim result.passed() == every at, slot in found { slot.passed() or not checked[at] }
 
   var slots = List<SlotReport>(), unchecked = List<UncheckedSlot>()
-  for position, slot in take found {
+  for position, slot in found {
+    invariant are_copied(slots, found, positions(checked[..position], true))
+    invariant are_listed(unchecked, found, positions(checked[..position], false))
+
     if checked[position] {
       slots.push(slot)
     } else {
@@ -154,4 +156,30 @@ fn describe(symptom: Symptom) -> Text {
 fn describe_token(token: Token?, other: Token?) -> Text {
   each = token else return "the end"
   "{each.kind} {excerpt(each.text, other?.text else "")}"
+}
+
+// The claims are written in terms of these definitions, which are never compiled.
+
+// The positions, from first to last, of the slots that are checked, or of those that aren't.
+pub spec fn positions(checked: [Bool], is_checked: Bool) -> [Int] {
+  claim every at in result { 0 <= at < checked.size and checked[at] == is_checked }
+  claim every at, each in checked { each != is_checked or result.has(at) }
+
+  last = checked.last() else return []
+  before = positions(checked[..checked.size - 1], is_checked)
+  if last == is_checked { before + [checked.size - 1] } else { before }
+}
+
+spec fn are_copied(slots: [SlotReport], found: [SlotReport], from: [Int]) -> Bool {
+  slots.size == from.size
+    and every at, position in from { 0 <= position < found.size and slots[at] == found[position] }
+}
+
+spec fn are_listed(unchecked: [UncheckedSlot], found: [SlotReport], from: [Int]) -> Bool {
+  unchecked.size == from.size and every at, position in from {
+    0 <= position < found.size
+      and unchecked[at].position == position
+      and unchecked[at].name == found[position].name
+      and unchecked[at].plain == found[position].plain
+  }
 }

@@ -72,6 +72,10 @@ pub fn run_again<E>(
 // The claims are written in terms of these definitions, which are never compiled. Each is about the
 // runs that the function with the claim has made.
 
+pub spec fn is_left_out(checked: [Bool], slot: Int) -> Bool {
+  0 <= slot < checked.size and not checked[slot]
+}
+
 pub spec fn has_failed(slots: [SlotReport], at: Int) -> Bool {
   0 <= at < slots.size and slots[at].faulty > 0
 }
@@ -94,6 +98,21 @@ pub spec fn only_bystanders_are_spared(slots: [SlotReport]) -> Bool {
   }
 }
 
+// The same, where `slots` only has the slots at the positions `named`, and the others can't fail.
+pub spec fn only_bystanders_and_unnamed_are_spared(slots: [SlotReport], named: [Int]) -> Bool {
+  every run(fills: tried) returned outcome {
+    outcome is not :faulty(_)
+      or (every fill in tried { has_failed_if_named(slots, named, fill.slot) })
+      or any fill in tried {
+        was_faulty_alone(fill) and has_failed_if_named(slots, named, fill.slot)
+      }
+  }
+}
+
+pub spec fn has_failed_if_named(slots: [SlotReport], named: [Int], slot: Int) -> Bool {
+  every at, position in named { position != slot or has_failed(slots, at) }
+}
+
 pub spec fn was_faulty_alone(fill: Fill) -> Bool {
   any run(fills: alone) returned outcome { alone == [fill] and outcome is :faulty(_) }
 }
@@ -109,12 +128,6 @@ pub spec fn deserves_blame(slot: Int) -> Bool {
 pub spec fn was_sound_alone(fill: Fill) -> Bool {
   any run(fills: alone, rule: applied) returned outcome {
     alone == [fill] and applied is :exact and outcome is not :faulty(_)
-  }
-}
-
-pub spec fn blame_is_deserved(slots: [SlotReport], given: [Slot]) -> Bool {
-  slots.size == given.size and every at, slot in slots {
-    slot.faulty == 0 or deserves_blame(at) or refused_a_required_value(at, given[at])
   }
 }
 
@@ -136,9 +149,15 @@ pub spec fn is_settled(fill: Fill, slots: [SlotReport], refusals: Set<Fill>) -> 
   was_carried(fill) or has_failed(slots, fill.slot) or refusals.has(fill)
 }
 
-pub spec fn are_settled(given: [Slot], slots: [SlotReport], refusals: Set<Fill>) -> Bool {
+pub spec fn are_settled(
+  given: [Slot],
+  checked: [Bool],
+  slots: [SlotReport],
+  refusals: Set<Fill>,
+) -> Bool {
   every slot, each in given {
-    every value in each.required { is_settled(Fill { slot, value }, slots, refusals) }
+    is_left_out(checked, slot)
+      or every value in each.required { is_settled(Fill { slot, value }, slots, refusals) }
   }
 }
 
@@ -241,8 +260,10 @@ pub spec fn had_every_position(slot: Int, symbols: [Text], length: Int) -> Bool 
   }
 }
 
-pub spec fn had_every_length(given: [Slot], symbols: [Text]) -> Bool {
-  every slot, each in given { had_every_position(slot, symbols, each.length else 0) }
+pub spec fn had_every_length(given: [Slot], checked: [Bool], symbols: [Text]) -> Bool {
+  every slot, each in given {
+    is_left_out(checked, slot) or had_every_position(slot, symbols, each.length else 0)
+  }
 }
 
 pub spec fn had_symbol_at(slot: Int, symbol: Str, position: Int) -> Bool {
@@ -288,16 +309,19 @@ pub spec fn had_every_turn(slot: Int, symbols: [Text]) -> Bool {
   }
 }
 
-pub spec fn neighbors_had_every_pair(order: [Size], symbols: [Text]) -> Bool {
+pub spec fn neighbors_had_every_pair(order: [Size], checked: [Bool], symbols: [Text]) -> Bool {
   every at in 1..order.size {
     order[at - 1] == order[at]
+      or (is_left_out(checked, order[at - 1]) and is_left_out(checked, order[at]))
       or (had_every_pair(order[at - 1], order[at], symbols)
         and had_every_cut(order[at - 1], order[at], symbols))
   }
 }
 
-pub spec fn repeats_had_every_turn(order: [Size], symbols: [Text]) -> Bool {
+pub spec fn repeats_had_every_turn(order: [Size], checked: [Bool], symbols: [Text]) -> Bool {
   every at in 1..order.size {
-    order[at - 1] != order[at] or had_every_turn(order[at], symbols)
+    order[at - 1] != order[at]
+      or is_left_out(checked, order[at])
+      or had_every_turn(order[at], symbols)
   }
 }

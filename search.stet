@@ -8,8 +8,8 @@ import ./problems { Problem }
 import ./report { Example, SlotReport }
 import ./runs {
   LocatingFault, Outcome, Refused, are_settled, follows_all_runs, follows_the_runs,
-  had_every_combination, had_every_length, has_failed, is_settled, run, run_again, runs_are_within,
-  was_tried,
+  had_every_combination, had_every_length, has_failed, is_left_out, is_settled, run, run_again,
+  runs_are_within, was_tried,
 }
 import ./shorten
 
@@ -39,15 +39,22 @@ pub fn search<E>(
   claim if succeeds { has_same_names(result, slots) and shows_its_faults(result) }
   claim if succeeds { follows_all_runs(result, slots, locating_faults) }
   claim if succeeds {
-    every slot in 0..slots.size { had_every_combination(slot, symbols, max_symbols) }
+    every slot in 0..slots.size {
+      not checked[slot] or had_every_combination(slot, symbols, max_symbols)
+    }
   }
 
   claim if succeeds {
-    had_every_length(given, symbols) and are_settled(given, result, refusals)
+    had_every_length(given, checked, symbols) and are_settled(given, checked, result, refusals)
   }
 
-  claim if succeeds { runs.neighbors_had_every_pair(harmless.slots(), symbols) }
-  claim if succeeds { runs.repeats_had_every_turn(harmless.slots(), symbols) }
+  claim if succeeds {
+    runs.neighbors_had_every_pair(harmless.slots(), checked, symbols)
+  }
+
+  claim if succeeds {
+    runs.repeats_had_every_turn(harmless.slots(), checked, symbols)
+  }
 
   var state = Search { harmless, symbols, slots }
   combinations = probes.combinations(symbols, max_symbols)
@@ -61,7 +68,7 @@ pub fn search<E>(
     invariant follows_all_runs(state.slots, old slots, locating_faults[..done])
 
     // A slot that has failed stays so, and so what's settled does too.
-    invariant are_settled(given, state.slots, refusals)
+    invariant are_settled(given, checked, state.slots, refusals)
 
     state.record([each.fill], :locating(each.fill.slot), :faulty(each.fault), build, read)
   }
@@ -137,22 +144,27 @@ fn Search.try_slots<E>(
   proved require given.size == @slots.size and order.all(slot => slot < given.size)
   claim if succeeds { follows_the_runs(@slots, old @slots) }
   claim if succeeds {
-    every slot in 0..given.size { runs.had_each(slot, combinations) }
+    every slot in 0..given.size {
+      is_left_out(checked, slot) or runs.had_each(slot, combinations)
+    }
   }
 
   claim if succeeds {
-    had_every_length(given, @symbols) and are_settled(given, @slots, refusals)
+    had_every_length(given, checked, @symbols) and are_settled(given, checked, @slots, refusals)
   }
 
-  claim if succeeds { runs.repeats_had_every_turn(order, @symbols) }
+  claim if succeeds { runs.repeats_had_every_turn(order, checked, @symbols) }
 
   for slot, each in given {
     invariant follows_the_runs(@slots, old @slots)
-    invariant every done in 0..slot { runs.had_each(done, combinations) }
-    invariant had_every_length(given[..slot], @symbols)
-    invariant are_settled(given[..slot], @slots, refusals)
+    invariant every done in 0..slot {
+      is_left_out(checked, done) or runs.had_each(done, combinations)
+    }
+
+    invariant had_every_length(given[..slot], checked, @symbols)
+    invariant are_settled(given[..slot], checked, @slots, refusals)
     invariant every at in 1..order.size {
-      if order[at - 1] == order[at] and order[at] < slot {
+      if order[at - 1] == order[at] and order[at] < slot and not is_left_out(checked, order[at]) {
         runs.had_every_turn(order[at], @symbols)
       }
     }
@@ -258,15 +270,14 @@ fn Search.try_all_neighbors<E>(
 ) fails Problem | E {
   proved require probes.has_ones_and_twos(combinations, @symbols) and not @symbols.has("")
   claim if succeeds { follows_the_runs(@slots, old @slots) }
-  claim if succeeds { runs.neighbors_had_every_pair(order, @symbols) }
+  claim if succeeds { runs.neighbors_had_every_pair(order, checked, @symbols) }
 
-  neighbors = probes.neighbors(order)
+  neighbors = probes.neighbors(order).filter(pair => checked[pair.0] or checked[pair.1])
   for done, (left, right) in neighbors {
     invariant follows_the_runs(@slots, old @slots)
     invariant every pair in neighbors[..done] { runs.had_every_pair(pair.0, pair.1, @symbols) }
     invariant every pair in neighbors[..done] { runs.had_every_cut(pair.0, pair.1, @symbols) }
 
-    if not checked[left] and not checked[right] { continue }
     pairs = probes.divided_values(combinations, @slots[left].plain, @slots[right].plain)
     proof probes.has_every_pair(@symbols, combinations, pairs)
     @try_neighbors(left, right, pairs, build, read)

@@ -48,48 +48,83 @@ pub fn check<E>(
   max_symbols: MaxSymbols = 3,
   only: [Text]? = none,
 ) -> Report fails Problem | E {
-  // There's a verdict for each slot, under its name.
-  claim if succeeds {
-    result.slots.size == slots.size
-      and every at, slot in slots { result.slots[at].name == slot.name }
+  spec is_named = named_by(only, slots)
+  spec named = report.positions(is_named, true)
+  spec unnamed = report.positions(is_named, false)
+
+  // A list has at least one name, and none that isn't a slot's.
+  claim if succeeds and only is some(names) {
+    names.size > 0 and every name in names {
+      any slot in slots { slot.name == name }
+    }
   }
 
-  // Every combination is tried in every slot, and every two symbols, and every symbol cut in two,
-  // across every two neighboring places, even if both are one slot's.
+  // There's a verdict for each named slot and no other, in order and under its name.
   claim if succeeds {
-    every slot in 0..slots.size { runs.had_every_combination(slot, symbols, max_symbols) }
+    result.slots.size == named.size
+      and every at, slot in named { result.slots[at].name == slots[slot].name }
+  }
+
+  // The others are listed as not checked.
+  claim if succeeds {
+    result.unchecked.size == unnamed.size and every at, slot in unnamed {
+      result.unchecked[at].name == slots[slot].name and result.unchecked[at].position == slot
+    }
+  }
+
+  // Every combination is tried in every named slot, and every two symbols, and every symbol cut in
+  // two, across every two neighboring places unless neither is named, even if both are one slot's.
+  claim if succeeds {
+    every slot in named { runs.had_every_combination(slot, symbols, max_symbols) }
   }
 
   claim if succeeds {
-    last harmless_run returned made and runs.neighbors_had_every_pair(made.slots(), symbols)
+    last harmless_run returned made
+      and runs.neighbors_had_every_pair(made.slots(), is_named, symbols)
   }
 
   claim if succeeds {
-    last harmless_run returned made and runs.repeats_had_every_turn(made.slots(), symbols)
+    last harmless_run returned made and runs.repeats_had_every_turn(made.slots(), is_named, symbols)
   }
 
-  // Every symbol is tried at every position within a slot's length.
-  claim if succeeds { runs.had_every_length(slots, symbols) }
+  // Every symbol is tried at every position within a named slot's length.
+  claim if succeeds { runs.had_every_length(slots, is_named, symbols) }
 
   // Every faulty run fails a slot that it tried a value in, even if that was only to locate the
-  // slot. So a pass means there was none.
-  claim if succeeds { runs.faults_are_blamed(result.slots) }
-  claim if succeeds and result.passed() {
-    every run returned outcome { outcome is not :faulty(_) }
+  // slot, unless that slot isn't named. So in a pass, each had a value in one that isn't.
+  claim if succeeds {
+    every run(fills: tried) returned outcome {
+      outcome is not :faulty(_)
+        or any fill in tried { runs.has_failed_if_named(result.slots, named, fill.slot) }
+    }
   }
 
-  // It fails both slots of a pair, unless one of the values has a fault alone.
-  claim if succeeds { runs.only_bystanders_are_spared(result.slots) }
+  claim if succeeds and result.passed() {
+    every run(fills: tried) returned outcome {
+      outcome is not :faulty(_) or any fill in tried { runs.is_left_out(is_named, fill.slot) }
+    }
+  }
+
+  // It fails each named slot of a pair, unless one of the values has a fault alone.
+  claim if succeeds {
+    runs.only_bystanders_and_unnamed_are_spared(result.slots, named)
+  }
 
   // No slot fails without a faulty run or a required value that was refused, or for a fault that
   // its neighbor has alone.
-  claim if succeeds { runs.blame_is_deserved(result.slots, slots) }
+  claim if succeeds {
+    every at, slot in named {
+      result.slots[at].passed()
+        or runs.deserves_blame(slot)
+        or runs.refused_a_required_value(slot, slots[slot])
+    }
+  }
 
   // A slot only passes if each of its required values was accepted, and came back exactly.
   claim if succeeds {
-    every slot, given in slots {
-      if result.slots[slot].passed() {
-        every value in given.required { runs.was_carried(Fill { slot, value }) }
+    every at, slot in named {
+      if result.slots[at].passed() {
+        every value in slots[slot].required { runs.was_carried(Fill { slot, value }) }
       }
     }
   }
@@ -98,15 +133,15 @@ pub fn check<E>(
   claim if succeeds {
     every at, slot in result.slots {
       slot.passed() == slot.examples.is_empty()
-        and every example in slot.examples { probes.involves(example.fills, at) }
+        and every example in slot.examples { probes.involves(example.fills, named[at]) }
     }
   }
 
   // Every example is what was seen when its values were run again.
   claim if succeeds {
-    every at, slot in result.slots {
-      every example in slot.examples {
-        runs.was_rerun(example) or runs.is_confirmed_refusal(example, at, slots[at])
+    every at, slot in named {
+      every example in result.slots[at].examples {
+        runs.was_rerun(example) or runs.is_confirmed_refusal(example, slot, slots[slot])
       }
     }
   }
@@ -162,11 +197,19 @@ pub fn check<E>(
 
   // A clock may have ticked since, or the builder may have begun to refuse everything.
   repeat_harmless_run(harmless, build, text => read(text, tokenize, decode))
+  prove every at, slot in found {
+    every example in slot.examples {
+      runs.was_rerun(example) or runs.is_confirmed_refusal(example, at, slots[at])
+    }
+  }
+
   report.of_checked(found, checked, harmless.output.fill(plain_values))
 }
 
 // Returns whether each slot is to get a verdict.
 fn checked_slots(slots: [Slot], only: [Text]?) -> List<Bool> fails Problem {
+  claim if succeeds { result == named_by(only, slots) }
+
   names = only else return List.filled(slots.size, true)
   if names.is_empty() { fail :no_slots_named }
   for name in names {
@@ -328,4 +371,15 @@ fn read(
   decode: fn(Token) -> Text?,
 ) -> List<Decoded>? {
   (try tokenize(text)).map(token => Decoded { token, value: decode(token) })
+}
+
+// The claims are written in terms of this definition, which is never compiled.
+
+// Whether each slot is named. With no list, they all are.
+spec fn named_by(only: [Text]?, slots: [Slot]) -> [Bool] {
+  slots.map(slot => if only is some(names) {
+    any name in names { name == slot.name }
+  } else {
+    true
+  })
 }
