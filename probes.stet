@@ -272,6 +272,7 @@ pub proof fn has_short_ones(symbols: [Text], max_symbols: Int, combinations: [Te
   claim has_ones_and_twos(combinations, symbols)
 
   prove every symbol in symbols { combinations.has(symbol) } by {
+    // One symbol is few enough to be a choice.
     prove is_choice([symbol], symbols, max_symbols)
 
     // Joining one symbol gives that symbol.
@@ -281,6 +282,7 @@ pub proof fn has_short_ones(symbols: [Text], max_symbols: Int, combinations: [Te
   prove every first in symbols {
     every second in symbols { has_text(combinations, first.bytes + second.bytes) }
   } by {
+    // So are two, since `max_symbols` is at least 2.
     prove is_choice([first, second], symbols, max_symbols)
 
     // Joining two gives one after the other.

@@ -197,6 +197,9 @@ pub fn check<E>(
 
   // A clock may have ticked since, or the builder may have begun to refuse everything.
   repeat_harmless_run(harmless, build, text => read(text, tokenize, decode))
+
+  // These hold of all the slots, and so of those that the report keeps.
+  prove runs.faults_are_blamed(found)
   prove every at, slot in found {
     every example in slot.examples {
       runs.was_rerun(example) or runs.is_confirmed_refusal(example, at, slots[at])
