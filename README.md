@@ -44,6 +44,7 @@ In a test, call `report.require_passed()`, which fails with the report unless ev
 | `tokenize` | Splits a text into tokens, or returns none if it's malformed. A token's `text` is as it was written, with its quotes and escapes. A value has to lie within one token, whose kind doesn't depend on the value, so a CSV field has the same kind with or without quotes. A token may hold fixed text and other slots too. |
 | `decode` | Returns what a token of data stands for. It returns none for malformed data, and for syntax, which then has to be the same in every run. If syntax rightly varies, as a length does, give its token a fixed text. |
 | `max_symbols` | The most symbols in one combination: 3 by default, and at least 2. |
+| `only` | The names of the slots to check, if that isn't all of them. It's described below. |
 
 Each slot gets every combination, and the beginnings and ends of symbols, alone and with harmless text around them. Each two slots that are neighbors in the output get every combination cut in two. A slot that follows itself is its own neighbor, and gets the second part and then the first, as in `lt;&`, with and without its plain value between them. The number of runs grows as the number of symbols to the power of `max_symbols`. With a simple builder, 5 slots and 12 symbols took 0.1 s, and 20 slots and 20 symbols took 5 s, or 30 s when every run was faulty.
 
@@ -93,8 +94,35 @@ A value counts once in its slot. One that's both required and awkward mustn't be
 
 With a simple builder, a length of 4,096 took under a second with 20 symbols, or up to 5 s when the builder cut its text. Shortening a fault that needs a long value takes many runs: about 50,000 for 4,000 characters, and 900,000, or two minutes, for a required value that needed 16,000.
 
+## Checking just some slots
+While you mend one slot of a large template, name it in `only`. You still describe every slot, and the builder still gets a value for each. This one forgets to escape two of its three:
+
+```stet
+import acme/structure_guard { Slot, Token }
+
+fn build(values: [Text]) -> Text { "{values[0].percent_encode()}/{values[1]}/{values[2]}" }
+fn tokenize(path: Str) -> List<Token>? { path.split('/').map(text => Token { kind: "part", text }) }
+fn decode(token: Token) -> Text? { token.text.percent_decode() }
+
+fn main() {
+  slots = [Slot("name"), Slot("city"), Slot("zip")]
+  report = structure_guard.check(slots, ["/"], build, tokenize, decode, only: ["name"])
+  Console.print("{report}")
+}
+```
+```text
+name: passed (13 intact, 0 refused, 0 faulty)
+not checked: city, zip
+```
+
+The report has the named slots once each, in the order that they were described, and passes if they all do. Each has the verdict, counts and examples that it would in a check of every slot. The others get no verdict, and their required values and lengths aren't tried. `report.not_checked()` returns their names.
+
+A named slot still gets the combinations that are divided between it and a neighbor, named or not. A fault that takes both values fails it, and the example shows both. A fault that the neighbor has alone doesn't, but can hide one of the pair, so check every slot when you're done.
+
+A name that's no slot's is the `Problem` `:unknown_slot(name)`, and an empty list is `:no_slots_named`. Every slot is still located, and a mistake in describing one is an error whether or not it's named. With 20 slots and 20 symbols, naming one took less than a tenth of the time.
+
 ## What you get
-`report.passed()` is the verdict, and `report.slots` has each slot's verdict, counts of runs and `examples`. `report.values_of(example)` returns what to give the builder to see one again.
+`report.passed()` is the verdict, and `report.slots` has each checked slot's verdict, counts of runs and `examples`. `report.values_of(example)` returns what to give the builder to see one again. The `slot` of an example's fill is a position among all the slots that you described, so it's only an index into `report.slots` if none was left out.
 
 | An example's `kind` | What happened |
 |-|-|
@@ -114,12 +142,13 @@ A pass is evidence about the values that were tried, as your tokenizer and decod
 - A plain value that's also in the template can get a correct builder blamed, if that builder insists on it as a prefix. Choose one that's nowhere else in the output.
 
 ## What's proved
-These hold of every report that `check` returns, for any number of slots and symbols:
-- It has a verdict for each slot, in order and under its name.
-- Every sequence of up to `max_symbols` symbols was run in every slot, and every two symbols, and every symbol cut in two, across every two neighboring places. If both places are one slot's, it was given the second part and then the first. Working out the order of the places is only tested.
-- If a slot has a length, every symbol was run in it after every number of characters that leaves room for the symbol. That those characters are filler is only tested.
+These hold of every report that `check` returns, for any number of slots and symbols. Without `only`, every slot counts as named.
+- It has a verdict for each named slot and no other, in order and under its name. `report.unchecked` has all the others, in order. Printing them is only tested.
+- If there was a list, it wasn't empty, and each name in it is a slot's.
+- Every sequence of up to `max_symbols` symbols was run in every named slot, and every two symbols, and every symbol cut in two, across every two neighboring places, unless neither is a named slot's. If both places are one slot's, it was given the second part and then the first. Working out the order of the places is only tested.
+- If a named slot has a length, every symbol was run in it after every number of characters that leaves room for the symbol. That those characters are filler is only tested.
 - A slot only passes if each of its required values had a run of its own that was intact.
-- If a run was faulty with a value in one slot, that slot fails. If it had values in two, both fail, unless one value is faulty alone, and then that one's slot does. So a report that passed had no faulty run, even among those made to locate a slot or to shorten an example. That no value reaches the builder outside a run is only tested.
+- If a run was faulty with a value in one slot, that slot fails if it's named. If it had values in two, each that's named fails, unless one value is faulty alone, and then that one's slot does if it's named. So if a report passed, any faulty run had a value in a slot that isn't named, even among those made to locate a slot or to shorten an example. With every slot named, there was none. That no value reaches the builder outside a run is only tested.
 - A slot only fails if it had a faulty run alone, or in a pair whose values had no fault alone, or if the builder refused one of its required values.
 - A slot fails exactly if it has an example, and each of its examples has a value that was tried in that slot.
 - The last run of all had only the plain values, and still matched the baseline.
@@ -133,7 +162,7 @@ And these hold of each run, for a builder, a tokenizer and a decoder that only c
 
 That an example still shows the same kind of fault is checked on every call: it's run again after any shortening, and `check` fails if it doesn't. It's proved that no example in a report skipped this, and that each has that run's values and kind, and what the builder wrote in it. If the builder refused, the example is a refused value that the slot requires, with an empty output.
 
-The proofs stop at the baseline. Marking the slots' places in a text is proved to lose none of it, but that they're the right places is only tested. The claims also don't say when `check` fails with a `Problem`, or that it ends.
+The proofs stop at the baseline. Marking the slots' places in a text is proved to lose none of it, but that they're the right places is only tested. The claims also don't say that `check` ends, or that it only fails with a `Problem` when it should.
 
 ## What's only tested
 - Making the baseline and finding the slots in it, and the errors when that can't be done. Templates and plain values are drawn so that they often overlap, and each has to get the right verdicts or an error.
@@ -141,4 +170,5 @@ The proofs stop at the baseline. Marking the slots' places in a text is proved t
 - That your tokenizer's and decoder's answers, and that baseline, are what each run is judged by, and that only the runs about locating a slot, or about a required value that isn't awkward, let other data differ. A builder is broken for each value that it's given in turn, and has to fail with that value.
 - The other values that are tried: those with harmless text around or between them, the parts of symbols, and the other cuts across neighbors. They're compared with a model, for up to 70 slots, 70 symbols or 40 symbols in a row.
 - The values that a length adds, which are compared with a model for lengths up to 40. That a value is run once, that every refused required value is listed and in order, and that one slot's settings leave the others' counts alone.
+- That a named slot is reported just as in a check of every slot, that `values_of` gives the same values, and that a correct builder gets no run for the others but to locate them or to pair them with a named neighbor. Checks of drawn builders are compared with and without `only`.
 - The counts, the naming of faults, shortening, the choice of examples and the printed report. The tests use HTML, SQL, CSV, JSON, form and settings builders whose faults are known.
