@@ -142,27 +142,41 @@ A pass is evidence about the values that were tried, as your tokenizer and decod
 - A plain value that's also in the template can get a correct builder blamed, if that builder insists on it as a prefix. Choose one that's nowhere else in the output.
 
 ## What's proved
-These hold of every report that `check` returns, for any number of slots and symbols. Without `only`, every slot counts as named.
-- It has a verdict for each named slot and no other, in order and under its name. `report.unchecked` has all the others, in order. Printing them is only tested.
-- If there was a list, it wasn't empty, and each name in it is a slot's.
-- Every sequence of up to `max_symbols` symbols was run in every named slot, and every two symbols, and every symbol cut in two, across every two neighboring places, unless neither is a named slot's. If both places are one slot's, it was given the second part and then the first. Working out the order of the places is only tested.
-- If a named slot has a length, every symbol was run in it after every number of characters that leaves room for the symbol. That those characters are filler is only tested.
+A run is one call of your builder, with the values being tried in one or two slots and plain values in the rest. It's intact, refused or faulty. Without `only`, every slot counts as named.
+
+These hold of every report that `check` returns, for any number of slots and symbols.
+
+**Which slots are reported**
+- There's a verdict for each named slot and no other, in order and under its name. `report.unchecked` has all the others, in order.
+- If you gave `only`, it wasn't empty, and each name in it is a slot's.
+
+**What was tried**
+- Every sequence of up to `max_symbols` symbols was run in every named slot.
+- Every two symbols, and every symbol cut in two, were run across every two neighboring places that were found, unless neither is a named slot's. If both places are one slot's, it was given the second part and then the first. Finding the places and their order is only tested, and only tokens of data are searched. So two values that meet in a comment which your tokenizer skips may never be tried together.
+- If a named slot has a length, every symbol was run in it at every position where it fits. That the characters before it are filler is only tested.
+- The last run of all had only the plain values, and was intact.
+
+**Who passes and who fails**
+- A named slot fails if a run with a value in it alone was faulty, even a run made to locate the slot or to shorten an example.
+- A faulty run of a pair fails each of the two slots that's named. But if one value is faulty alone, it need only fail that value's slot, and then only if that one is named.
+- So if a report passed, every faulty run had a value in a slot that isn't named. With every slot named, no run was faulty.
 - A slot only passes if each of its required values had a run of its own that was intact.
-- If a run was faulty with a value in one slot, that slot fails if it's named. If it had values in two, each that's named fails, unless one value is faulty alone, and then that one's slot does if it's named. So if a report passed, any faulty run had a value in a slot that isn't named, even among those made to locate a slot or to shorten an example. With every slot named, there was none. That no value reaches the builder outside a run is only tested.
 - A slot only fails if it had a faulty run alone, or in a pair whose values had no fault alone, or if the builder refused one of its required values.
 - A slot fails exactly if it has an example, and each of its examples has a value that was tried in that slot.
-- The last run of all had only the plain values, and still matched the baseline.
 - `require_passed()` fails exactly if a slot did.
 
-And these hold of each run, for a builder, a tokenizer and a decoder that only compute:
-- It's a refusal exactly when the builder fails with `Refused`.
-- It counts as intact exactly when its output has as many tokens as the baseline, of the same kinds, with the same syntax, and each token of data decodes to the baseline's text with the values in their places. Any other output is faulty.
-- A run with a required value that isn't awkward too, or that shortens or confirms the example from one, is held to the same, except that a token of data that holds no slot only has to decode.
-- A run that locates a slot, or shortens or confirms the example from one, is held to the same tokens, kinds and syntax. Each token of data has to decode, and have the slot's value in it as often as is due. Working out how often is only tested.
+**How a run is judged,** if your builder, tokenizer and decoder only compute
+- It's refused exactly when the builder fails with `Refused`.
+- It's intact exactly when its output has as many tokens as the harmless run's, of the same kinds and with the same syntax, and its data meets the run's rule. Any other output is faulty.
+- The strict rule is that each token of data decodes to the harmless run's text with the values in their places. The combinations, pairs and lengths above are all held to it.
+- The rule for required values is the same, except that a token that holds no slot only has to decode. A required value is held to this rule or to the strict one.
+- The rule for locating a slot is that each token of data decodes, and has the slot's value in it often enough. Working out how often is only tested.
+
+Which rule the other runs get is only tested. Those that locate a slot get the third, and those that shorten or confirm an example get the rule of the run that showed its fault.
 
 That an example still shows the same kind of fault is checked on every call: it's run again after any shortening, and `check` fails if it doesn't. It's proved that no example in a report skipped this, and that each has that run's values and kind, and what the builder wrote in it. If the builder refused, the example is a refused value that the slot requires, with an empty output.
 
-The proofs stop at the baseline. Marking the slots' places in a text is proved to lose none of it, but that they're the right places is only tested. The claims also don't say that `check` ends, or that it only fails with a `Problem` when it should.
+The proofs take the baseline, which is the harmless run's tokens with the slots' places marked, as it's given. Marking them is proved to lose none of the text, but that they're the right places is only tested. So is that no value reaches the builder outside a run. Nothing is proved about whether `check` ends, how long it takes or whether it can panic, or that it only fails with a `Problem` when it should.
 
 ## What's only tested
 - Making the baseline and finding the slots in it, and the errors when that can't be done. Templates and plain values are drawn so that they often overlap, and each has to get the right verdicts or an error.
