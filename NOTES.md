@@ -4,7 +4,7 @@
 None.
 
 ## Rules that must always hold
-1. A slot never passes if any value that was tried in it changed the structure around it, or didn't come back.
+1. A slot never passes if any value that was tried in it changed the structure around it, didn't come back, or was written as it is and read as something else.
 2. A builder that escapes correctly is never blamed, and neither is one that explicitly refuses only values that aren't required. No other failure counts as a refusal.
 3. Every combination of symbols up to the chosen length is tried in every slot that's checked, and every two symbols, and every symbol cut in two, are tried across every two neighboring places, even if both are the same slot's, unless neither is checked.
 4. Every example in a report was run again, after any shortening, and showed the same kind of fault.
@@ -32,6 +32,8 @@ None.
 - To find that out, the builder is given the plain value with its last ASCII letter or digit changed. If it refuses that or writes something malformed, or there's none to change, it's given the value doubled, and each symbol and part of one. It's then the error if the plain value stays behind in every output that can be read, and if there's none, the mistake can't be seen. These are the runs that locate the slot.
 - A builder needn't accept any value but its plain one and its required ones. Nothing then shows that the plain value in the output came from the slot, and not from the template.
 - A run that locates a slot has to bring the value back once for each time that a token held the plain value, and all data has to decode. If the rest of that token is unchanged, a copy of the value in it doesn't stand in for the slot's. Its example is shortened and run again by the same rule. An error comes before any such fault.
+- A required or locating value that's written as it is and read as something else is a missing escape, even where other data may differ. It isn't looked for if the harmless output has that value's text already, or if the run meets the strict rule. Worked-out data that happens to be written just as the value is can't be told from a copy of it.
+- If the plain value is misread like that in the harmless run, it's run once more as a locating value, and fails its slot. That's left out if a locating run has shown a missing escape, or if the plain value is still misread in one, and so is the template's own text.
 - A locating run is only counted if it's faulty. A symbol that's faulty both there and as an awkward value is two runs. So is a required value that's faulty both ways. Its example comes after the slot's others, apart from refused values, and within the same limit.
 - If a locating value is lost from a token whose other data changes too, that's named as a changed value.
 - It's an error if a plain value also occurs where it overlaps itself or another, as `2020` does after the text `20`, or `11` does when its slot is written twice in a row.

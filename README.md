@@ -50,6 +50,8 @@ Each slot gets every combination, and the beginnings and ends of symbols, alone 
 
 To locate a slot, the check also gives it a value like its plain one, such as `4712` for `4711`, and a few others if that doesn't settle it. Such a run fails the slot if the output can't be read, its structure differs, or the value is missing from a token that held the plain value. Other data may differ in it, as a total or a weekday would. It's only in the counts if it's faulty.
 
+A copy of the value that's written as it is and read as something else never counts as other data. So `to=%2B15550100&notify=+15550100` fails with a missing escape, even if the builder takes nothing but phone numbers.
+
 ## What a slot has to carry
 A builder could pass by refusing every quote, or by going wrong only on long values. A slot has two optional settings against that. This builder does both:
 
@@ -136,10 +138,11 @@ A missing or double escape that leaves the structure as it was can be named as l
 
 If the check can't be made, as when a slot isn't in the harmless output, its plain value is there for another reason, or the output differs from run to run, `check` fails with a `Problem`.
 
-A pass is evidence about the values that were tried, as your tokenizer and decoder read them. It says nothing of other symbols or longer combinations, or of the empty value unless it's required. A builder that refuses every awkward value passes unless one is required, so look at the counts. There are three more limits:
+A pass is evidence about the values that were tried, as your tokenizer and decoder read them. It says nothing of other symbols or longer combinations, or of the empty value unless it's required. A builder that refuses every awkward value passes unless one is required, so look at the counts. There are more limits:
+- If the plain value needs escaping itself, a second copy that's escaped twice can't be told from data worked out from the value. It may pass if the builder refuses the awkward values. So choose a plain value that needs no escaping, where your builder takes one.
 - A locating value that comes back with something added fails nothing, so a builder that takes only digits and writes `4712` as `47122` passes. A required value closes that gap: require `4712`, and it fails.
 - A slot's pass is only final once its neighbors pass too, since a neighbor's own fault can hide a fault of the pair.
-- A plain value that's also in the template can get a correct builder blamed, if that builder insists on it as a prefix. Choose one that's nowhere else in the output.
+- A plain value that's also in the template can get a correct builder blamed, if that builder insists on it as a prefix, or takes no other value like it. Choose one that's nowhere else in the output.
 
 ## What's proved
 A run is one call of your builder, with the values being tried in one or two slots and plain values in the rest. It's intact, refused or faulty. Without `only`, every slot counts as named.
@@ -171,6 +174,7 @@ These hold of every report that `check` returns, for any number of slots and sym
 - The strict rule is that each token of data decodes to the harmless run's text with the values in their places. The combinations, pairs and lengths above are all held to it.
 - The rule for required values is the same, except that a token that holds no slot only has to decode. A required value is held to this rule or to the strict one.
 - The rule for locating a slot is that each token of data decodes, and has the slot's value in it often enough. Working out how often is only tested.
+- Under those last two rules, the run is also faulty if a copy of its value was found that's written as it is and read as something else. Finding such copies is only tested.
 
 Which rule the other runs get is only tested. Those that locate a slot get the third, and those that shorten or confirm an example get the rule of the run that showed its fault.
 
@@ -180,6 +184,7 @@ The proofs take the baseline, which is the harmless run's tokens with the slots'
 
 ## What's only tested
 - Making the baseline and finding the slots in it, and the errors when that can't be done. Templates and plain values are drawn so that they often overlap, and each has to get the right verdicts or an error.
+- That a copy of a plain, locating or required value that's written as it is and read as something else fails its slot. It's tried in four notations, alone and beside other text and copies. Correct builders are drawn whose escapes spell their values by chance, and have to pass.
 - That a builder which changes for good, at any run of a check, gets an error.
 - That your tokenizer's and decoder's answers, and that baseline, are what each run is judged by, and that only the runs about locating a slot, or about a required value that isn't awkward, let other data differ. A builder is broken for each value that it's given in turn, and has to fail with that value.
 - The other values that are tried: those with harmless text around or between them, the parts of symbols, and the other cuts across neighbors. They're compared with a model, for up to 70 slots, 70 symbols or 40 symbols in a row.

@@ -1,6 +1,7 @@
 // Names the fault in a run that didn't keep to the baseline.
 
 import ./baseline { Baseline, Decoded, Expected, Rule, Token }
+import ./misreads
 
 // From the most serious to the least.
 pub table FaultKind | title: Str {
@@ -30,17 +31,48 @@ pub fn find_fault(
   read: fn(Str) -> List<Decoded>?,
   rule: Rule = :exact,
 ) -> Fault? {
-  claim (result is none)
-    == (read(output) is some(tokens) and baseline.is_unchanged(tokens, values, rule))
+  claim (result is none) == is_intact(baseline, values, output, read, rule)
   claim if result is some(fault) { fault.output == output }
 
   run = Run { baseline, values, output, rule }
   tokens = read(output) else return run.broken(:unreadable_output, none)
-  if baseline.is_kept(tokens, values, rule) { return none }
-  run.diagnose(tokens, read)
+  if not baseline.is_kept(tokens, values, rule) { return run.diagnose(tokens, read) }
+  if rule is :exact { return none }
+  Fault { kind: :missing_escape, output, symptom: try run.bare_copy(tokens, read) }
 }
 
 type Run { baseline: read Baseline, values: [Text], output: Str, rule: Rule }
+
+// Other data may differ in a run that isn't held to the strict rule, but not because it's a copy of
+// the value that's written as it is and read as something else.
+fn Run.bare_copy(self, tokens: [Decoded], read: fn(Str) -> List<Decoded>?) -> Symptom? {
+  slot = try @tried_slot()
+  value = @values[slot]
+  if @is_awkward(slot) {
+    if @baseline.is_kept(tokens, @values) { return none }
+
+    // The template may have it by chance, as it has &amp; wherever it means an ampersand.
+    if @baseline.output.fill(@baseline.plain_values).contains(value) { return none }
+  }
+
+  place = try misreads.find(value, @output, read)
+  wanted = "{place.before}{value}{place.after}"
+  found = place.found else return :wrong_value(wanted, "")
+  if found.value is some(data) {
+    :wrong_value(wanted, data)
+  } else {
+    :undecodable_token(found.token)
+  }
+}
+
+fn Run.tried_slot(self) -> Size? {
+  if @rule is :locating(slot) { return slot }
+  for slot in 0..@values.size {
+    if @is_awkward(slot) { return slot }
+  }
+
+  none
+}
 
 // A change of structure comes first, even if an earlier token has a wrong value.
 fn Run.diagnose(self, tokens: [Decoded], read: fn(Str) -> List<Decoded>?) -> Fault {
@@ -201,4 +233,18 @@ fn is_subsequence(part: Str, whole: Str) -> Bool {
   }
 
   rest.is_empty()
+}
+
+// The claims are written in terms of this definition, which is never compiled.
+
+pub spec fn is_intact(
+  baseline: Baseline,
+  values: [Text],
+  output: Str,
+  read: fn(Str) -> List<Decoded>?,
+  rule: Rule,
+) -> Bool {
+  read(output) is some(tokens)
+    and baseline.is_unchanged(tokens, values, rule)
+    and (rule is :exact or Run { baseline, values, output, rule }.bare_copy(tokens, read) is none)
 }

@@ -27,9 +27,7 @@ pub fn run<E>(
 
   claim (succeeds and result is :refused) == (build(given) fails Refused(_))
   claim if build(given) returns written {
-    succeeds
-      and (result is :intact(_))
-        == (read(written) is some(tokens) and harmless.is_unchanged(tokens, given, rule))
+    succeeds and (result is :intact(_)) == faults.is_intact(harmless, given, written, read, rule)
   } else {
     fails or result is :refused
   }

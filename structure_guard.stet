@@ -6,6 +6,7 @@ pub module
 import ./baseline { Baseline, Decoded }
 import ./faults
 import ./inputs
+import ./misreads
 import ./probes
 import ./problems
 import ./report
@@ -264,8 +265,16 @@ fn harmless_run<E>(
 
   for at, slot in slots {
     if not found.has(at) { fail Problem.slot_not_found(slot.name) }
-    if is_in_template(harmless, at, symbols, edit faulty, build, read_text) {
+    plain = Fill { slot: at, value: plain_values[at] }
+    var is_misread = misreads.find(plain.value, output, read_text) is not none
+    if is_in_template(harmless, at, symbols, edit faulty, edit is_misread, build, read_text) {
       fail Problem.unusable_plain_value(slot.name)
+    }
+
+    // A misread plain value gets a run of its own, unless another has shown a missing escape.
+    if is_misread
+        and not faulty.any(each => each.fill.slot == at and each.fault.kind is :missing_escape) {
+      _ = locating_run(harmless, plain, edit faulty, edit is_misread, build, read_text)
     }
   }
 
@@ -303,6 +312,7 @@ fn is_in_template<E>(
   slot: Size,
   symbols: [Text],
   edit faulty: List<LocatingFault>,
+  edit is_misread: Bool,
   build: fn([Text]) -> Text fails Refused | E,
   read_text: fn(Str) -> List<Decoded>?,
 ) -> Bool fails E {
@@ -311,7 +321,8 @@ fn is_in_template<E>(
   plain = harmless.plain_values[slot]
   if probes.similar(plain) is some(value) {
     fill = Fill { slot, value }
-    if locating_run(harmless, fill, edit faulty, build, read_text) is some(tokens) {
+    if locating_run(harmless, fill, edit faulty, edit is_misread, build, read_text)
+        is some(tokens) {
       return is_left_behind(harmless, fill, tokens)
     }
   }
@@ -319,14 +330,16 @@ fn is_in_template<E>(
   // A faulty builder might turn any one of the others into the plain value, so they have to agree.
   var answers = List<Bool>()
   doubled = Fill { slot, value: plain.repeat(2) }
-  if locating_run(harmless, doubled, edit faulty, build, read_text) is some(tokens) {
+  if locating_run(harmless, doubled, edit faulty, edit is_misread, build, read_text)
+      is some(tokens) {
     answers.push(is_left_single(harmless, slot, tokens))
   }
 
   for value in probes.combinations(symbols, 1) {
     if value.contains(plain) { continue }
     fill = Fill { slot, value }
-    tokens = locating_run(harmless, fill, edit faulty, build, read_text) else continue
+    tokens =
+      locating_run(harmless, fill, edit faulty, edit is_misread, build, read_text) else continue
     answers.push(is_left_behind(harmless, fill, tokens))
   }
 
@@ -335,23 +348,31 @@ fn is_in_template<E>(
 
 // Returns the tokens of the output, or none if the builder refuses or writes something malformed.
 // A fault is only added to `faulty` for now, since the check may yet end in an error.
+// `is_misread` says that the slot's plain value is written as it is and read as something else.
+// It's cleared if that's still so with another value in the slot, since the text is the template's.
 fn locating_run<E>(
   harmless: Baseline,
   fill: Fill,
   edit faulty: List<LocatingFault>,
+  edit is_misread: Bool,
   build: fn([Text]) -> Text fails Refused | E,
   read_text: fn(Str) -> List<Decoded>?,
 ) -> List<Decoded>? fails E {
   claim if succeeds { runs.lists_the_faults(faulty, old faulty) }
 
-  match run(harmless, [fill], :locating(fill.slot), build, read_text) {
-    :refused => none
-    :intact(output) => read_text(output)
+  output: Text = match run(harmless, [fill], :locating(fill.slot), build, read_text) {
+    :refused => return none
+    :intact(written) => written
     :faulty(fault) => {
       faulty.push(LocatingFault { fill, fault })
-      read_text(fault.output)
+      fault.output
     }
   }
+
+  plain = harmless.plain_values[fill.slot]
+  is_misread =
+    is_misread and misreads.find(plain, output, read_text, apart_from: fill.value) is none
+  read_text(output)
 }
 
 // Whether the slot's plain value is still in the data of a run with `fill`.
