@@ -68,3 +68,65 @@ test "a slot that's only in a comment is an error" {
     "/* {values[1]} */ a = {string(values[0])}"
   }, tokenize, sql.decode) fails :slot_not_found("b")
 }
+
+// A line has fields between bars. One is data, a comment, or syntax that has a plain value in it.
+type Field = data | comment | syntax
+
+type Fields = List<(u8, Field)> where it.size <= 6
+
+fn read_fields(line: Str) -> List<Token>? {
+  line.split('|').filter(text => not text.starts_with("#")).map(text => Token { kind: "", text })
+}
+
+fn read_data(token: Token) -> Text? { (try token.text.strip_prefix("=")).percent_decode() }
+
+// Returns each two that follow each other, even if they're the same.
+fn meetings(order: [Int]) -> Set<(Int, Int)> {
+  Set.of(List.filled_by(order.size - 1, at => (order[at], order[at + 1])))
+}
+
+// The places come from the template, which the package can't see.
+test "symbols meet between just the places that are neighbors, with or without the skipped ones" (
+  drawn: Fields,
+  needs_escaping: [Bool; 3],
+) {
+  var fields = drawn.map(((slot, field)) => (Int(slot) % 3, field))
+  for slot in 0..3 { _ = fields.push_unique((slot, :data)) }
+  plain = List.filled_by(3, at => if needs_escaping[at] { "p@{at}q" } else { "p{at}q" })
+  var given = Set<List<Text>>()
+  report = structure_guard.check(
+    List.filled_by(3, at => Slot("s{at}", plain[at])),
+    ["<>"],
+    values => {
+      given.add(values)
+      fields
+        .map(((slot, field)) => match field {
+          :data => "={values[slot].percent_encode()}"
+          :comment => "#{values[slot]}"
+          :syntax => "!{plain[slot]}"
+        })
+        .join("|")
+    },
+    read_fields,
+    read_data,
+    2,
+  )
+
+  report.require_passed()
+  places = fields.filter(each => each.1 != :syntax).map(each => each.0)
+  kept = fields.filter(each => each.1 == :data).map(each => each.0)
+  promised = meetings(places).union(meetings(kept))
+  for left in 0..3 {
+    for right in 0..3 {
+      for (end, start) in [("<", ">"), ("<>", "<>")] {
+        var values = copy plain
+        values[left] = end
+        values[right] = if left == right { "{start}{end}" } else { start }
+
+        // Two whole symbols may be there for another reason, as they're the same both ways round.
+        is_due = promised.has((left, right))
+        if is_due or end != start { expect given.has(values) == is_due }
+      }
+    }
+  }
+}
