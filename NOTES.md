@@ -6,7 +6,7 @@ None.
 ## Rules that must always hold
 1. A slot never passes if any value that was tried in it changed the structure around it, didn't come back, or was written as it is and read as something else.
 2. A builder that escapes correctly is never blamed, and neither is one that explicitly refuses only values that aren't required. No other failure counts as a refusal.
-3. Every combination of symbols up to the chosen length is tried in every slot that's checked, and every two symbols, and every symbol cut in two, are tried across every two neighboring places, even if both are the same slot's, unless neither is checked.
+3. Every combination of symbols up to the chosen length is tried in every slot that's checked, and every two symbols, and every symbol cut in two, are tried across every two neighboring places, even if both are the same slot's or the tokenizer skips them, unless neither is checked.
 4. Every example in a report was run again, after any shortening, and showed the same kind of fault.
 5. A slot that fails has an example, and isn't blamed for a fault that its neighbor has alone.
 6. If the harmless run can't serve as a baseline, I get an error, and never a pass.
@@ -18,7 +18,8 @@ None.
 ## Other rules
 - If a pair of values shows a fault and one of them shows a fault alone, only that one's slot is blamed. Otherwise both are, and both list the example. So a fault of a pair can stay hidden until one slot's own fault is mended.
 - Neighbors are slots that follow each other in the output, with or without fixed text between them. A pair's run is in the counts of both slots, unless it's faulty and so is one of its values alone. That value's run is then counted in its place.
-- A slot is its own neighbor only if no other slot comes between two of its places. The beginnings and ends of symbols are cut in two as well, for it as for a pair.
+- Wherever a plain value stands as it is in a part that the tokenizer skips, that's a place of its slot. Two places in tokens are still neighbors if only skipped ones lie between them, and those pairs are tried first. Where a part with a plain value is skipped, a token of syntax that's just a plain value is taken for a place too.
+- A slot is its own neighbor only if no other slot comes between two of its places, or only in a skipped part. The beginnings and ends of symbols are cut in two as well, for it as for a pair.
 - Two symbols are also tried in one slot with its plain value between them.
 - Shortening only leaves out characters, never empties a value, and stops when no single character can go.
 - Kinds are ranked as in README.md's table. A value that has an earlier example inside it gets no example of its own, unless its fault is more serious. The empty value isn't taken to be inside any other. A run with several faults is named for the most serious.

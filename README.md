@@ -46,7 +46,7 @@ In a test, call `report.require_passed()`, which fails with the report unless ev
 | `max_symbols` | The most symbols in one combination: 3 by default, and at least 2. |
 | `only` | The names of the slots to check, if that isn't all of them. It's described below. |
 
-Each slot gets every combination, and the beginnings and ends of symbols, alone and with harmless text around them. Each two slots that are neighbors in the output get every combination cut in two. A slot that follows itself is its own neighbor, and gets the second part and then the first, as in `lt;&`, with and without its plain value between them. The number of runs grows as the number of symbols to the power of `max_symbols`. With a simple builder, 5 slots and 12 symbols took 0.1 s, and 20 slots and 20 symbols took 5 s, or 30 s when every run was faulty.
+Each slot gets every combination, and the beginnings and ends of symbols, alone and with harmless text around them. Each two slots that are neighbors in the output get every combination cut in two. A slot that follows itself is its own neighbor, and gets the second part and then the first, as in `lt;&`, with and without its plain value between them. A place in a comment, or in another part that your tokenizer skips, has neighbors like any other, and those on either side of it are tried together too. The number of runs grows as the number of symbols to the power of `max_symbols`. With a simple builder, 5 slots and 12 symbols took 0.1 s, and 20 slots and 20 symbols took 5 s, or 30 s when every run was faulty.
 
 To locate a slot, the check also gives it a value like its plain one, such as `4712` for `4711`, and a few others if that doesn't settle it. Such a run fails the slot if the output can't be read, its structure differs, or the value is missing from a token that held the plain value. Other data may differ in it, as a total or a weekday would. It's only in the counts if it's faulty.
 
@@ -141,6 +141,7 @@ If the check can't be made, as when a slot isn't in the harmless output, its pla
 A pass is evidence about the values that were tried, as your tokenizer and decoder read them. It says nothing of other symbols or longer combinations, or of the empty value unless it's required. A builder that refuses every awkward value passes unless one is required, so look at the counts. There are more limits:
 - If the plain value needs escaping itself, a second copy that's escaped twice can't be told from data worked out from the value. It may pass if the builder refuses the awkward values. So choose a plain value that needs no escaping, where your builder takes one.
 - A locating value that comes back with something added fails nothing, so a builder that takes only digits and writes `4712` as `47122` passes. A required value closes that gap: require `4712`, and it fails.
+- In a part that your tokenizer skips, a slot is only found where its plain value stands as it is. If it's escaped or altered there, that place may not be tried with its neighbors. A slot that's in no token of data is an error.
 - A slot's pass is only final once its neighbors pass too, since a neighbor's own fault can hide a fault of the pair.
 - A plain value that's also in the template can get a correct builder blamed, if that builder insists on it as a prefix, or takes no other value like it. Choose one that's nowhere else in the output.
 
@@ -155,7 +156,7 @@ These hold of every report that `check` returns, for any number of slots and sym
 
 **What was tried**
 - Every sequence of up to `max_symbols` symbols was run in every named slot.
-- Every two symbols, and every symbol cut in two, were run across every two neighboring places that were found, unless neither is a named slot's. If both places are one slot's, it was given the second part and then the first. Finding the places and their order is only tested, and only tokens of data are searched. So two values that meet in a comment which your tokenizer skips may never be tried together.
+- Every two symbols, and every symbol cut in two, were run across every two neighboring places that were found, unless neither is a named slot's. If both places are one slot's, it was given the second part and then the first. That holds both with and without the places that your tokenizer skips. Finding the places and their order is only tested.
 - If a named slot has a length, every symbol was run in it at every position where it fits. That the characters before it are filler is only tested.
 - The last run of all had only the plain values, and was intact.
 
@@ -185,6 +186,7 @@ The proofs take the baseline, which is the harmless run's tokens with the slots'
 ## What's only tested
 - Making the baseline and finding the slots in it, and the errors when that can't be done. Templates and plain values are drawn so that they often overlap, and each has to get the right verdicts or an error.
 - That a copy of a plain, locating or required value that's written as it is and read as something else fails its slot. It's tried in four notations, alone and beside other text and copies. Correct builders are drawn whose escapes spell their values by chance, and have to pass.
+- Finding the places that a tokenizer skips. Templates are drawn with data, comments and syntax, and have to get just the pairs that they call for.
 - That a builder which changes for good, at any run of a check, gets an error.
 - That your tokenizer's and decoder's answers, and that baseline, are what each run is judged by, and that only the runs about locating a slot, or about a required value that isn't awkward, let other data differ. A builder is broken for each value that it's given in turn, and has to fail with that value.
 - The other values that are tried: those with harmless text around or between them, the parts of symbols, and the other cuts across neighbors. They're compared with a model, for up to 70 slots, 70 symbols or 40 symbols in a row.

@@ -32,8 +32,33 @@ pub fn Baseline.new(plain_values: [Text], output: Str, tokens: [Decoded]) -> Bas
   }
 }
 
-// Returns the slots in the order that the output has them, with repeats.
+// Returns the slots in the order that the tokens of data have them, with repeats.
 pub fn Baseline.slots(self) -> List<Size> { @tokens.flat_map(token => token.slots()) }
+
+// The same, along with each place where a plain value stands in a part that the tokenizer skips.
+pub fn Baseline.places(self) -> List<Size> {
+  if not @skips_a_plain_value() { return @slots() }
+
+  // The output is searched for the plain values, and first for each token whose text doesn't show
+  // its slots, since it's syntax or has a plain value escaped.
+  var slots_in = Map<Text, List<Size>>()
+  for each in @tokens {
+    if each.written.slots() != each.slots() and not each.token.text.is_empty() {
+      slots_in[each.token.text] = each.slots()
+    }
+  }
+
+  for slot, value in @plain_values { slots_in[value] = [slot] }
+  texts = slots_in.keys().sorted_by(text => -text.size)
+  Pattern(@output.fill(@plain_values), texts).slots().flat_map(at => slots_in[texts[at]])
+}
+
+fn Baseline.skips_a_plain_value(self) -> Bool {
+  var skipped = List.filled(@plain_values.size, 0)
+  for slot in @output.slots() { skipped[slot] += 1 }
+  for slot in @tokens.flat_map(each => each.written.slots()) { skipped[slot] -= 1 }
+  skipped.any(count => count > 0)
+}
 
 // Returns the harmless output, with `values` written unescaped in the token `at` and nowhere else.
 pub fn Baseline.output_with(self, at: Size, values: [Text]) -> Text {

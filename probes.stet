@@ -166,31 +166,16 @@ pub fn divided_values(
   pairs
 }
 
-// Given the slots in the order of the output, returns each that's followed by another, with that
-// other. Fixed text may lie between them, since a quote in one can pair up with a quote in the
-// next.
-pub fn neighbors(order: [Size]) -> List<(Size, Size)> {
-  claim every at in 1..order.size {
-    order[at - 1] == order[at] or result.has((order[at - 1], order[at]))
-  }
+// Given the slots in the order of the output, with and without the places that are skipped, returns
+// each with the one that follows it, which may be itself. Fixed text may lie between them, since a
+// quote in one can pair up with a quote in the next.
+pub fn neighbors(in_tokens: [Size], in_output: [Size]) -> List<(Size, Size)> {
+  claim has_each_neighbor(result, in_tokens) and has_each_neighbor(result, in_output)
 
-  var pairs = List<(Size, Size)>()
-  for at in 1..order.size {
-    if order[at - 1] != order[at] { _ = pairs.push_unique((order[at - 1], order[at])) }
-  }
-
-  pairs
-}
-
-// Given the slots in the order of the output, returns whether `slot` ever follows itself.
-pub fn is_own_neighbor(order: [Size], slot: Size) -> Bool {
-  claim result == any at in 1..order.size { order[at - 1] == slot and order[at] == slot }
-
-  for at in 1..order.size {
-    if order[at - 1] == slot and order[at] == slot { return true }
-  }
-
-  false
+  var pairs = Set<(Size, Size)>()
+  for at in 1..in_tokens.size { pairs.add((in_tokens[at - 1], in_tokens[at])) }
+  for at in 1..in_output.size { pairs.add((in_output[at - 1], in_output[at])) }
+  pairs.keys()
 }
 
 // Returns each way to cut a text between two characters.
@@ -239,6 +224,10 @@ pub spec fn has_one_ending_in(values: [Text], symbol: Str, length: Int) -> Bool 
 
 pub spec fn has_text(texts: [Text], bytes: [u8]) -> Bool {
   any text in texts { text.bytes == bytes }
+}
+
+pub spec fn has_each_neighbor(pairs: [(Size, Size)], order: [Size]) -> Bool {
+  every at in 1..order.size { pairs.has((order[at - 1], order[at])) }
 }
 
 pub spec fn has_each_cut(pairs: [(Text, Text)], text: Str) -> Bool {

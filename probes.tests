@@ -29,7 +29,7 @@ test "a slot that follows itself also gets each combination turned round, but no
 }
 
 test "a slot is only its own neighbor if no other comes between" {
-  expect [0, 1, 2].map(slot => is_own_neighbor([1, 0, 0, 1, 2], Size(slot))) == [true, false, false]
+  expect neighbors([1, 0, 0, 1, 2], []).filter(pair => pair.0 == pair.1) == [(0, 0)]
 }
 
 test "neighbors get each combination cut between every two characters" {
@@ -38,6 +38,10 @@ test "neighbors get each combination cut between every two characters" {
 }
 
 test "neighbors are listed once for each order that they're in" {
-  expect neighbors([2, 0, 0, 2, 0, 1]) == [(2, 0), (0, 2), (0, 1)]
-  expect neighbors([0]) == [] and neighbors([]) == []
+  expect neighbors([2, 0, 0, 2, 0, 1], []) == [(2, 0), (0, 0), (0, 2), (0, 1)]
+  expect neighbors([0], [0]) == [] and neighbors([], []) == []
+}
+
+test "those of a skipped place come after those that the tokens have" {
+  expect neighbors([0, 1, 2], [0, 2, 1, 2]) == [(0, 1), (1, 2), (0, 2), (2, 1)]
 }

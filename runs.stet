@@ -307,19 +307,37 @@ pub spec fn had_every_turn(slot: Int, symbols: [Text]) -> Bool {
   }
 }
 
-pub spec fn neighbors_had_every_pair(order: [Size], checked: [Bool], symbols: [Text]) -> Bool {
-  every at in 1..order.size {
-    order[at - 1] == order[at]
-      or (is_left_out(checked, order[at - 1]) and is_left_out(checked, order[at]))
-      or (had_every_pair(order[at - 1], order[at], symbols)
-        and had_every_cut(order[at - 1], order[at], symbols))
+pub spec fn neighbors_had_every_pair(
+  pairs: [(Size, Size)],
+  checked: [Bool],
+  symbols: [Text],
+) -> Bool {
+  every pair in pairs {
+    pair.0 == pair.1 or symbols_met(pair.0, pair.1, checked, symbols)
   }
 }
 
-pub spec fn repeats_had_every_turn(order: [Size], checked: [Bool], symbols: [Text]) -> Bool {
-  every at in 1..order.size {
-    order[at - 1] != order[at]
-      or is_left_out(checked, order[at])
-      or had_every_turn(order[at], symbols)
+pub spec fn repeats_had_every_turn(
+  pairs: [(Size, Size)],
+  checked: [Bool],
+  symbols: [Text],
+) -> Bool {
+  every pair in pairs {
+    pair.0 != pair.1 or symbols_met(pair.0, pair.1, checked, symbols)
   }
+}
+
+// Every two symbols, and every symbol cut in two, were tried across a place of `left` and one of
+// `right`, unless neither slot is checked.
+pub spec fn symbols_met(left: Size, right: Size, checked: [Bool], symbols: [Text]) -> Bool {
+  (is_left_out(checked, left) and is_left_out(checked, right))
+    or if left == right {
+      had_every_turn(left, symbols)
+    } else {
+      had_every_pair(left, right, symbols) and had_every_cut(left, right, symbols)
+    }
+}
+
+pub spec fn symbols_met_in(order: [Size], checked: [Bool], symbols: [Text]) -> Bool {
+  every at in 1..order.size { symbols_met(order[at - 1], order[at], checked, symbols) }
 }

@@ -35,7 +35,6 @@ pub fn search<E>(
   require not symbols.is_empty() and not symbols.has("") and max_symbols >= 2
   require slots.all(slot => slot.passed() and slot.examples.is_empty())
   require given.size == slots.size and checked.size == slots.size
-  require harmless.slots().all(slot => slot < slots.size)
   claim if succeeds { has_same_names(result, slots) and shows_its_faults(result) }
   claim if succeeds { follows_all_runs(result, slots, locating_faults) }
   claim if succeeds {
@@ -48,20 +47,15 @@ pub fn search<E>(
     had_every_length(given, checked, symbols) and are_settled(given, checked, result, refusals)
   }
 
-  claim if succeeds {
-    runs.neighbors_had_every_pair(harmless.slots(), checked, symbols)
-  }
-
-  claim if succeeds {
-    runs.repeats_had_every_turn(harmless.slots(), checked, symbols)
-  }
+  claim if succeeds { runs.symbols_met_in(harmless.slots(), checked, symbols) }
+  claim if succeeds { runs.symbols_met_in(harmless.places(), checked, symbols) }
 
   var state = Search { harmless, symbols, slots }
   combinations = probes.combinations(symbols, max_symbols)
-  order = harmless.slots()
+  neighbors = probes.neighbors(harmless.slots(), harmless.places())
   proof probes.has_short_ones(symbols, max_symbols, combinations)
-  state.try_slots(given, checked, combinations, order, edit refusals, build, read)
-  state.try_all_neighbors(checked, combinations, order, build, read)
+  state.try_slots(given, checked, combinations, neighbors, edit refusals, build, read)
+  state.try_all_neighbors(checked, combinations, neighbors, build, read)
 
   // These come last, so that their examples don't take the room of a symbol's.
   for done, each in locating_faults {
@@ -129,19 +123,19 @@ fn add_refusal<E>(
   slot.examples.push(Example { kind: :refused_value, fills: [fill], output: "", symptom: :refusal })
 }
 
-// `order` has the slots as the output has them.
 fn Search.try_slots<E>(
   edit self,
   given: [Slot],
   checked: [Bool],
   combinations: [Text],
-  order: [Size],
+  neighbors: [(Size, Size)],
   edit refusals: Set<Fill>,
   build: fn([Text]) -> Text fails Refused | E,
   read: fn(Str) -> List<Decoded>?,
 ) fails Problem | E {
   proved require probes.has_ones_and_twos(combinations, @symbols) and not @symbols.has("")
-  proved require given.size == @slots.size and order.all(slot => slot < given.size)
+  proved require given.size == @slots.size
+  require neighbors.all(pair => pair.0 < given.size)
   claim if succeeds { follows_the_runs(@slots, old @slots) }
   claim if succeeds {
     every slot in 0..given.size {
@@ -153,7 +147,7 @@ fn Search.try_slots<E>(
     had_every_length(given, checked, @symbols) and are_settled(given, checked, @slots, refusals)
   }
 
-  claim if succeeds { runs.repeats_had_every_turn(order, checked, @symbols) }
+  claim if succeeds { runs.repeats_had_every_turn(neighbors, checked, @symbols) }
 
   for slot, each in given {
     invariant follows_the_runs(@slots, old @slots)
@@ -163,14 +157,14 @@ fn Search.try_slots<E>(
 
     invariant had_every_length(given[..slot], checked, @symbols)
     invariant are_settled(given[..slot], checked, @slots, refusals)
-    invariant every at in 1..order.size {
-      if order[at - 1] == order[at] and order[at] < slot and not is_left_out(checked, order[at]) {
-        runs.had_every_turn(order[at], @symbols)
+    invariant every pair in neighbors {
+      if pair.0 == pair.1 and pair.0 < slot and not is_left_out(checked, pair.0) {
+        runs.had_every_turn(pair.0, @symbols)
       }
     }
 
     if not checked[slot] { continue }
-    follows_itself = probes.is_own_neighbor(order, slot)
+    follows_itself = neighbors.has((slot, slot))
     values = probes.slot_values(combinations, @symbols, @slots[slot].plain, follows_itself)
     proof probes.has_every_turn(@symbols, combinations, values)
     @try_slot(slot, each, values, edit refusals, build, read)
@@ -264,19 +258,19 @@ fn Search.try_all_neighbors<E>(
   edit self,
   checked: [Bool],
   combinations: [Text],
-  order: [Size],
+  neighbors: [(Size, Size)],
   build: fn([Text]) -> Text fails Refused | E,
   read: fn(Str) -> List<Decoded>?,
 ) fails Problem | E {
   proved require probes.has_ones_and_twos(combinations, @symbols) and not @symbols.has("")
   claim if succeeds { follows_the_runs(@slots, old @slots) }
-  claim if succeeds { runs.neighbors_had_every_pair(order, checked, @symbols) }
+  claim if succeeds { runs.neighbors_had_every_pair(neighbors, checked, @symbols) }
 
-  neighbors = probes.neighbors(order).filter(pair => checked[pair.0] or checked[pair.1])
-  for done, (left, right) in neighbors {
+  due = neighbors.filter(pair => pair.0 != pair.1 and (checked[pair.0] or checked[pair.1]))
+  for done, (left, right) in due {
     invariant follows_the_runs(@slots, old @slots)
-    invariant every pair in neighbors[..done] { runs.had_every_pair(pair.0, pair.1, @symbols) }
-    invariant every pair in neighbors[..done] { runs.had_every_cut(pair.0, pair.1, @symbols) }
+    invariant every pair in due[..done] { runs.had_every_pair(pair.0, pair.1, @symbols) }
+    invariant every pair in due[..done] { runs.had_every_cut(pair.0, pair.1, @symbols) }
 
     pairs = probes.divided_values(combinations, @slots[left].plain, @slots[right].plain)
     proof probes.has_every_pair(@symbols, combinations, pairs)

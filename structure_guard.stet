@@ -80,12 +80,12 @@ pub fn check<E>(
   }
 
   claim if succeeds {
-    last harmless_run returned made
-      and runs.neighbors_had_every_pair(made.slots(), is_named, symbols)
+    last harmless_run returned made and runs.symbols_met_in(made.places(), is_named, symbols)
   }
 
+  // So they are across two that only have skipped places between them.
   claim if succeeds {
-    last harmless_run returned made and runs.repeats_had_every_turn(made.slots(), is_named, symbols)
+    last harmless_run returned made and runs.symbols_met_in(made.slots(), is_named, symbols)
   }
 
   // Every symbol is tried at every position within a named slot's length.

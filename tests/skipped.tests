@@ -27,8 +27,9 @@ fn tokenize(query: Str) -> List<Token>? {
 
 fn string(value: Str) -> Text { "'{value.replace("'", "''")}'" }
 
+// Two slots that are neighbors in both orders list an example once for each, as REVIEWS.md says.
 fn examples(report: Report, at: Size) -> List<(FaultKind, List<Text>)> {
-  report.slots[at].examples.map(each => (each.kind, report.values_of(each)))
+  Set.of(report.slots[at].examples.map(each => (each.kind, report.values_of(each)))).keys()
 }
 
 fn check_three(refused: Str, only: [Text]? = none) -> Report {
