@@ -1,6 +1,7 @@
 // Rules 1 and 2 in NOTES.md hold for the values that locate a slot, as they do for awkward ones.
 
 import structure_guard { FaultKind, Refused, Report, Slot, Token }
+import ./markup
 import ./sql
 
 fn digits_only(value: Str) -> Str {
@@ -175,4 +176,28 @@ test "a locating fault fails only its own slot, and is listed after a symbol's" 
 
   expect examples(report).map(each => each.1) == ["'", "2"]
   expect report.slots[1].passed()
+}
+
+fn check_pager(slot: Slot, write: fn(Int) -> Text) -> Report {
+  structure_guard.check([slot], ["<", "&", "\""], values => {
+    if values[0].size > 9 { fail Refused {} }
+    write(digits_only(values[0]).to_int() else fail Refused {})
+  }, markup.tokenize, markup.decode)
+}
+
+fn pager(n: Int) -> Text {
+  "<a href=\"?page={n - 1}\">Back</a><b>{n}</b><a href=\"?page={n + 1}\">Next</a>"
+}
+
+test "a pager may link to the pages on either side of its own" {
+  expect check_pager(Slot("page", plain: "4711"), pager).passed()
+  slot = check_pager(Slot("page", plain: "4711", required: ["7"]), pager).slots[0]
+  expect (slot.intact, slot.faulty) == (1, 0)
+}
+
+test "a pager that has its plain value in the template is still an error" {
+  expect check_pager(
+    Slot("page", plain: "4711"),
+    n => "<i>4711</i>{pager(n)}",
+  ) fails :unusable_plain_value("page")
 }
