@@ -1,6 +1,6 @@
 // Rules 1 and 2 in NOTES.md hold for the values that locate a slot, as they do for awkward ones.
 
-import structure_guard { FaultKind, Refused, Report, Slot, Token }
+import structure_guard { FaultKind, Problem, Refused, Report, Slot, Token }
 import ./markup
 import ./sql
 
@@ -200,4 +200,37 @@ test "a pager that has its plain value in the template is still an error" {
     Slot("page", plain: "4711"),
     n => "<i>4711</i>{pager(n)}",
   ) fails :unusable_plain_value("page")
+}
+
+// What follows the slot's own number on a page, or comes before it.
+type Item = near(Offset) | plain_value | next_value | tag
+
+type Offset = Int where -2 <= it <= 2
+type Items = List<Item> where it.size <= 4
+
+fn spell(items: [Item], n: Int, plain: Int) -> Text {
+  items
+    .map(item => match item {
+      :near(offset) => " {n + offset} "
+      :plain_value => " {plain} "
+      :next_value => " {plain + 1} "
+      :tag => "<br>"
+    })
+    .join("")
+}
+
+test "it's an error exactly if the template has the plain value, whatever is worked out beside it" (
+  before: Items,
+  after: Items,
+) {
+  plain = each(4711, 4719, 1000, 999)
+  is_in_template = before.has(:plain_value) or after.has(:plain_value)
+  report = check_pager(Slot("page", plain: "{plain}"), n => {
+    "{spell(before, n, plain)} {n} {spell(after, n, plain)}"
+  }) catch Problem(problem) {
+    expect is_in_template and problem == :unusable_plain_value("page")
+    return
+  }
+
+  expect not is_in_template and report.passed()
 }
