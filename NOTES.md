@@ -31,6 +31,7 @@ None.
 - A printed example shows an output, a token or what came back from 40 bytes before it first differs to 40 after it last does, and only the first and last 80 bytes of a longer stretch than 160. `example.output` and `example.symptom` have all of it.
 - No slots, no symbols, an empty symbol, two slots of one name, and a plain value that's empty or is inside another slot's are errors. So is a plain value, given or default, that's in the template's own data, or that the builder writes in place of other values.
 - To find that out, the builder is given the plain value with its last ASCII letter or digit changed. If it refuses that or writes something malformed, or there's none to change, it's given the value doubled, and each symbol and part of one. It's then the error if the plain value stays behind in every output that can be read, and if there's none, the mistake can't be seen. These are the runs that locate the slot.
+- The plain value only counts as staying behind in a token that held it, and there only if the new value is missing or the plain one hasn't moved, counting all but digits from either end. If the number of tokens changes, it counts anywhere in the data.
 - A builder needn't accept any value but its plain one and its required ones. Nothing then shows that the plain value in the output came from the slot, and not from the template.
 - A run that locates a slot has to bring the value back once for each time that a token held the plain value, and all data has to decode. If the rest of that token is unchanged, a copy of the value in it doesn't stand in for the slot's. Its example is shortened and run again by the same rule. An error comes before any such fault.
 - A required or locating value that's written as it is and read as something else is a missing escape, even where other data may differ. It isn't looked for if the harmless output has that value's text already, or if the run meets the strict rule. Worked-out data that happens to be written just as the value is can't be told from a copy of it.

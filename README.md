@@ -48,7 +48,7 @@ In a test, call `report.require_passed()`, which fails with the report unless ev
 
 Each slot gets every combination, and the beginnings and ends of symbols, alone and with harmless text around them. Each two slots that are neighbors in the output get every combination cut in two. A slot that follows itself is its own neighbor, and gets the second part and then the first, as in `lt;&`, with and without its plain value between them. A place in a comment, or in another part that your tokenizer skips, has neighbors like any other, and those on either side of it are tried together too. The number of runs grows as the number of symbols to the power of `max_symbols`. With a simple builder, 5 slots and 12 symbols took 0.1 s, and 20 slots and 20 symbols took 5 s, or 30 s when every run was faulty.
 
-To locate a slot, the check also gives it a value like its plain one, such as `4712` for `4711`, and a few others if that doesn't settle it. Such a run fails the slot if the output can't be read, its structure differs, or the value is missing from a token that held the plain value. Other data may differ in it, as a total or a weekday would. It's only in the counts if it's faulty.
+To locate a slot, the check also gives it a value like its plain one, such as `4712` for `4711`, and a few others if that doesn't settle it. Such a run fails the slot if the output can't be read, its structure differs, or the value is missing from a token that held the plain value. Other data may differ in it, as a total or a weekday would, and may even equal the plain value, as a link to the page before does. It's only in the counts if it's faulty.
 
 A copy of the value that's written as it is and read as something else never counts as other data. So `to=%2B15550100&notify=+15550100` fails with a missing escape, even if the builder takes nothing but phone numbers.
 
@@ -184,7 +184,7 @@ That an example still shows the same kind of fault is checked on every call: it'
 The proofs take the baseline, which is the harmless run's tokens with the slots' places marked, as it's given. Marking them is proved to lose none of the text, but that they're the right places is only tested. So is that no value reaches the builder outside a run. Nothing is proved about whether `check` ends, how long it takes or whether it can panic, or that it only fails with a `Problem` when it should.
 
 ## What's only tested
-- Making the baseline and finding the slots in it, and the errors when that can't be done. Templates and plain values are drawn so that they often overlap, and each has to get the right verdicts or an error.
+- Making the baseline and finding the slots in it, and the errors when that can't be done. Templates and plain values are drawn so that they often overlap, and each has to get the right verdicts or an error. So are pages with numbers that are worked out from the value.
 - That a copy of a plain, locating or required value that's written as it is and read as something else fails its slot. It's tried in four notations, alone and beside other text and copies. Correct builders are drawn whose escapes spell their values by chance, and have to pass.
 - Finding the places that a tokenizer skips. Templates are drawn with data, comments and syntax, and have to get just the pairs that they call for.
 - That a builder which changes for good, at any run of a check, gets an error.

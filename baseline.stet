@@ -101,6 +101,28 @@ pub fn Expected.is_met(self, found: Decoded, values: [Text], rule: Rule) -> Bool
   }
 }
 
+// Whether `found` still has the slot's plain value in one of this token's holes, in a run where the
+// slot has another of the `values`.
+pub fn Expected.keeps_plain_value(
+  self,
+  found: Decoded,
+  slot: Size,
+  plain_values: [Text],
+  values: [Text],
+) -> Bool {
+  pattern = @value else return false
+  data = found.value else return false
+  if not @slots().has(slot) or not data.contains(plain_values[slot]) { return false }
+  if @is_met(found, values, :exact) { return false }
+  if not @is_met(found, values, :locating(slot)) { return true }
+
+  // There's a copy of the new value for each hole, but some of those may be other data.
+  holes = pattern.margins(slot, values)
+  Pattern(data, plain_values)
+    .margins(slot, plain_values)
+    .any(((before, after)) => { holes.any(hole => hole.0 == before or hole.1 == after) })
+}
+
 pub fn Expected.slots(self) -> List<Size> {
   if @value is some(pattern) { pattern.slots() } else { [] }
 }

@@ -65,6 +65,22 @@ pub fn Pattern.copies_due(self, slot: Size, text: Str, values: [Text]) -> Int {
   })
 }
 
+// Returns how many bytes are before and after each of a slot's holes, once they're all filled.
+// Digits aren't counted, so that a hole doesn't move when a number beside it gets longer.
+pub fn Pattern.margins(self, slot: Size, values: [Text]) -> List<(Int, Int)> {
+  widths = @pieces.map(
+    piece => Pattern { pieces: [piece] }.fill(values).bytes.count(byte => not byte.is_digit())
+  )
+  var margins = List<(Int, Int)>(), before = 0, after = widths.sum()
+  for at, piece in @pieces {
+    after -= widths[at]
+    if piece == :slot(slot) { margins.push((before, after)) }
+    before += widths[at]
+  }
+
+  margins
+}
+
 // Returns the slot of each hole, from left to right.
 pub fn Pattern.slots(self) -> List<Size> {
   @pieces.filter_map(piece => if piece is :slot(slot) { slot } else { none })

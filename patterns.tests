@@ -30,3 +30,7 @@ test "copies of a value around its holes are only due while all of that is uncha
   expect pattern.copies_due(0, "c, c, bc or d", ["c", "bc"]) == 2
   expect Pattern("c", ["A"]).copies_due(0, "c", ["c"]) == 0
 }
+
+test "a hole's margins count all but digits" {
+  expect Pattern("p. 12 A, BB A!", plain).margins(0, ["x9", "yyy"]) == [(4, 8), (11, 1)]
+}

@@ -375,10 +375,19 @@ fn locating_run<E>(
   read_text(output)
 }
 
-// Whether the slot's plain value is still in the data of a run with `fill`.
+// Whether the slot's plain value is still where it was, in the data of a run with `fill`. Elsewhere
+// it may be worked out from the value, as page 4712 links back to 4711.
 fn is_left_behind(harmless: Baseline, fill: Fill, tokens: [Decoded]) -> Bool {
-  values = probes.filled(harmless.plain_values, [fill])
-  occurrences(harmless.plain_values[fill.slot], tokens) > 0 and not harmless.is_kept(tokens, values)
+  // There's no telling where it was if the tokens have moved.
+  plain_values = harmless.plain_values
+  if tokens.size != harmless.tokens.size { return occurrences(plain_values[fill.slot], tokens) > 0 }
+
+  values = probes.filled(plain_values, [fill])
+  for at, expected in harmless.tokens {
+    if expected.keeps_plain_value(tokens[at], fill.slot, plain_values, values) { return true }
+  }
+
+  false
 }
 
 // Doubling the value doubles only the places that are the slot. They're found from the tokens
