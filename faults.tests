@@ -74,3 +74,65 @@ test "of a slot's two faults, the more serious is named" {
 }
 
 expect is_subsequence("aé", "a<é>") and is_subsequence("", "") and not is_subsequence("éa", "aé")
+
+// The slot is at X, and $ is text that differs from row to row. In the last, the template's own
+// ampersand joins up with what's written after it.
+table Shape | template: Str {
+  text      | "<b>X</b>"
+  labeled   | "<b>Item $ for X, $</b>"
+  attribute | `<a b="$ X">`
+  twice     | "<b>X or X$</b>"
+  joined    | "<b>$ &X</b>"
+}
+
+// What a row does with the value.
+type Habit = escapes | escapes_twice | keeps_ampersands | drops | replaces | adds_a_quote
+
+fn Habit.write(self, value: Str) -> Text {
+  match self {
+    :escapes => escape(value)
+    :escapes_twice => escape(escape(value))
+    :keeps_ampersands => value.replace("<", "&lt;").replace("\"", "&quot;")
+    :drops => escape(value.replace("&", "").replace("'", ""))
+    :replaces => escape(value.replace("'", "?"))
+    :adds_a_quote => escape("{value}\"")
+  }
+}
+
+type Rows = List<(Shape, Habit)> where it.size <= 6
+
+// Returns the fault of a page whose rows are numbered from `first`, and how often it was read.
+fn page_fault(rows: [(Shape, Habit)], first: Int, value: Str) -> (Fault?, Int) {
+  var template = "", output = "", readings = 0
+  for at, (shape, habit) in rows {
+    row = shape.template.replace("$", "{first + at}{" of".repeat((first + at) % 7)}")
+    template.add(row)
+    output.add(row.replace("X", habit.write(value)))
+  }
+
+  baseline = Baseline(["X"], template, read_markup(template) else panic("a bad template"))
+  found = find_fault(baseline, [value], output, page => {
+    readings += 1
+    read_markup(page)
+  })
+
+  (found, readings)
+}
+
+test "a page has the first of its rows' most serious faults, and more such rows add no readings" (
+  rows: Rows,
+) {
+  value = each("a<", "a\"", "a'", "a&lt;", "lt;'", "a'\"&")
+  var alone = List<Fault>()
+  for at in 0..rows.size {
+    alone.push(page_fault(rows[at..at + 1], at, value).0 else continue)
+  }
+
+  worst = alone.min_by(fault => Int(fault.kind))
+  (found, _) = page_fault(rows, 0, value)
+  expect found?.kind == worst?.kind and found?.symptom == worst?.symptom
+
+  // Each row may be read once for each quote that could go around its value, and each escape.
+  (_, readings) = page_fault(List.filled(30, copy rows[..]).join([]), 0, value)
+  expect readings <= 1 + 6 * rows.size
+}
