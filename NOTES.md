@@ -26,6 +26,7 @@ None.
 - A slot, or a pair of slots, lists at most as many examples of each kind as there are symbols, apart from refused values. The counts leave out the runs made to shorten or confirm an example, and those that clear one value of a pair.
 - Telling a missing or double escape from the other two kinds takes a plain value that's written as it is. If it's escaped itself, as `a@b.co` is in a URL, a value that comes back wrong is named as lost characters or a changed value.
 - A missing or double escape can get one of those names too if it's in just one of a slot's places, and either they share a token, or the tokenizer skips the part of the value that turned into a comment or a space. The same goes for a skipped part if other data differs too, as it may for a required value.
+- Tokens of one kind that bring back the same wrong value, and have the same punctuation at their ends and beside their slots, are tested for a double escape just once in a run.
 - If a value comes back intact and other data changes, as a copy of it in capitals does, that's a changed value. If the value is wrong too, it's taken to have spilled over, which is a missing escape.
 - A value that's stripped to nothing is reported as lost characters, even if its token vanishes too.
 - A printed example shows an output, a token or what came back from 40 bytes before it first differs to 40 after it last does, and only the first and last 80 bytes of a longer stretch than 160. `example.output` and `example.symptom` have all of it.

@@ -2,6 +2,7 @@
 
 import ./baseline { Baseline, Decoded, Expected, Rule, Token }
 import ./misreads
+import ./patterns { Piece }
 
 // From the most serious to the least.
 pub table FaultKind | title: Str {
@@ -85,13 +86,18 @@ fn Run.diagnose(self, tokens: [Decoded], read: fn(Str) -> List<Decoded>?) -> Fau
     return @broken(:wrong_token(expected.get(at)?.token, tokens.get(at)?.token), tokens)
   }
 
-  // A slot may be written in several places, and be wrong in a different way in each.
-  var faults = List<Fault>()
+  // A slot may be written in several places, and be wrong in a different way in each. Nothing here
+  // may go over the whole output for each of them, since there may be one in every row of a page.
+  is_all_bare = @output == @baseline.output.fill(@values)
+  var faults = List<(FaultKind, Symptom)>(), tried = Set<Trial>()
   for at, found in tokens {
-    if not expected[at].is_met(found, @values, @rule) { faults.push(@misread(at, found, read)) }
+    if expected[at].is_met(found, @values, @rule) { continue }
+    faults.push(@misread(at, found, is_all_bare, edit tried, read))
   }
 
-  faults.min_by(fault => Int(fault.kind)) else panic("the baseline wasn't kept, so a token differs")
+  (kind, symptom) =
+    faults.min_by(fault => Int(fault.0)) else panic("the baseline wasn't kept, so a token differs")
+  Fault { kind, output: @output, symptom }
 }
 
 fn Run.is_awkward(self, slot: Size) -> Bool { @values[slot] != @baseline.plain_values[slot] }
@@ -152,36 +158,55 @@ fn Run.is_stripped(self, tokens: [Decoded]?) -> Bool {
   at == found.size
 }
 
-// Names the fault of a token that's in its place, but doesn't hold what it should.
-fn Run.misread(self, at: Size, found: Decoded, read: fn(Str) -> List<Decoded>?) -> Fault {
+// A test for a double escape. It has the same answer for all the tokens that it describes.
+data Trial { kind: Text, outline: List<Piece>, slots: List<Size>, quote: Text, came_back: Text? }
+
+// Names the fault of a token that's in its place, but doesn't hold what it should. A test that's
+// been `tried` isn't made again: if it found a double escape, that earlier token is the one to
+// show.
+fn Run.misread(
+  self,
+  at: Size,
+  found: Decoded,
+  is_all_bare: Bool,
+  edit tried: Set<Trial>,
+  read: fn(Str) -> List<Decoded>?,
+) -> (FaultKind, Symptom) {
   expected = @baseline.tokens[at]
   pattern = expected.value else panic("a token that holds a slot is data")
   wanted = pattern.fill(@values)
-  value = found.value else return Fault {
-    kind: :missing_escape,
-    output: @output,
-    symptom: :undecodable_token(found.token),
+  value = found.value else return (:missing_escape, :undecodable_token(found.token))
+  symptom: Symptom = :wrong_value(wanted, value)
+  if @is_unescaped(expected, found.token, is_all_bare) { return (:missing_escape, symptom) }
+
+  slots = expected.slots()
+  slot = slots.first_where(each => @is_awkward(each))
+    else panic("a token with no awkward value would have changed the shape")
+  came_back = pattern.value_of(slot, value, @values)
+  for quote in quotes_of(found.token) {
+    trial = Trial {
+      kind: found.token.kind,
+      outline: expected.written.outline(),
+      slots,
+      quote,
+      came_back,
+    }
+
+    if tried.add(trial) and @is_escaped_again(at, slot, wanted, value, quote, read) {
+      return (:double_escape, symptom)
+    }
   }
 
-  kind: FaultKind = if @is_unescaped(expected, found.token) {
-    :missing_escape
-  } else if quotes_of(found.token).any(quote => @is_escaped_again(at, wanted, value, quote, read)) {
-    :double_escape
-  } else if is_subsequence(value, wanted) {
-    :lost_characters
-  } else {
-    :changed_value
-  }
-
-  Fault { kind, output: @output, symptom: :wrong_value(wanted, value) }
+  (if is_subsequence(value, wanted) { :lost_characters } else { :changed_value }, symptom)
 }
 
-fn Run.is_unescaped(self, expected: Expected, found: Token) -> Bool {
+// `is_all_bare` says that the output is the harmless one with the values put in as they are.
+fn Run.is_unescaped(self, expected: Expected, found: Token, is_all_bare: Bool) -> Bool {
   // If the plain value is escaped itself, the token's text doesn't show where a value would go.
   if not expected.written.slots().any(slot => @is_awkward(slot)) { return false }
 
   // The token may not have it all, since a tokenizer skips what turns into a comment or a space.
-  found.text == expected.written.fill(@values) or @output == @baseline.output.fill(@values)
+  is_all_bare or found.text == expected.written.fill(@values)
 }
 
 // Some escapes only work inside quotes that the plain value didn't need, as in CSV. This returns
@@ -197,14 +222,13 @@ fn quotes_of(found: Token) -> List<Text> {
 fn Run.is_escaped_again(
   self,
   at: Size,
+  slot: Size,
   wanted: Str,
   decoded: Str,
   quote: Str,
   read: fn(Str) -> List<Decoded>?,
 ) -> Bool {
-  expected = @baseline.tokens[at]
-  pattern = expected.value else return false
-  slot = expected.slots().first_where(each => @is_awkward(each)) else return false
+  pattern = @baseline.tokens[at].value else return false
   var value = copy decoded
   while value.size >= wanted.size {
     decreases value.size

@@ -81,6 +81,19 @@ pub fn Pattern.margins(self, slot: Size, values: [Text]) -> List<(Int, Int)> {
   margins
 }
 
+// Returns the pieces, with each fixed one cut down to its two ends and all words alike. That keeps
+// a token's quotes and what touches its holes, and leaves out what differs from row to row.
+pub fn Pattern.outline(self) -> List<Piece> {
+  @pieces.map(piece => match piece {
+    :fixed(fixed) => :fixed("{punctuation(fixed[0])}{punctuation(fixed[fixed.size - 1])}")
+    :slot(slot) => :slot(slot)
+  })
+}
+
+fn punctuation(byte: u8) -> Char {
+  if byte >= 128 or byte.is_letter() or byte.is_digit() { 'a' } else { Char(byte) }
+}
+
 // Returns the slot of each hole, from left to right.
 pub fn Pattern.slots(self) -> List<Size> {
   @pieces.filter_map(piece => if piece is :slot(slot) { slot } else { none })
