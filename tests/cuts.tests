@@ -21,3 +21,29 @@ test "a cut gets one example of lost characters with the default plain value" {
   expect examples(Slot("body", length: 50), html_symbols, value => value.first_chars(40))
     == [(:lost_characters, "{"zq0x".repeat(10)}z"), (:missing_escape, "{"zq0x".repeat(9)}zq0&amp;")]
 }
+
+type Picks = List<u8> where 1 <= it.size <= 4
+type Cut = Int where 30 <= it <= 45
+
+// The plain value is made of the symbols' own characters. The cut is beyond every combination.
+test "a cut gets one example whatever the plain value is, and other faults keep theirs" (
+  picks: Picks,
+  cut: Cut,
+  drops_quotes: Bool,
+  drops_doubles: Bool,
+) {
+  plain = picks.map(pick => "{Char("qx27 *z"[Int(pick) % 7])}").join("")
+  symbols: List<Text> = ["*", " ", "x27", "qu", "'", "_", "="]
+  found = examples(Slot("body", plain, length: 50), symbols, value => {
+    if drops_quotes and value.has('\'') { return "{value.replace("'", "")}" }
+    if drops_doubles and value != plain and ["**", "__"].has(value) { return value[..1] }
+    value.first_chars(cut)
+  })
+
+  var expected: List<Text> = [plain.repeat(50).first_chars(cut + 1)]
+  if drops_quotes { expected.push("'") }
+  if drops_doubles { expected.push("__") }
+  if drops_doubles and plain != "**" { expected.push("**") }
+  expect found.all(each => each.0 == :lost_characters)
+  expect found.map(each => each.1).sorted() == expected.sorted()
+}
