@@ -22,7 +22,7 @@ None.
 - A slot is its own neighbor only if no other slot comes between two of its places, or only in a skipped part. The beginnings and ends of symbols are cut in two as well, for it as for a pair.
 - Two symbols are also tried in one slot with its plain value between them.
 - Shortening only leaves out characters, never empties a value, and stops when no single character can go.
-- Kinds are ranked as in README.md's table. A value that has an earlier example inside it gets no example of its own, unless its fault is more serious. The empty value isn't taken to be inside any other. A run with several faults is named for the most serious.
+- Kinds are ranked as in README.md's table. A value that has an earlier example inside it gets no example of its own, unless its fault is more serious. Any character will do there for one of the plain value's that's in no symbol, or for one in filler that begins the example and is longer than every combination. So a cut gets one example, unless the filler has another fault's inside it. The empty value isn't taken to be inside any other. A run with several faults is named for the most serious.
 - A slot, or a pair of slots, lists at most as many examples of each kind as there are symbols, apart from refused values. The counts leave out the runs made to shorten or confirm an example, and those that clear one value of a pair.
 - Telling a missing or double escape from the other two kinds takes a plain value that's written as it is. If it's escaped itself, as `a@b.co` is in a URL, a value that comes back wrong is named as lost characters or a changed value.
 - A missing or double escape can get one of those names too if it's in just one of a slot's places, and either they share a token, or the tokenizer skips the part of the value that turned into a comment or a space. The same goes for a skipped part if other data differs too, as it may for a required value.

@@ -13,7 +13,8 @@ import ./runs {
 }
 import ./shorten
 
-type Search { harmless: read Baseline, symbols: [Text], slots: List<SlotReport> }
+// `longest` is the size of the longest combination.
+type Search { harmless: read Baseline, symbols: [Text], longest: Int, slots: List<SlotReport> }
   claim not @symbols.is_empty()
   claim shows_its_faults(@slots)
 
@@ -50,8 +51,9 @@ pub fn search<E>(
   claim if succeeds { runs.symbols_met_in(harmless.slots(), checked, symbols) }
   claim if succeeds { runs.symbols_met_in(harmless.places(), checked, symbols) }
 
-  var state = Search { harmless, symbols, slots }
   combinations = probes.combinations(symbols, max_symbols)
+  longest = combinations.map(each => each.size).max() else panic("there's a symbol")
+  var state = Search { harmless, symbols, longest, slots }
   neighbors = probes.neighbors(harmless.slots(), harmless.places())
   proof probes.has_short_ones(symbols, max_symbols, combinations)
   state.try_slots(given, checked, combinations, neighbors, edit refusals, build, read)
@@ -414,24 +416,34 @@ fn slots_of(fills: [Fill]) -> List<Size> { fills.map(fill => fill.slot) }
 // Values that have a known example inside them add nothing, unless their fault is more serious.
 fn Search.explains(self, example: Example, fills: [Fill], kind: FaultKind) -> Bool {
   Int(example.kind) <= Int(kind) and example.fills.all(part => {
-    padding = @padding(part.slot)
-    fills.any(fill => fill.slot == part.slot and is_inside(part.value, fill.value, padding))
+    needed = @needed(part)
+    fills.any(fill => fill.slot == part.slot and is_inside(needed, fill.value))
   })
 }
 
-// Returns the characters that a value can only have from the slot's plain value.
-fn Search.padding(self, slot: Size) -> List<Char> {
+// Returns the characters of an example's value, with none for each that's only padding. That's one
+// which it can only have from the plain value, or any in filler that's too long for a combination.
+fn Search.needed(self, part: Fill) -> List<Char?> {
+  plain = @slots[part.slot].plain
   special = @symbols.join("").char_list()
-  @slots[slot].plain.char_list().filter(char => not special.has(char))
+  padding = plain.char_list().filter(char => not special.has(char))
+  filler = part.value.common_prefix(plain.repeat(part.value.size.ceil_div(plain.size)))
+  start = if filler.size > @longest { filler.char_count() } else { 0 }
+  chars = part.value.char_list()
+  List.filled_by(chars.size, at => if at < start or padding.has(chars[at]) {
+    none
+  } else {
+    chars[at]
+  })
 }
 
-// Any other characters will do for the padding in `part`. The empty value's fault is its own.
-fn is_inside(part: Str, whole: Str, padding: [Char]) -> Bool {
-  if part.is_empty() { return whole.is_empty() }
+// Any character will do for padding. The empty value's fault is its own.
+fn is_inside(needed: [Char?], whole: Str) -> Bool {
+  if needed.is_empty() { return whole.is_empty() }
   chars = whole.char_list()
   var rest = chars[..]
-  for char in part.chars {
-    at = rest.find_where(each => each == char or padding.has(char)) else return false
+  for char in needed {
+    at = rest.find_where(each => char is none or char == each) else return false
     rest = rest[at + 1..]
   }
 

@@ -40,10 +40,20 @@ test "a cut gets one example whatever the plain value is, and other faults keep 
     value.first_chars(cut)
   })
 
-  var expected: List<Text> = [plain.repeat(50).first_chars(cut + 1)]
-  if drops_quotes { expected.push("'") }
-  if drops_doubles { expected.push("__") }
-  if drops_doubles and plain != "**" { expected.push("**") }
+  var short = List<Text>()
+  if drops_quotes { short.push("'") }
+  if drops_doubles { short.push("__") }
+  if drops_doubles and plain != "**" { short.push("**") }
   expect found.all(each => each.0 == :lost_characters)
-  expect found.map(each => each.1).sorted() == expected.sorted()
+  values = found.map(each => Text(each.1))
+  expect values.filter(value => value.size <= cut).sorted() == short.sorted()
+
+  // Filler that has another fault's example inside it gets none, so the symbols show the cut.
+  long = values.filter(value => value.size > cut)
+  filler = plain.repeat(50).first_chars(cut + 1)
+  if short.has("**") and plain.has('*') {
+    expect not long.is_empty()
+  } else {
+    expect long == [filler]
+  }
 }
