@@ -3,6 +3,7 @@
 import ./baseline { Baseline, Decoded, Expected, Rule, Token }
 import ./misreads
 import ./patterns { Piece }
+import ./probes { Fill }
 
 // From the most serious to the least.
 pub table FaultKind | title: Str {
@@ -86,17 +87,18 @@ fn Run.diagnose(self, tokens: [Decoded], read: fn(Str) -> List<Decoded>?) -> Fau
     return @broken(:wrong_token(expected.get(at)?.token, tokens.get(at)?.token), tokens)
   }
 
-  // A slot may be written in several places, and be wrong in a different way in each. Nothing here
-  // may go over the whole output for each of them, since there may be one in every row of a page.
-  is_all_bare = @output == @baseline.output.fill(@values)
-  var faults = List<(FaultKind, Symptom)>(), tried = Set<Trial>()
+  var wrong = List<Size>()
   for at, found in tokens {
-    if expected[at].is_met(found, @values, @rule) { continue }
-    faults.push(@misread(at, found, is_all_bare, edit tried, read))
+    if not expected[at].is_met(found, @values, @rule) { wrong.push(at) }
   }
 
-  (kind, symptom) =
-    faults.min_by(fault => Int(fault.0)) else panic("the baseline wasn't kept, so a token differs")
+  (kind, at) = @worst_of(wrong, tokens, read)
+  symptom: Symptom = if tokens[at].value is some(value) {
+    :wrong_value(@wanted(at), value)
+  } else {
+    :undecodable_token(tokens[at].token)
+  }
+
   Fault { kind, output: @output, symptom }
 }
 
@@ -158,46 +160,61 @@ fn Run.is_stripped(self, tokens: [Decoded]?) -> Bool {
   at == found.size
 }
 
-// A test for a double escape. It has the same answer for all the tokens that it describes.
-data Trial { kind: Text, outline: List<Piece>, slots: List<Size>, quote: Text, came_back: Text? }
-
-// Names the fault of a token that's in its place, but doesn't hold what it should. A test that's
-// been `tried` isn't made again: if it found a double escape, that earlier token is the one to
-// show.
-fn Run.misread(
+// The `wrong` tokens are in their places, but don't hold what they should, and each may be wrong in
+// a different way. This returns the most serious fault, and the first token that has it. There may
+// be one in every row of a page, so nothing here may go over the whole output for each.
+fn Run.worst_of(
   self,
-  at: Size,
-  found: Decoded,
-  is_all_bare: Bool,
-  edit tried: Set<Trial>,
+  wrong: [Size],
+  tokens: [Decoded],
   read: fn(Str) -> List<Decoded>?,
-) -> (FaultKind, Symptom) {
-  expected = @baseline.tokens[at]
-  pattern = expected.value else panic("a token that holds a slot is data")
-  wanted = pattern.fill(@values)
-  value = found.value else return (:missing_escape, :undecodable_token(found.token))
-  symptom: Symptom = :wrong_value(wanted, value)
-  if @is_unescaped(expected, found.token, is_all_bare) { return (:missing_escape, symptom) }
-
-  slots = expected.slots()
-  slot = slots.first_where(each => @is_awkward(each))
-    else panic("a token with no awkward value would have changed the shape")
-  came_back = pattern.value_of(slot, value, @values)
-  for quote in quotes_of(found.token) {
-    trial = Trial {
-      kind: found.token.kind,
-      outline: expected.written.outline(),
-      slots,
-      quote,
-      came_back,
+) -> (FaultKind, Size) {
+  is_all_bare = @output == @baseline.output.fill(@values)
+  var misread = List<(Size, Str)>()
+  for at in wrong {
+    value = tokens[at].value else return (:missing_escape, at)
+    if @is_unescaped(@baseline.tokens[at], tokens[at].token, is_all_bare) {
+      return (:missing_escape, at)
     }
 
-    if tried.add(trial) and @is_escaped_again(at, slot, wanted, value, quote, read) {
-      return (:double_escape, symptom)
+    misread.push((at, value))
+  }
+
+  var tried = Set<Likeness>()
+  for (at, value) in misread {
+    quotes = quotes_of(tokens[at].token)
+    if not tried.add(@likeness(at, value, quotes)) { continue }
+    if quotes.any(quote => @is_escaped_again(at, @wanted(at), value, quote, read)) {
+      return (:double_escape, at)
     }
   }
 
-  (if is_subsequence(value, wanted) { :lost_characters } else { :changed_value }, symptom)
+  for (at, value) in misread {
+    if is_subsequence(value, @wanted(at)) { return (:lost_characters, at) }
+  }
+
+  (:changed_value, wrong[0])
+}
+
+fn Run.wanted(self, at: Size) -> Text {
+  pattern = @baseline.tokens[at].value else panic("a token that holds a slot is data")
+  pattern.fill(@values)
+}
+
+// Tokens that have these in common are all escaped twice, or none is.
+data Likeness { kind: Text, outline: List<Piece>, quotes: List<Text>, came_back: Fill? }
+
+fn Run.likeness(self, at: Size, decoded: Str, quotes: [Text]) -> Likeness {
+  expected = @baseline.tokens[at]
+  came_back = @came_back(at, decoded)
+  Likeness { kind: expected.token.kind, outline: expected.written.outline(), quotes, came_back }
+}
+
+// Returns the token's first awkward slot, with the value that would make the token `decoded`.
+fn Run.came_back(self, at: Size, decoded: Str) -> Fill? {
+  pattern = try @baseline.tokens[at].value
+  slot = try pattern.slots().first_where(each => @is_awkward(each))
+  Fill { slot, value: try pattern.value_of(slot, decoded, @values) }
 }
 
 // `is_all_bare` says that the output is the harmless one with the values put in as they are.
@@ -222,23 +239,22 @@ fn quotes_of(found: Token) -> List<Text> {
 fn Run.is_escaped_again(
   self,
   at: Size,
-  slot: Size,
   wanted: Str,
   decoded: Str,
   quote: Str,
   read: fn(Str) -> List<Decoded>?,
 ) -> Bool {
-  pattern = @baseline.tokens[at].value else return false
   var value = copy decoded
   while value.size >= wanted.size {
     decreases value.size
 
+    back = @came_back(at, value) else return false
     var values = copy @values
-    values[slot] = "{quote}{pattern.value_of(slot, value, @values) else return false}{quote}"
+    values[back.slot] = "{quote}{back.value}{quote}"
     tokens = read(@baseline.output_with(at, values)) else return false
 
     // A quote that ends the token early leaves it empty, whatever came back.
-    if @values[slot].is_empty() and tokens.size != @baseline.tokens.size { return false }
+    if @values[back.slot].is_empty() and tokens.size != @baseline.tokens.size { return false }
     again = tokens.get(at)?.value else return false
     if again == wanted { return true }
     if again.size >= value.size { return false }

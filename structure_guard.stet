@@ -403,7 +403,15 @@ fn read(
   tokenize: fn(Str) -> List<Token>?,
   decode: fn(Token) -> Text?,
 ) -> List<Decoded>? {
-  (try tokenize(text)).map(token => Decoded { token, value: decode(token) })
+  tokens = try tokenize(text)
+  var decoded = List<Decoded>()
+  decoded.reserve(tokens.size)
+  for token in take tokens {
+    value = decode(token)
+    decoded.push(Decoded { token, value })
+  }
+
+  decoded
 }
 
 // The claims are written in terms of this definition, which is never compiled.
