@@ -1,5 +1,5 @@
 // One cut gets one example, whatever the plain value has in common with the symbols.
-// test/large.stet has the first of these at the greatest length.
+// test/large.sh has the first of these at the greatest length.
 
 import structure_guard { FaultKind, Slot }
 import ./markup

@@ -1,5 +1,5 @@
 // A slot that's written in every row of a page is reported as it would be in one row, and the work
-// grows in step with the rows. test/large.stet has these pages at 200 rows.
+// grows in step with the rows. test/large.sh has these pages at 200 rows.
 
 import structure_guard { FaultKind, Report, Slot }
 import ./markup { escape }

@@ -1,41 +1,21 @@
-// Runs the largest pages and the greatest length through a build, and fails if one is slow.
+#!/bin/sh
+# Runs the largest pages and the greatest length through a build, and fails if one is slow.
+set -eu
+folder=tmp/large
+rm -rf $folder
+mkdir -p $folder
 
-import structure_guard { FaultKind, Slot, SlotReport, Token }
-
-// These three are those of tests/markup.tests, which a program can't import.
-fn escape(value: Str) -> Text {
-  value.replace("&", "&amp;").replace("<", "&lt;").replace(">", "&gt;").replace("\"", "&quot;")
-}
-
-fn tokenize(page: Str) -> List<Token>? {
-  var tokens = List<Token>(), rest = page, is_in_tag = false
-  while not rest.is_empty() {
-    (kind, size) = if not is_in_tag and rest[0] != '<' {
-      ("text", rest.bytes.find_or_end('<'))
-    } else if rest[0] == '"' {
-      ("attribute", (try rest.bytes[1..].find('"')) + 2)
-    } else {
-      is_in_tag = rest[0] != '>'
-      ("tag", if is_in_tag { try rest.bytes.find_in(ascii_set("\">")) } else { 1 })
-    }
-
-    tokens.push(Token { kind, text: rest[..size] })
-    rest = rest[size..]
-  }
-
-  if is_in_tag { none } else { tokens }
-}
-
-fn decode(token: Token) -> Text? {
-  if token.kind == "tag" { return none }
-  text = if token.kind == "text" { token.text[..] } else { token.text[1..token.text.size - 1] }
-  text.replace("&lt;", "<").replace("&gt;", ">").replace("&quot;", "\"").replace("&amp;", "&")
-}
+# A program can't import a module of tests, so it gets a copy.
+sed 's|\.\./baseline|structure_guard|' tests/markup.tests > $folder/markup.stet
+cat > $folder/main.stet <<'PROGRAM'
+import structure_guard { FaultKind, Slot, SlotReport }
+import ./markup { escape }
 
 // Each of these takes a second or two. The limit leaves room for a slow and busy machine.
 fn check(slot: Slot, symbols: [Text], build: fn(Str) -> Text) -> SlotReport {
   start = Clock.monotonic()
-  report = structure_guard.check([slot], symbols, values => build(values[0]), tokenize, decode)
+  report =
+    structure_guard.check([slot], symbols, values => build(values[0]), markup.tokenize, markup.decode)
   time = Clock.monotonic() - start
   Console.print("{"{report}".lines()[0]} in {time}")
   if time > 30s { panic("that was too slow") }
@@ -92,3 +72,8 @@ fn main() {
   check_rows()
   check_cut()
 }
+PROGRAM
+
+stet build $folder/main.stet -o $folder/main
+$folder/main
+rm -r $folder
