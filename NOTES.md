@@ -35,7 +35,7 @@ None.
 - The plain value only counts as staying behind in a token that held it, and there only if the new value is missing or the plain one hasn't moved, counting all but digits from either end. If the number of tokens changes, it counts anywhere in the data.
 - A builder needn't accept any value but its plain one and its required ones. Nothing then shows that the plain value in the output came from the slot, and not from the template.
 - A run that locates a slot has to bring the value back once for each time that a token held the plain value, and all data has to decode. If the rest of that token is unchanged, a copy of the value in it doesn't stand in for the slot's. Its example is shortened and run again by the same rule. An error comes before any such fault.
-- A required or locating value that's written as it is and read as something else is a missing escape, even where other data may differ. It isn't looked for if the harmless output has that value's text already, or if the run meets the strict rule. Worked-out data that happens to be written just as the value is can't be told from a copy of it.
+- A required or locating value that's written as it is and read as something else is a missing escape, even where other data may differ. It isn't looked for if the harmless output has that value's text already, or if the run meets the strict rule. A value of only ASCII punctuation or spaces is taken for the template's own wherever it makes or ends a token. Worked-out data that happens to be written just as the value is can't be told from a copy of it.
 - If the plain value is misread like that in the harmless run, it's run once more as a locating value, and fails its slot. That's left out if a locating run has shown a missing escape, or if the plain value is still misread in one, and so is the template's own text.
 - A locating run is only counted if it's faulty. A symbol that's faulty both there and as an awkward value is two runs. So is a required value that's faulty both ways. Its example comes after the slot's others, apart from refused values, and within the same limit.
 - If a locating value is lost from a token whose other data changes too, that's named as a changed value.

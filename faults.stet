@@ -33,7 +33,11 @@ pub fn find_fault(
   read: fn(Str) -> List<Decoded>?,
   rule: Rule = :exact,
 ) -> Fault? {
-  claim (result is none) == is_intact(baseline, values, output, read, rule)
+  claim (result is none)
+    == (read(output) is some(tokens)
+      and baseline.is_unchanged(tokens, values, rule)
+      and not found_a_bare_copy())
+  claim if rule is :exact { not found_a_bare_copy() }
   claim if result is some(fault) { fault.output == output }
 
   run = Run { baseline, values, output, rule }
@@ -277,14 +281,6 @@ fn is_subsequence(part: Str, whole: Str) -> Bool {
 
 // The claims are written in terms of this definition, which is never compiled.
 
-pub spec fn is_intact(
-  baseline: Baseline,
-  values: [Text],
-  output: Str,
-  read: fn(Str) -> List<Decoded>?,
-  rule: Rule,
-) -> Bool {
-  read(output) is some(tokens)
-    and baseline.is_unchanged(tokens, values, rule)
-    and (rule is :exact or Run { baseline, values, output, rule }.bare_copy(tokens, read) is none)
+pub spec fn found_a_bare_copy() -> Bool {
+  any Run.bare_copy returned symptom { symptom is not none }
 }

@@ -2,6 +2,7 @@
 // the data there, so the place is found by reading the output again with a marker in its stead.
 
 import ./baseline { Decoded }
+import ./patterns { is_punctuation }
 
 // The token `found` should decode to `before`, the value and then `after`. It's none if the tokens
 // run out first.
@@ -31,6 +32,10 @@ pub fn find(
     from = start + 1
     marked = read("{output[..start]}{marker}{output[start + value.size..]}") else continue
     place = place_of(marker, marked, tokens) else continue
+
+    // Mere punctuation that makes or ends a token is taken for the template's own.
+    is_syntax = marked.size != tokens.size or place.found?.value is none
+    if is_syntax and value.bytes.all(is_punctuation) { continue }
     if place.misreads(value) and not place.overlaps(apart_from) { return place }
   }
 

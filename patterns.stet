@@ -85,13 +85,18 @@ pub fn Pattern.margins(self, slot: Size, values: [Text]) -> List<(Int, Int)> {
 // a token's quotes and what touches its holes, and leaves out what differs from row to row.
 pub fn Pattern.outline(self) -> List<Piece> {
   @pieces.map(piece => match piece {
-    :fixed(fixed) => :fixed("{punctuation(fixed[0])}{punctuation(fixed[fixed.size - 1])}")
+    :fixed(fixed) => :fixed("{outline_of(fixed[0])}{outline_of(fixed[fixed.size - 1])}")
     :slot(slot) => :slot(slot)
   })
 }
 
-fn punctuation(byte: u8) -> Char {
-  if byte >= 128 or byte.is_letter() or byte.is_digit() { 'a' } else { Char(byte) }
+fn outline_of(byte: u8) -> Char {
+  if is_punctuation(byte) { Char(byte) } else { 'a' }
+}
+
+// Spaces count as punctuation too.
+pub fn is_punctuation(byte: u8) -> Bool {
+  byte < 128 and not byte.is_letter() and not byte.is_digit()
 }
 
 // Returns the slot of each hole, from left to right.

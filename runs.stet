@@ -27,10 +27,17 @@ pub fn run<E>(
 
   claim (succeeds and result is :refused) == (build(given) fails Refused(_))
   claim if build(given) returns written {
-    succeeds and (result is :intact(_)) == faults.is_intact(harmless, given, written, read, rule)
+    succeeds
+      and (result is :intact(_))
+        == (read(written) is some(tokens)
+          and harmless.is_unchanged(tokens, given, rule)
+          and not faults.found_a_bare_copy())
   } else {
     fails or result is :refused
   }
+
+  // The strict rule leaves no room for a bare copy, so none is looked for.
+  claim if rule is :exact { not faults.found_a_bare_copy() }
 
   // The outcome holds what the builder wrote.
   claim if succeeds and result is :intact(kept) { build(given) returns written and kept == written }

@@ -189,6 +189,17 @@ test "nor is one whose template has a value in its syntax or its escapes" {
   expect_no_blame(:form, "26", "25", "a")
 }
 
+test "a builder that takes just one mark is only blamed for a copy that's in data" {
+  (notation, plain) = each((Notation.html, "<"), (:html, ">"), (:quoted, ","), (:form, "+"))
+  is_bare = notation == :form
+  report = notation.check(Slot("s", plain), value => {
+    if value != plain { fail Refused {} }
+    notation.fields(:in_text, value, if is_bare { value } else { notation.escape(value) })
+  })
+
+  expect report.passed() != is_bare
+}
+
 fn expect_no_blame(notation: Notation, plain: Text, required: Text, fixed: Str) {
   report = notation.check(Slot("s", plain, required: [required]), value => {
     if value.has('|') { fail Refused {} }
