@@ -46,7 +46,7 @@ In a test, call `report.require_passed()`, which fails with the report unless ev
 | `max_symbols` | The most symbols in one combination: 3 by default, and at least 2. |
 | `only` | The names of the slots to check, if that isn't all of them. It's described below. |
 
-Each slot gets every combination, and the beginnings and ends of symbols, alone and with harmless text around them. Each two slots that are neighbors in the output get every combination cut in two. A slot that follows itself is its own neighbor, and gets the second part and then the first, as in `lt;&`, with and without its plain value between them. A place in a comment, or in another part that your tokenizer skips, has neighbors like any other, and those on either side of it are tried together too. The number of runs grows as the number of symbols to the power of `max_symbols`. With a simple builder, 5 slots and 12 symbols took 0.1 s, and 20 slots and 20 symbols took 5 s, or 30 s when every run was faulty.
+Each slot gets every combination, and the beginnings and ends of symbols, alone and with harmless text around them. Each two slots that are neighbors in the output get every combination cut in two. A slot that follows itself is its own neighbor, and gets the second part and then the first, as in `lt;&`, with and without its plain value between them. A place in a comment, or in another part that your tokenizer skips, has neighbors like any other, and those on either side of it are tried together too. The number of runs grows as the number of symbols to the power of `max_symbols`. With a simple builder, 5 slots and 12 symbols took 0.1 s, and 20 slots and 20 symbols took 5 s, or 30 s when every run was faulty. A page of 200 rows with 8 symbols took 2 s, whether or not each row had a fault.
 
 To locate a slot, the check also gives it a value like its plain one, such as `4712` for `4711`, and a few others if that doesn't settle it. Such a run fails the slot if the output can't be read, its structure differs, or the value is missing from a token that held the plain value. Other data may differ in it, as a total or a weekday would, and may even equal the plain value, as a link to the page before does. It's only in the counts if it's faulty.
 
@@ -141,6 +141,7 @@ If the check can't be made, as when a slot isn't in the harmless output, its pla
 A pass is evidence about the values that were tried, as your tokenizer and decoder read them. It says nothing of other symbols or longer combinations, or of the empty value unless it's required. A builder that refuses every awkward value passes unless one is required, so look at the counts. There are more limits:
 - If the plain value needs escaping itself, a second copy that's escaped twice can't be told from data worked out from the value. It may pass if the builder refuses the awkward values. So choose a plain value that needs no escaping, where your builder takes one.
 - A locating value that comes back with something added fails nothing, so a builder that takes only digits and writes `4712` as `47122` passes. A required value closes that gap: require `4712`, and it fails.
+- Data that's worked out from a value, and happens to be written just as the value is, is taken for a copy with a missing escape. That's so for `&amp;` if a copy in capitals is written as `&amp;AMP;`.
 - In a part that your tokenizer skips, a slot is only found where its plain value stands as it is. If it's escaped or altered there, that place may not be tried with its neighbors. A slot that's in no token of data is an error.
 - A slot's pass is only final once its neighbors pass too, since a neighbor's own fault can hide a fault of the pair.
 - A plain value that's also in the template can get a correct builder blamed, if that builder insists on it as a prefix, or takes no other value like it. Choose one that's nowhere else in the output.
@@ -192,4 +193,5 @@ The proofs take the baseline, which is the harmless run's tokens with the slots'
 - The other values that are tried: those with harmless text around or between them, the parts of symbols, and the other cuts across neighbors. They're compared with a model, for up to 70 slots, 70 symbols or 40 symbols in a row.
 - The values that a length adds, which are compared with a model for lengths up to 40. That a value is run once, that every refused required value is listed and in order, and that one slot's settings leave the others' counts alone.
 - That a named slot is reported just as in a check of every slot, that `values_of` gives the same values, and that a correct builder gets no run for the others but to locate them or to pair them with a named neighbor. Checks of drawn builders are compared with and without `only`.
+- That more rows of a faulty slot take no more calls of your tokenizer, and that one cut gets one example. A script times a page of 200 rows, and a length of 4,096.
 - The counts, the naming of faults, shortening, the choice of examples and the printed report. The tests use HTML, SQL, CSV, JSON, form and settings builders whose faults are known.
