@@ -59,6 +59,9 @@ pub fn search<E>(
   state.try_slots(given, checked, combinations, neighbors, edit refusals, build, read)
   state.try_all_neighbors(checked, combinations, neighbors, build, read)
 
+  // Between them, those two have covered the neighbors of one slot and of two.
+  prove every pair in neighbors { runs.symbols_met(pair.0, pair.1, checked, symbols) }
+
   // These come last, so that their examples don't take the room of a symbol's.
   for done, each in locating_faults {
     invariant follows_all_runs(state.slots, old slots, locating_faults[..done])

@@ -202,6 +202,11 @@ pub fn check<E>(
   // These hold of all the slots, and so of those that the report keeps.
   prove runs.faults_are_blamed(found)
   prove every at, slot in found {
+    slot.passed() == slot.examples.is_empty()
+      and every example in slot.examples { probes.involves(example.fills, at) }
+  }
+
+  prove every at, slot in found {
     every example in slot.examples {
       runs.was_rerun(example) or runs.is_confirmed_refusal(example, at, slots[at])
     }
