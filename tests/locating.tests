@@ -195,6 +195,11 @@ test "a pager may link to the pages on either side of its own" {
   expect (slot.intact, slot.faulty) == (1, 0)
 }
 
+test "so may one that has all its numbers in one token" {
+  report = check_pager(Slot("page", plain: "4711"), n => "<p>{n - 1} {n} {n + 1}</p>")
+  expect "{report}" == "page: passed (0 intact, 165 refused, 0 faulty)"
+}
+
 test "a pager that has its plain value in the template is still an error" {
   expect check_pager(
     Slot("page", plain: "4711"),
