@@ -1,6 +1,6 @@
 // Rule 6 in NOTES.md holds whatever plain values the other slots have.
 
-import structure_guard { Refused, Report, Slot }
+import structure_guard { Problem, Refused, Report, Slot }
 import ./markup
 import ./sql
 
@@ -78,4 +78,97 @@ test "another slot's plain value doesn't upset the count of a doubled one" {
       .replace("$start", start)
       .replace("$room", room)
   }) fails :unusable_plain_value("start")
+}
+
+// A plain value, and the one that locates its slot. Most can overlap themselves or each other.
+table Word | plain: Str | next: Str {
+  time     | "12:30"    | "12:31"
+  number   | "1211"     | "1212"
+  code     | "a0"       | "a1"
+  bordered | "1a1"      | "1a2"
+  repeated | "baba"     | "babb"
+}
+
+// `day` is worked out from the slot's value. `head` and `tail` are fixed text, and are the next
+// value less its last character and less its first.
+type Part = slot | other | plain | next | head | tail | day | tag
+
+type Parts = List<Part> where it.size <= 3
+
+// A builder that's picky only takes values that begin with the plain one.
+data Page { word: Word, parts: List<Part>, is_picky: Bool }
+
+fn Page.spell(self, value: Str, other: Str, day: Str) -> Text {
+  next = @word.next
+  @parts
+    .map(part => match part {
+      :slot => value
+      :other => other
+      :plain => @word.plain
+      :next => next
+      :head => next[..next.size - 1]
+      :tail => next[1..]
+      :day => day
+      :tag => "<>"
+    })
+    .join("")
+}
+
+fn Page.build(self, value: Str, other: Str) -> Text {
+  if @is_picky and not value.starts_with(@word.plain) { fail Refused {} }
+
+  // A template with the next value in it, and text that moves, can't be told from a pager.
+  is_still = @spell(@word.plain, "|", "|").contains(@word.next)
+  day = if value == @word.plain or is_still { "x" } else { "yy" }
+  @spell(markup.escape(value), markup.escape(other), day)
+}
+
+// Whether the harmless output has either plain value by chance. The error may then name either.
+fn Page.is_tangled(self, other: Str) -> Bool {
+  output = @spell(@word.plain, other, "x")
+  var found = 0
+  for at in 0..output.size {
+    found += Int(output[at..].starts_with(@word.plain)) + Int(output[at..].starts_with(other))
+  }
+
+  found > @parts.count(part => part is :slot | :other | :plain)
+}
+
+// The other slot's plain values are cut from what the builder writes while the slot is located.
+fn Page.other_values(self) -> List<Text> {
+  var values = Set<Text>.of(["zq1x"])
+  value = if @is_picky { @word.plain.repeat(2) } else { Text(@word.next) }
+  for output in @spell(value, "<>", "yy").split_text("<>") {
+    for start in 0..output.size {
+      for end in start + 2..=min(output.size, start + 5) { values.add(output[start..end]) }
+    }
+  }
+
+  values.keys()
+}
+
+test "a plain value in the template is an error, whatever plain value another slot has" (
+  word: Word,
+  before: Parts,
+  between: Parts,
+  after: Parts,
+) {
+  (first, second) = each((Part.slot, Part.plain), (Part.plain, Part.slot))
+  var parts = before + [first] + between + [second] + after
+  if not parts.has(:other) { parts.extend([:tag, :other]) }
+  page = Page { word, parts, is_picky: each(false, true) }
+  at = each(0, 1)
+  for other in page.other_values() {
+    var slots: List<Slot> = [Slot("other", plain: other)]
+    slots.insert(at, Slot("slot", plain: word.plain))
+    _ = structure_guard.check(slots, ["<"], values => {
+      page.build(values[at], values[1 - at])
+    }, markup.tokenize, markup.decode, 2) catch Problem(problem) {
+      expect problem == :unusable_plain_value("slot")
+        or (problem == :unusable_plain_value("other") and page.is_tangled(other))
+      continue
+    }
+
+    panic("there was no error with {other}")
+  }
 }

@@ -239,3 +239,25 @@ test "it's an error exactly if the template has the plain value, whatever is wor
 
   expect not is_in_template and report.passed()
 }
+
+// The size is in the pager's token, where it may be a part of the next page's number, or all of it.
+test "a pager beside another slot passes, unless that slot's plain value is in one of its numbers" {
+  size = each("12", "13", "10", "25", "4712", "4713")
+  template = each("$back $n $next by $size", "$size: $back $n $next", "$back $n of $size")
+  slots = [Slot("page", plain: "4711"), Slot("size", plain: size)]
+  is_clear = not numbered(template, 4711, "").contains(size)
+  report = structure_guard.check(slots, ["<"], values => {
+    n = digits_only(values[0]).to_int() else fail Refused {}
+    numbered(template, n, digits_only(values[1]))
+  }, markup.tokenize, markup.decode) catch Problem(problem) {
+    expect not is_clear and problem == :unusable_plain_value("size")
+    return
+  }
+
+  expect is_clear and report.passed()
+}
+
+fn numbered(template: Str, n: Int, size: Str) -> Text {
+  links = template.replace("$back", "{n - 1}").replace("$next", "{n + 1}")
+  links.replace("$n", "{n}").replace("$size", size)
+}
