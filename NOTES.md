@@ -14,6 +14,7 @@ None.
 8. Every symbol is tried, after filler, at every position where it fits within the length of a slot that's checked.
 9. A slot that I didn't name in `only` is never shown as passed or as failed, and is always listed as not checked.
 10. A check with every slot named gives the same report as one without `only`.
+11. If a slot's plain value is in the template's own data, another slot's plain value never keeps me from getting the error.
 
 ## Other rules
 - If a pair of values shows a fault and one of them shows a fault alone, only that one's slot is blamed. Otherwise both are, and both list the example. So a fault of a pair can stay hidden until one slot's own fault is mended.
@@ -33,6 +34,7 @@ None.
 - No slots, no symbols, an empty symbol, two slots of one name, and a plain value that's empty or is inside another slot's are errors. So is a plain value, given or default, that's in the template's own data, or that the builder writes in place of other values.
 - To find that out, the builder is given the plain value with its last ASCII letter or digit changed. If it refuses that or writes something malformed, or there's none to change, it's given the value doubled, and each symbol and part of one. It's then the error if the plain value stays behind in every output that can be read, and if there's none, the mistake can't be seen. These are the runs that locate the slot.
 - The plain value only counts as staying behind in a token that held it, and there only if the new value is missing or the plain one hasn't moved, counting all but digits from either end. If the number of tokens changes, it counts anywhere in the data.
+- The plain value counts there whatever overlaps it, unless that's a value which another slot's place in the token needs. A copy of the new value, or of the doubled one, doesn't count if another slot's value is a part of it. If that alone shows the mistake in one slot, an error about any other slot comes first.
 - A builder needn't accept any value but its plain one and its required ones. Nothing then shows that the plain value in the output came from the slot, and not from the template.
 - A run that locates a slot has to bring the value back once for each time that a token held the plain value, and all data has to decode. If the rest of that token is unchanged, a copy of the value in it doesn't stand in for the slot's. Its example is shortened and run again by the same rule. An error comes before any such fault.
 - A required or locating value that's written as it is and read as something else is a missing escape, even where other data may differ. It isn't looked for if the harmless output has that value's text already, or if the run meets the strict rule. A value of only ASCII punctuation or spaces is taken for the template's own wherever it makes or ends a token. Worked-out data that happens to be written just as the value is can't be told from a copy of it.

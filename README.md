@@ -144,7 +144,7 @@ A pass is evidence about the values that were tried, as your tokenizer and decod
 - Data that's worked out from a value, and happens to be written just as the value is, is taken for a copy with a missing escape. That's so for `&amp;` if a copy in capitals is written as `&amp;AMP;`.
 - In a part that your tokenizer skips, a slot is only found where its plain value stands as it is. If it's escaped or altered there, that place may not be tried with its neighbors. A slot that's in no token of data is an error.
 - A slot's pass is only final once its neighbors pass too, since a neighbor's own fault can hide a fault of the pair.
-- A plain value that's also in the template can get a correct builder blamed, if that builder insists on it as a prefix, or takes no other value like it. Choose one that's nowhere else in the output.
+- A plain value that's also in the template can get a correct builder blamed, if that builder insists on it as a prefix, or takes no other value like it. So can one whose token also has the locating value for another reason, if worked-out text changes its length on both sides of it, since that looks like a pager. Choose one that's nowhere else in the output.
 
 ## What's proved
 A run is one call of your builder, with the values being tried in one or two slots and plain values in the rest. It's intact, refused or faulty. Without `only`, every slot counts as named.
@@ -185,7 +185,7 @@ That an example still shows the same kind of fault is checked on every call: it'
 The proofs take the baseline, which is the harmless run's tokens with the slots' places marked, as it's given. Marking them is proved to lose none of the text, but that they're the right places is only tested. So is that no value reaches the builder outside a run. Nothing is proved about whether `check` ends, how long it takes or whether it can panic, or that it only fails with a `Problem` when it should.
 
 ## What's only tested
-- Making the baseline and finding the slots in it, and the errors when that can't be done. Templates and plain values are drawn so that they often overlap, and each has to get the right verdicts or an error. So are pages with numbers that are worked out from the value.
+- Making the baseline and finding the slots in it, and the errors when that can't be done. Templates and plain values are drawn so that they often overlap, and each has to get the right verdicts or an error. So are pages with numbers that are worked out from the value. A template that has one slot's plain value is checked with many plain values for another slot, cut from the output, and has to get the error with each.
 - That a copy of a plain, locating or required value that's written as it is and read as something else fails its slot. It's tried in four notations, alone and beside other text and copies. Correct builders are drawn whose escapes spell their values by chance, and have to pass.
 - Finding the places that a tokenizer skips. Templates are drawn with data, comments and syntax, and have to get just the pairs that they call for.
 - That a builder which changes for good, at any run of a check, gets an error.

@@ -3,10 +3,11 @@
 
 pub module
 
-import ./baseline { Baseline, Decoded }
+import ./baseline { Baseline, Decoded, Leftover }
 import ./faults
 import ./inputs
 import ./misreads
+import ./patterns { has_in_order }
 import ./probes
 import ./problems
 import ./report
@@ -268,12 +269,15 @@ fn harmless_run<E>(
     }
   }
 
+  var doubted = List<Text>()
   for at, slot in slots {
     if not found.has(at) { fail Problem.slot_not_found(slot.name) }
     plain = Fill { slot: at, value: plain_values[at] }
     var is_misread = misreads.find(plain.value, output, read_text) is not none
-    if is_in_template(harmless, at, symbols, edit faulty, edit is_misread, build, read_text) {
-      fail Problem.unusable_plain_value(slot.name)
+    match locate(harmless, at, symbols, edit faulty, edit is_misread, build, read_text) {
+      :gone => {}
+      :doubtful => doubted.push(slot.name)
+      :kept => fail Problem.unusable_plain_value(slot.name)
     }
 
     // A misread plain value gets a run of its own, unless another has shown a missing escape.
@@ -282,6 +286,9 @@ fn harmless_run<E>(
       _ = locating_run(harmless, plain, edit faulty, edit is_misread, build, read_text)
     }
   }
+
+  // No other slot's places turned out to be wrong.
+  if doubted.first() is some(name) { fail Problem.unusable_plain_value(name) }
 
   // Otherwise a timestamp or a counter in the output would be blamed on every slot.
   repeat_harmless_run(harmless, build, read_text)
@@ -312,7 +319,7 @@ fn occurrences(value: Str, tokens: [Decoded]) -> Int {
 // A plain value such as "1" may be in the template's own text too, where it would be taken for the
 // slot. If so, it's still there when the slot is given another value. One of the same form comes
 // first, since the builder is unlikely to refuse it or cut it short.
-fn is_in_template<E>(
+fn locate<E>(
   harmless: Baseline,
   slot: Size,
   symbols: [Text],
@@ -320,7 +327,7 @@ fn is_in_template<E>(
   edit is_misread: Bool,
   build: fn([Text]) -> Text fails Refused | E,
   read_text: fn(Str) -> List<Decoded>?,
-) -> Bool fails E {
+) -> Leftover fails E {
   claim if succeeds { runs.lists_the_faults(faulty, old faulty) }
 
   plain = harmless.plain_values[slot]
@@ -328,16 +335,16 @@ fn is_in_template<E>(
     fill = Fill { slot, value }
     if locating_run(harmless, fill, edit faulty, edit is_misread, build, read_text)
         is some(tokens) {
-      return is_left_behind(harmless, fill, tokens)
+      return leftover_in(tokens, harmless, fill)
     }
   }
 
   // A faulty builder might turn any one of the others into the plain value, so they have to agree.
-  var answers = List<Bool>()
+  var answers = List<Leftover>()
   doubled = Fill { slot, value: plain.repeat(2) }
   if locating_run(harmless, doubled, edit faulty, edit is_misread, build, read_text)
       is some(tokens) {
-    answers.push(is_left_single(harmless, slot, tokens))
+    answers.push(if is_left_single(harmless, slot, tokens) { :kept } else { :gone })
   }
 
   for value in probes.combinations(symbols, 1) {
@@ -345,10 +352,10 @@ fn is_in_template<E>(
     fill = Fill { slot, value }
     tokens =
       locating_run(harmless, fill, edit faulty, edit is_misread, build, read_text) else continue
-    answers.push(is_left_behind(harmless, fill, tokens))
+    answers.push(leftover_in(tokens, harmless, fill))
   }
 
-  answers.has(true) and not answers.has(false)
+  answers.min_by(answer => Int(answer)) else :gone
 }
 
 // Returns the tokens of the output, or none if the builder refuses or writes something malformed.
@@ -382,25 +389,35 @@ fn locating_run<E>(
 
 // Whether the slot's plain value is still where it was, in the data of a run with `fill`. Elsewhere
 // it may be worked out from the value, as page 4712 links back to 4711.
-fn is_left_behind(harmless: Baseline, fill: Fill, tokens: [Decoded]) -> Bool {
+fn leftover_in(tokens: [Decoded], harmless: Baseline, fill: Fill) -> Leftover {
   // There's no telling where it was if the tokens have moved.
-  plain_values = harmless.plain_values
-  if tokens.size != harmless.tokens.size { return occurrences(plain_values[fill.slot], tokens) > 0 }
-
-  values = probes.filled(plain_values, [fill])
-  for at, expected in harmless.tokens {
-    if expected.keeps_plain_value(tokens[at], fill.slot, plain_values, values) { return true }
+  plain = harmless.plain_values[fill.slot]
+  if tokens.size != harmless.tokens.size {
+    return if occurrences(plain, tokens) > 0 { :kept } else { :gone }
   }
 
-  false
+  values = probes.filled(harmless.plain_values, [fill])
+  answers = List.filled_by(tokens.size, at => {
+    harmless.tokens[at].leftover(tokens[at], fill.slot, harmless.plain_values, values)
+  })
+
+  answers.max_by(answer => Int(answer)) else :gone
 }
 
 // Doubling the value doubles only the places that are the slot. They're found from the tokens
 // alone.
 fn is_left_single(harmless: Baseline, slot: Size, doubled: [Decoded]) -> Bool {
-  before = harmless.slots().count(each => each == slot)
-  after = Baseline(harmless.plain_values, "", doubled).slots().count(each => each == slot)
-  before <= after < 2 * before
+  (order, plain_values) = (harmless.slots(), harmless.plain_values)
+  data = doubled.filter_map(token => token.value)
+  texts = data.map(text => text[..])
+  before = order.count(each => each == slot)
+  after = texts.sum(text => text.count(plain_values[slot]))
+  if after < 2 * before { return after >= before }
+
+  // There are enough copies, unless some are made with a part of another slot's value.
+  twice = order.flat_map(each => List.filled(if each == slot { 2 } else { 1 }, each))
+  has_in_order(texts, order.filter(each => each != slot), plain_values)
+    and not has_in_order(texts, twice, plain_values)
 }
 
 fn read(

@@ -61,6 +61,14 @@ test "another slot's plain value doesn't stand in for the value that locates a s
   }) fails :unusable_plain_value("start")
 }
 
+test "nor does it if the worked-out text has a copy of that plain value, or a part of the new one" {
+  (worked_out, ending) = each(("day 31", "12:$room $day"), ("at 12:", "$day$room"))
+  expect check_booking("31", none, (start, room) => {
+    day = if start == "12:30" { "today" } else { worked_out }
+    "x = '{day}, 12:30, {start} to {ending.replace("$day", day).replace("$room", room)}'"
+  }) fails :unusable_plain_value("start")
+}
+
 // Doubled, the value has a size of 10. That makes 01 before a 12:30, and its tens digit makes 12:30
 // before a 2:30h.
 test "another slot's plain value doesn't upset the count of a doubled one" {
@@ -68,6 +76,7 @@ test "another slot's plain value doesn't upset the count of a doubled one" {
     ("x = '$size$start, $size12:30' AND y = '$room'", "77"),
     ("x = '$size$start, $size12:30' AND y = '$room'", "01"),
     ("x = '$start, 12:30' AND y = '$tens$room'", "2:30h"),
+    ("x = '$start12:30$tens$room'", "2:30h"),
   )
 
   expect check_booking(plain, none, (start, room) => {
@@ -147,6 +156,23 @@ fn Page.other_values(self) -> List<Text> {
   values.keys()
 }
 
+// `at` is the slot's position in the list of the two.
+fn Page.expect_error(self, at: Size) {
+  for other in @other_values() {
+    var slots: List<Slot> = [Slot("other", plain: other)]
+    slots.insert(at, Slot("slot", plain: @word.plain))
+    _ = structure_guard.check(slots, ["<"], values => {
+      @build(values[at], values[1 - at])
+    }, markup.tokenize, markup.decode, 2) catch Problem(problem) {
+      expect problem == :unusable_plain_value("slot")
+        or (problem == :unusable_plain_value("other") and @is_tangled(other))
+      continue
+    }
+
+    panic("there was no error with {other}")
+  }
+}
+
 test "a plain value in the template is an error, whatever plain value another slot has" (
   word: Word,
   before: Parts,
@@ -156,19 +182,10 @@ test "a plain value in the template is an error, whatever plain value another sl
   (first, second) = each((Part.slot, Part.plain), (Part.plain, Part.slot))
   var parts = before + [first] + between + [second] + after
   if not parts.has(:other) { parts.extend([:tag, :other]) }
-  page = Page { word, parts, is_picky: each(false, true) }
-  at = each(0, 1)
-  for other in page.other_values() {
-    var slots: List<Slot> = [Slot("other", plain: other)]
-    slots.insert(at, Slot("slot", plain: word.plain))
-    _ = structure_guard.check(slots, ["<"], values => {
-      page.build(values[at], values[1 - at])
-    }, markup.tokenize, markup.decode, 2) catch Problem(problem) {
-      expect problem == :unusable_plain_value("slot")
-        or (problem == :unusable_plain_value("other") and page.is_tangled(other))
-      continue
-    }
+  Page { word, parts, is_picky: each(false, true) }.expect_error(each(0, 1))
+}
 
-    panic("there was no error with {other}")
-  }
+test "so it is if that value is in the worked-out text, and ends a copy of the next value too" {
+  parts: List<Part> = [:day, :head, :other, :slot, :plain, :day]
+  Page { word: :number, parts, is_picky: false }.expect_error(0)
 }
