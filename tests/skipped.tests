@@ -27,9 +27,8 @@ fn tokenize(query: Str) -> List<Token>? {
 
 fn string(value: Str) -> Text { "'{value.replace("'", "''")}'" }
 
-// Two slots that are neighbors in both orders list an example once for each, as REVIEWS.md says.
 fn examples(report: Report, at: Size) -> List<(FaultKind, List<Text>)> {
-  Set.of(report.slots[at].examples.map(each => (each.kind, report.values_of(each)))).keys()
+  report.slots[at].examples.map(each => (each.kind, report.values_of(each)))
 }
 
 fn check_three(refused: Str, only: [Text]? = none) -> Report {
@@ -46,6 +45,17 @@ test "two values that close a comment both fail" {
   expect report.slots.map(slot => slot.passed()) == [false, true, false]
   expect examples(report, 0) == [(:missing_escape, ["*", "zq1x", "/"])]
   expect examples(report, 2) == examples(report, 0)
+}
+
+test "each lists the example once, though they're neighbors in both orders" {
+  printed = "{check_three("*/")}"
+  lines = printed.lines().filter(line => line.contains("FAILED") or line.contains(" with "))
+  expect lines == [
+    "a: FAILED (643 intact, 695 refused, 70 faulty)",
+    `  missing escape with a = "*" and c = "/"`,
+    "c: FAILED (643 intact, 695 refused, 70 faulty)",
+    `  missing escape with a = "*" and c = "/"`,
+  ]
 }
 
 test "one of them fails when it's named alone" {
