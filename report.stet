@@ -170,6 +170,18 @@ pub spec fn positions(checked: [Bool], is_checked: Bool) -> [Int] {
   if last == is_checked { before + [checked.size - 1] } else { before }
 }
 
+// Whether two examples show the same kind of fault, and give the builder the same values.
+pub spec fn is_same_call(one: Example, other: Example, plain_values: [Text]) -> Bool {
+  one.kind == other.kind
+    and probes.filled(plain_values, one.fills) == probes.filled(plain_values, other.fills)
+}
+
+pub spec fn are_distinct(examples: [Example], plain_values: [Text]) -> Bool {
+  every at, example in examples {
+    every earlier in 0..at { not is_same_call(examples[earlier], example, plain_values) }
+  }
+}
+
 spec fn are_copied(slots: [SlotReport], found: [SlotReport], from: [Int]) -> Bool {
   slots.size == from.size
     and every at, position in from { 0 <= position < found.size and slots[at] == found[position] }

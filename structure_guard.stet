@@ -148,6 +148,13 @@ pub fn check<E>(
     }
   }
 
+  // No slot has two examples of one kind that give the builder the same values.
+  claim if succeeds {
+    last harmless_run returned made and every slot in result.slots {
+      report.are_distinct(slot.examples, made.plain_values)
+    }
+  }
+
   // The baseline still held when all the other runs were over.
   claim if succeeds {
     last run(fills: tried) returned :intact(_) and tried.is_empty()

@@ -30,3 +30,30 @@ test "two whose values differ are both kept" {
   ]
   expect headings(report) == both + both
 }
+
+const symbols: List<Text> = [";", ",", "."]
+
+// The builder breaks for just some pairs of symbols. The slots meet as a and b, and then as b and
+// a.
+test "a slot lists each order's first faults up to the limit, and no call of the builder twice" (
+  is_unlucky: [[Bool; 3]; 3],
+) {
+  var unlucky = List<List<Text>>(), turned = List<List<Text>>()
+  for first in 0..3 {
+    for second in 0..3 {
+      if is_unlucky[first][second] { unlucky.push([symbols[first], symbols[second]]) }
+      if is_unlucky[second][first] { turned.push([symbols[second], symbols[first]]) }
+    }
+  }
+
+  report = structure_guard.check([Slot("a"), Slot("b")], symbols, values => {
+    ending = if unlucky.has(values) { ";" } else { "" }
+    "x = '{values[0]}{values[1]}{values[0]}'{ending}"
+  }, sql.tokenize, sql.decode, 2)
+
+  due = Set.of(unlucky.first_items(symbols.size) + turned.first_items(symbols.size)).keys()
+  for slot in report.slots {
+    expect slot.faulty == 2 * unlucky.size
+    expect slot.examples.map(example => report.values_of(example)) == due
+  }
+}
