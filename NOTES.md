@@ -15,6 +15,7 @@ None.
 9. A slot that I didn't name in `only` is never shown as passed or as failed, and is always listed as not checked.
 10. A check with every slot named gives the same report as one without `only`.
 11. If a slot's plain value is in the template's own data, another slot's plain value never keeps me from getting the error.
+12. No slot lists two examples that give the builder the same values and show the same kind of fault.
 
 ## Other rules
 - If a pair of values shows a fault and one of them shows a fault alone, only that one's slot is blamed. Otherwise both are, and both list the example. So a fault of a pair can stay hidden until one slot's own fault is mended.
@@ -24,7 +25,7 @@ None.
 - Two symbols are also tried in one slot with its plain value between them.
 - Shortening only leaves out characters, never empties a value, and stops when no single character can go.
 - Kinds are ranked as in README.md's table. A value that has an earlier example inside it gets no example of its own, unless its fault is more serious. Any character will do there for one of the plain value's that's in no symbol, or for one in filler that begins the example and is longer than every combination. So a cut gets one example, unless the filler has another fault's inside it. The empty value isn't taken to be inside any other. A run with several faults is named for the most serious.
-- A slot, or a pair of slots, lists at most as many examples of each kind as there are symbols, apart from refused values. The counts leave out the runs made to shorten or confirm an example, and those that clear one value of a pair.
+- A slot, or a pair of slots in one order, lists at most as many examples of each kind as there are symbols, apart from refused values. Two slots that are neighbors in both orders have that limit for each order. An example that both orders find counts toward both limits, and is listed once, as it was first found. The counts leave out the runs made to shorten or confirm an example, and those that clear one value of a pair.
 - Telling a missing or double escape from the other two kinds takes a plain value that's written as it is. If it's escaped itself, as `a@b.co` is in a URL, a value that comes back wrong is named as lost characters or a changed value.
 - A missing or double escape can get one of those names too if it's in just one of a slot's places, and either they share a token, or the tokenizer skips the part of the value that turned into a comment or a space. The same goes for a skipped part if other data differs too, as it may for a required value.
 - Tokens of one kind that bring back the same wrong value, and have the same punctuation at their ends and beside their slots, are tested for a double escape just once in a run.

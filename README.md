@@ -168,6 +168,7 @@ These hold of every report that `check` returns, for any number of slots and sym
 - A slot only passes if each of its required values had a run of its own that was intact.
 - A slot only fails if it had a faulty run alone, or in a pair whose values had no fault alone, or if the builder refused one of its required values.
 - A slot fails exactly if it has an example, and each of its examples has a value that was tried in that slot.
+- No slot has two examples that give the builder the same values and show the same kind of fault. Which examples it has is only tested.
 - `require_passed()` fails exactly if a slot did.
 
 **How a run is judged,** if your builder, tokenizer and decoder only compute

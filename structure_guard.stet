@@ -150,9 +150,8 @@ pub fn check<E>(
 
   // No slot has two examples of one kind that give the builder the same values.
   claim if succeeds {
-    last harmless_run returned made and every slot in result.slots {
-      report.are_distinct(slot.examples, made.plain_values)
-    }
+    last harmless_run returned made
+      and every slot in result.slots { report.are_distinct(slot.examples, made.plain_values) }
   }
 
   // The baseline still held when all the other runs were over.
@@ -220,7 +219,21 @@ pub fn check<E>(
     }
   }
 
-  report.of_checked(found, checked, harmless.output.fill(plain_values))
+  var verdicts = report.of_checked(found, checked, harmless.output.fill(plain_values))
+  prove every at, slot in verdicts.slots {
+    slot.passed() == slot.examples.is_empty()
+      and every example in slot.examples { probes.involves(example.fills, named[at]) }
+  }
+
+  prove every at, slot in named {
+    every example in verdicts.slots[at].examples {
+      runs.was_rerun(example) or runs.is_confirmed_refusal(example, slot, slots[slot])
+    }
+  }
+
+  // This comes last, so that a repeat has still taken its room in the limit for its order.
+  report.drop_repeats(edit verdicts.slots, harmless.plain_values)
+  verdicts
 }
 
 // Returns whether each slot is to get a verdict.
