@@ -46,7 +46,7 @@ In a test, call `report.require_passed()`, which fails with the report unless ev
 | `max_symbols` | The most symbols in one combination: 3 by default, and at least 2. |
 | `only` | The names of the slots to check, if that isn't all of them. It's described below. |
 
-Each slot gets every combination, and the beginnings and ends of symbols, alone and with harmless text around them. Each two slots that are neighbors in the output get every combination cut in two. A slot that follows itself is its own neighbor, and gets the second part and then the first, as in `lt;&`, with and without its plain value between them. A place in a comment, or in another part that your tokenizer skips, has neighbors like any other, and those on either side of it are tried together too. The number of runs grows as the number of symbols to the power of `max_symbols`. With a simple builder, 5 slots and 12 symbols took 0.1 s, and 20 slots and 20 symbols took 5 s, or 30 s when every run was faulty. A page of 200 rows with 8 symbols took 2 s, whether or not each row had a fault.
+Each slot gets every combination, and the beginnings and ends of symbols, alone and with harmless text around them. Each two slots that are neighbors in the output get every combination cut in two. A slot that follows itself is its own neighbor, and gets the second part and then the first, as in `lt;&`, with and without its plain value between them. A place in a comment, or in another part that your tokenizer skips, has neighbors like any other, and those on either side of it are tried together too. The number of runs grows as the number of symbols to the power of `max_symbols`. With a simple builder, 5 slots and 12 symbols took 0.1 s, and 20 slots and 20 symbols took 5 s, or 30 s when every run was faulty. A page of 200 rows with 8 symbols took 2 s, whether or not each row had a fault. A page whose every row brings back a different wrong value may be much slower.
 
 To locate a slot, the check also gives it a value like its plain one, such as `4712` for `4711`, and a few others if that doesn't settle it. Such a run fails the slot if the output can't be read, its structure differs, or the value is missing from a token that held the plain value. Other data may differ in it, as a total or a weekday would, and may even equal the plain value, as a link to the page before does. It's only in the counts if it's faulty.
 
