@@ -1,7 +1,7 @@
 # Notes
 
 ## Open questions
-None.
+- Should a template that looks just like a pager get the error? In the one token `{day} 12:30-12:31 {day} {start}`, where `day` is worked out from `start` and changes its length, the fixed `12:30` moves as a link to the page before would. Rule 6 calls for the error, but the pager has to pass, so there's none. Another slot's value can only supply that `12:31` unnoticed if worked-out text both completes it and has a second copy of that slot's plain value, which is the one gap in rule 11 that's known.
 
 ## Rules that must always hold
 1. A slot never passes if any value that was tried in it changed the structure around it, didn't come back, or was written as it is and read as something else.

@@ -144,7 +144,7 @@ A pass is evidence about the values that were tried, as your tokenizer and decod
 - Data that's worked out from a value, and happens to be written just as the value is, is taken for a copy with a missing escape. That's so for `&amp;` if a copy in capitals is written as `&amp;AMP;`.
 - In a part that your tokenizer skips, a slot is only found where its plain value stands as it is. If it's escaped or altered there, that place may not be tried with its neighbors. A slot that's in no token of data is an error.
 - A slot's pass is only final once its neighbors pass too, since a neighbor's own fault can hide a fault of the pair.
-- A plain value that's also in the template can get a correct builder blamed, if that builder insists on it as a prefix, or takes no other value like it. So can one whose token also has the locating value for another reason, if worked-out text changes its length on both sides of it, since that looks like a pager. Choose one that's nowhere else in the output.
+- A plain value that's also in the template can get a correct builder blamed, if that builder insists on it as a prefix, or takes no other value like it. It also gets no error if it looks like a pager: worked-out text changes its length on both sides of it in one token, and that token's fixed or worked-out text has the locating value too. Choose one that's nowhere else in the output.
 
 ## What's proved
 A run is one call of your builder, with the values being tried in one or two slots and plain values in the rest. It's intact, refused or faulty. Without `only`, every slot counts as named.
