@@ -1,21 +1,17 @@
 # Notes
 
-## Open questions
-- Should a template that looks just like a pager get the error? In the one token `{day} 12:30-12:31 {day} {start}`, where `day` is worked out from `start` and changes its length, the fixed `12:30` moves as a link to the page before would. Rule 6 calls for the error, but the pager has to pass, so there's none. Another slot's value can only supply that `12:31` unnoticed if worked-out text both completes it and has a second copy of that slot's plain value, which is the one gap in rule 11 that's known.
-
 ## Rules that must always hold
+Where one has a known gap, that's among the limits in README.md.
+
 1. A slot never passes if any value that was tried in it changed the structure around it, didn't come back, or was written as it is and read as something else.
 2. A builder that escapes correctly is never blamed, and neither is one that explicitly refuses only values that aren't required. No other failure counts as a refusal.
-3. Every combination of symbols up to the chosen length is tried in every slot that's checked, and every two symbols, and every symbol cut in two, are tried across every two neighboring places, even if both are the same slot's or the tokenizer skips them, unless neither is checked.
+3. A slot that's checked gets every combination of symbols up to `max_symbols`, and every symbol, after filler, at every position where it fits within the slot's length. Every two symbols, and every symbol cut in two, are tried across every two neighboring places, even if both are the same slot's or the tokenizer skips them, unless neither is checked.
 4. Every example in a report was run again, after any shortening, and showed the same kind of fault.
 5. A slot that fails has an example, and isn't blamed for a fault that its neighbor has alone.
-6. If the harmless run can't serve as a baseline, I get an error, and never a pass.
+6. If the harmless run can't serve as a baseline, as when a plain value is in the template's own data, I get an error, and never a pass. That's so whatever plain values the other slots have.
 7. A slot passes only if the builder accepted every one of its required values, and each came back exactly.
-8. Every symbol is tried, after filler, at every position where it fits within the length of a slot that's checked.
-9. A slot that I didn't name in `only` is never shown as passed or as failed, and is always listed as not checked.
-10. A check with every slot named gives the same report as one without `only`.
-11. If a slot's plain value is in the template's own data, another slot's plain value never keeps me from getting the error.
-12. No slot lists two examples that give the builder the same values and show the same kind of fault.
+8. A slot that I named in `only` is reported just as it is without `only`, so naming them all gives the same report. One that I didn't name is never shown as passed or as failed, and is always listed as not checked.
+9. No slot lists two examples that give the builder the same values and show the same kind of fault.
 
 ## Other rules
 - If a pair of values shows a fault and one of them shows a fault alone, only that one's slot is blamed. Otherwise both are, and both list the example. So a fault of a pair can stay hidden until one slot's own fault is mended.
@@ -50,6 +46,6 @@
 - Every refused required value gets one example, which is run again but not shortened. These come last, in the order given. It's an error if the builder accepts the value that time.
 - A value counts once in its slot, however often it's listed or made up. One slot's settings change no other slot's verdict or counts.
 - In a printed example's first line, a value of more than 40 characters shows its first 20, its last 20 and its length, whether or not its slot has settings.
-- A named slot gets the verdict, counts and examples that it would without `only`. So it's still paired with a neighbor that isn't named, and that neighbor's value in a faulty pair is still run alone. Leaving a slot out doesn't make neighbors of those on either side.
+- A named slot is still paired with a neighbor that isn't named, and that neighbor's value in a faulty pair is still run alone. Leaving a slot out doesn't make neighbors of those on either side.
 - A slot that isn't named is still located, so that its errors are found. A fault in those runs isn't reported.
 - Names in `only` have to match exactly. If several are no slot's, the error gives the first. Mistakes in the symbols or the slots come before those in `only`, and all of them before the builder is called.

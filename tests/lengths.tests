@@ -1,4 +1,4 @@
-// Rule 8 in NOTES.md: every symbol is tried at every position within a slot's length.
+// Rule 3 in NOTES.md: every symbol is tried at every position within a slot's length.
 
 import structure_guard { FaultKind, Problem, Refused, Report, Slot, SlotReport, Token }
 import ./sql

@@ -1,4 +1,4 @@
-// Rules 9 and 10 in NOTES.md: a check gives verdicts on just the slots that are named.
+// Rule 8 in NOTES.md: a check gives verdicts on just the slots that are named.
 
 import structure_guard { Problem, Refused, Report, Slot }
 import ./sql

@@ -1,4 +1,4 @@
-// Rule 12 in NOTES.md holds where two slots are neighbors in both orders.
+// Rule 9 in NOTES.md holds where two slots are neighbors in both orders.
 
 import structure_guard { Refused, Report, Slot }
 import ./sql
