@@ -1,4 +1,5 @@
 import ./tests/markup { escape }
+import ./tests/reports { counts, examples }
 
 fn check_markup<E>(slots: [Slot], build: fn([Text]) -> Text fails Refused | E) -> Report {
   check(slots, markup.symbols, build, markup.tokenize, markup.decode)
@@ -259,9 +260,8 @@ test "a report has the harmless output, and counts each run once" {
     max_symbols: 2,
   )
 
-  slot = found.slots[0]
   expect found.plain_output == "<b>zq0x</b>"
-  expect (slot.intact, slot.refused, slot.faulty) == (2, 4, 3)
+  expect counts(found.slots[0]) == (2, 4, 3)
 }
 
 test "a change at the far end of a long output is seen" {
@@ -273,10 +273,6 @@ test "a change at the far end of a long output is seen" {
   }, markup.tokenize, markup.decode)
 
   expect found.passed() != is_careless
-}
-
-fn examples(slot: SlotReport) -> List<(FaultKind, Text)> {
-  slot.examples.map(example => (example.kind, example.fills.map(fill => fill.value).join("|")))
 }
 
 fn title_examples(write: fn(Str) -> Text) -> List<(FaultKind, Text)> {

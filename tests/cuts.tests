@@ -3,22 +3,23 @@
 
 import structure_guard { FaultKind, Slot }
 import ./markup
+import ./reports { examples }
 
 const html_symbols: List<Text> = [
   "<", ">", "\"", "'", "&", "&lt;", "&gt;", "&amp;", "&quot;", "&#x27;", "=", "/", "<!--", "-->",
   ";", "#", "`", " ", "\t", "\n",
 ]
 
-fn examples(slot: Slot, symbols: [Text], write: fn(Str) -> Text) -> List<(FaultKind, Text)> {
+fn body_examples(slot: Slot, symbols: [Text], write: fn(Str) -> Text) -> List<(FaultKind, Text)> {
   report = structure_guard.check([slot], symbols, values => {
     "<p>{markup.escape(write(values[0]))}</p>"
   }, markup.tokenize, markup.decode, 2)
 
-  report.slots[0].examples.map(each => (each.kind, each.fills[0].value))
+  examples(report.slots[0])
 }
 
 test "a cut gets one example of lost characters with the default plain value" {
-  expect examples(Slot("body", length: 50), html_symbols, value => value.first_chars(40))
+  expect body_examples(Slot("body", length: 50), html_symbols, value => value.first_chars(40))
     == [(:lost_characters, "{"zq0x".repeat(10)}z"), (:missing_escape, "{"zq0x".repeat(9)}zq0&amp;")]
 }
 
@@ -34,7 +35,7 @@ test "a cut gets one example whatever the plain value is, and other faults keep 
 ) {
   plain = picks.map(pick => "{Char("qx27 *z"[Int(pick) % 7])}").join("")
   symbols: List<Text> = ["*", " ", "x27", "qu", "'", "_", "="]
-  found = examples(Slot("body", plain, length: 50), symbols, value => {
+  found = body_examples(Slot("body", plain, length: 50), symbols, value => {
     if drops_quotes and value.has('\'') { return "{value.replace("'", "")}" }
     if drops_doubles and value != plain and ["**", "__"].has(value) { return value[..1] }
     value.first_chars(cut)

@@ -1,6 +1,7 @@
 // Rule 3 in NOTES.md: every symbol is tried at every position within a slot's length.
 
-import structure_guard { FaultKind, Problem, Refused, Report, Slot, SlotReport, Token }
+import structure_guard { Problem, Refused, Report, Slot, Token }
+import ./reports { counts, examples }
 import ./sql
 
 fn check(slot: Slot, write: fn(Str) -> Text fails Refused) -> Report {
@@ -9,11 +10,6 @@ fn check(slot: Slot, write: fn(Str) -> Text fails Refused) -> Report {
 
 fn name_slot(length: Int?) -> Slot { Slot("name", length: length) }
 fn escape(value: Str) -> Text { value.replace("'", "''") }
-fn counts(slot: SlotReport) -> (Size, Size, Size) { (slot.intact, slot.refused, slot.faulty) }
-
-fn examples(slot: SlotReport) -> List<(FaultKind, Text)> {
-  slot.examples.map(each => (each.kind, each.fills[0].value))
-}
 
 test "a cut that splits an escape is only found with a length" {
   expect counts(check(name_slot(none), name => escape(name).first_chars(20)).slots[0]) == (60, 0, 0)
@@ -128,7 +124,7 @@ fn check_fields(slots: [Slot], symbols: [Text]) -> (Report, List<List<Text>>) {
   (report, given)
 }
 
-// This is worked out from the ticket's words, with none of the package's code.
+// This is worked out from what README.md says of a length, with none of the package's code.
 fn promised(plain: Str, symbols: [Text], length: Int) -> List<Text> {
   var values = List<Text>(), filler = ""
   for count in 1..=length {

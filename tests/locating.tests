@@ -2,6 +2,7 @@
 
 import structure_guard { FaultKind, Problem, Refused, Report, Slot, Token }
 import ./markup
+import ./reports { examples_with_output }
 import ./sql
 
 fn digits_only(value: Str) -> Str {
@@ -20,10 +21,6 @@ fn check_number(write: fn(Str) -> Text) -> Report {
   )
 }
 
-fn examples(report: Report) -> List<(FaultKind, Text, Text)> {
-  report.slots[0].examples.map(each => (each.kind, each.fills[0].value, each.output))
-}
-
 fn summary(report: Report) -> Text { "{report}".lines()[0] }
 
 fn parity(number: Str) -> Str {
@@ -33,13 +30,13 @@ fn parity(number: Str) -> Str {
 test "a digit that's written as a quote lacks an escape" {
   report = check_number(n => "x = '{n.replace("2", "'")}'")
   expect summary(report) == "n: FAILED (0 intact, 60 refused, 1 faulty)"
-  expect examples(report) == [(:missing_escape, "2", "x = '''")]
+  expect examples_with_output(report.slots[0]) == [(:missing_escape, "2", "x = '''")]
 }
 
 test "a digit that's dropped is lost" {
   report = check_number(n => "x = '{n.replace("2", "")}'")
   expect summary(report) == "n: FAILED (0 intact, 60 refused, 1 faulty)"
-  expect examples(report) == [(:lost_characters, "2", "x = ''")]
+  expect examples_with_output(report.slots[0]) == [(:lost_characters, "2", "x = ''")]
 }
 
 test "a digit that adds a field to a CSV line lacks an escape" {
@@ -52,7 +49,7 @@ test "a digit that adds a field to a CSV line lacks an escape" {
   )
 
   expect summary(report) == "n: FAILED (0 intact, 60 refused, 1 faulty)"
-  expect examples(report) == [(:missing_escape, "2", "a,,2")]
+  expect examples_with_output(report.slots[0]) == [(:missing_escape, "2", "a,,2")]
 }
 
 test "data that's worked out from the value may change, in its token or in another" {
@@ -134,7 +131,7 @@ test "a builder that's wrong for any one value that it's given fails, with that 
     is_blurred = builder.layout == :within and damage == :drops_the_value and is_harmless
     kind = if is_blurred { FaultKind.changed_value } else { damage.kind }
     expect not report.passed()
-    expect examples(report) == [(kind, unlucky, broken.write(unlucky, damage))]
+    expect examples_with_output(report.slots[0]) == [(kind, unlucky, broken.write(unlucky, damage))]
     expect (report.slots[0].intact + 1, report.slots[0].refused)
       == (sound.slots[0].intact + Int(is_harmless), sound.slots[0].refused)
   }
@@ -142,13 +139,13 @@ test "a builder that's wrong for any one value that it's given fails, with that 
 
 test "other data doesn't change how a fault is named, shortened or described" {
   report = check_number(n => "y = '{parity(n)}' AND x = '{n.replace("2", "")}'")
-  expect examples(report) == [(:lost_characters, "2", "y = 'even' AND x = ''")]
+  expect examples_with_output(report.slots[0]) == [(:lost_characters, "2", "y = 'even' AND x = ''")]
   expect report.slots[0].examples[0].symptom == :wrong_value("2", "")
 }
 
 test "a copy of the value in the token's own text doesn't stand in for it" {
   report = check_number(n => "x = 'page {n.replace("2", "")} of 4712'")
-  expect examples(report) == [(:lost_characters, "2", "x = 'page  of 4712'")]
+  expect examples_with_output(report.slots[0]) == [(:lost_characters, "2", "x = 'page  of 4712'")]
 }
 
 test "data that happened to equal the value may change too" {
@@ -158,7 +155,8 @@ test "data that happened to equal the value may change too" {
 
 test "other data that can't be decoded fails the slot" {
   report = check_number(n => "x = '{n}' AND y = '{if n.has('2') { "\u{0}" } else { "" }}'")
-  expect examples(report) == [(:missing_escape, "2", "x = '2' AND y = '\u{0}'")]
+  expect examples_with_output(report.slots[0])
+    == [(:missing_escape, "2", "x = '2' AND y = '\u{0}'")]
 }
 
 test "a locating fault that's gone when it's run again is an error" {
@@ -174,7 +172,7 @@ test "a locating fault fails only its own slot, and is listed after a symbol's" 
     "x = '{values[0].replace("2", "'")}' AND y = '{values[1].replace("'", "''")}'"
   }, sql.tokenize, sql.decode)
 
-  expect examples(report).map(each => each.1) == ["'", "2"]
+  expect examples_with_output(report.slots[0]).map(each => each.1) == ["'", "2"]
   expect report.slots[1].passed()
 }
 

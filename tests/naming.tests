@@ -2,6 +2,7 @@
 
 import structure_guard { FaultKind, Slot, Token }
 import ./markup
+import ./reports
 
 // The slot is at the $. Each of the symbols has to be escaped there.
 table Notation | template: Str       | symbols: Str {
@@ -87,7 +88,7 @@ fn Notation.examples(self, plain: Text?, write: fn(Str) -> Text) -> List<(FaultK
     text => @tokenize(text),
     token => @decode(token),
   )
-  report.slots[0].examples.map(each => (each.kind, each.fills[0].value))
+  reports.examples(report.slots[0])
 }
 
 test "a value that starts a comment lacks an escape, even if the tokenizer skips comments" {

@@ -3,11 +3,8 @@
 import codec
 import csv
 import json
-import structure_guard { FaultKind, Refused, Report, Slot, Token }
-
-fn examples(report: Report) -> List<(FaultKind, Text)> {
-  report.slots[0].examples.map(each => (each.kind, each.fills.map(fill => fill.value).join("|")))
-}
+import structure_guard { FaultKind, Report, Slot, Token }
+import ./reports { examples }
 
 // This parser decodes as it goes, so the decoder has nothing left to do.
 fn csv_tokens(text: Str) -> List<Token>? {
@@ -42,23 +39,24 @@ test "CSV may be quoted always, or only where it's needed" {
 }
 
 test "CSV that doesn't quote line breaks lacks an escape" {
-  expect examples(check_csv(value => quoted_if_it_has(",\"", value)))
+  expect examples(check_csv(value => quoted_if_it_has(",\"", value)).slots[0])
     == [(:missing_escape, "\n"), (:missing_escape, "\r")]
 }
 
 test "CSV that's quoted twice is a double escape" {
   found = check_csv(value => quoted_if_it_has(",\"\r\n", quoted_if_it_has(",\"\r\n", value)))
-  expect examples(found)
+  expect examples(found.slots[0])
     == [",", "\"", "\n", "\r"].map(value => (FaultKind.double_escape, Text(value)))
 }
 
 test "so is CSV whose quotes are doubled before they're given to the writer" {
   found = check_csv(value => quoted_if_it_has(",\"\r\n", value.replace("\"", "\"\"")))
-  expect examples(found) == [(:double_escape, "\"")]
+  expect examples(found.slots[0]) == [(:double_escape, "\"")]
 }
 
 test "CSV that's trimmed loses characters" {
-  expect examples(check_csv(value => quoted(value.trim_chars(" ")))) == [(:lost_characters, " ")]
+  expect examples(check_csv(value => quoted(value.trim_chars(" "))).slots[0])
+    == [(:lost_characters, " ")]
 }
 
 fn json_tokens(text: Str) -> List<Token>? {
@@ -97,18 +95,18 @@ fn inside_quotes(string: Str) -> Str { string[1..string.size - 1] }
 test "the standard JSON writer passes" { check_json(json.quote).require_passed() }
 
 test "JSON that only escapes quotes lacks two escapes" {
-  expect examples(check_json(value => "\"{value.replace("\"", "\\\"")}\""))
+  expect examples(check_json(value => "\"{value.replace("\"", "\\\"")}\"").slots[0])
     == [(:missing_escape, "\\"), (:missing_escape, "\n")]
 }
 
 test "JSON that's escaped twice is a double escape" {
-  expect examples(check_json(value => json.quote(inside_quotes(json.quote(value)))))
+  expect examples(check_json(value => json.quote(inside_quotes(json.quote(value)))).slots[0])
     == [(:double_escape, "\""), (:double_escape, "\\"), (:double_escape, "\n")]
 }
 
 test "a builder that keeps only ASCII loses whole characters" {
   found = check_json(value => json.quote(value.bytes.filter(byte => byte < 128).utf8_lossy()))
-  expect examples(found) == [(:lost_characters, "é"), (:lost_characters, "😀")]
+  expect examples(found.slots[0]) == [(:lost_characters, "é"), (:lost_characters, "😀")]
 }
 
 fn form_encode(value: Str) -> Text { value.percent_encode().replace("%20", "+") }
@@ -121,7 +119,7 @@ test "a space that comes back as a plus is a double escape" {
     text => [Token { kind: "value", text }],
     token => token.text.replace("+", " ").percent_decode(),
   )
-  expect examples(found) == [(:double_escape, " ")]
+  expect examples(found.slots[0]) == [(:double_escape, " ")]
 }
 
 // Only the decoder can tell where the slot is.

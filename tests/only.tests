@@ -1,6 +1,7 @@
 // Rule 8 in NOTES.md: a check gives verdicts on just the slots that are named.
 
 import structure_guard { Problem, Refused, Report, Slot }
+import ./reports { example_calls }
 import ./sql
 
 fn check(slots: [Slot], only: [Text]?, build: fn([Text]) -> Text fails Refused) -> Report {
@@ -67,8 +68,7 @@ test "a slot's required values and length are only tried if it's named" {
   expect not given.has("O'Brien") and given.all(value => value.char_count() < 100)
   report = check(slots, ["zip"], refuses_quotes_in_zip)
   expect not report.passed()
-  expect report.slots[0].examples.map(each => (each.kind, report.values_of(each)))
-    == [(:refused_value, ["zq0x", "zq1x", "O'Brien"])]
+  expect example_calls(report, 0) == [(:refused_value, ["zq0x", "zq1x", "O'Brien"])]
 }
 
 fn refuses_quotes_in_zip(values: [Text]) -> Text {

@@ -2,6 +2,7 @@
 
 import structure_guard { Report, Slot, Token }
 import ./markup
+import ./reports { examples_with_output }
 
 // Returns the report, and the values that the builder was given.
 fn check_twice(between: Str, write: fn(Str) -> Text) -> (Report, List<Text>) {
@@ -19,8 +20,7 @@ fn escape_whole_symbol(value: Str) -> Text { value.replace("&lt;", "&amp;lt;") }
 test "a symbol that two copies of a value make where they meet is found" {
   (report, _) = check_twice("", escape_whole_symbol)
   expect not report.passed()
-  expect report.slots[0].examples.map(each => (each.kind, each.fills[0].value, each.output))
-    == [(:missing_escape, "lt;&", "<b>lt;&lt;&</b>")]
+  expect examples_with_output(report.slots[0]) == [(:missing_escape, "lt;&", "<b>lt;&lt;&</b>")]
 }
 
 test "two copies pass if every ampersand is escaped" {

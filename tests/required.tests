@@ -1,7 +1,8 @@
 // Rule 7 in NOTES.md: a slot has to carry each of its required values.
 
-import structure_guard { FaultKind, Refused, Report, Slot, SlotReport }
+import structure_guard { FaultKind, Refused, Report, Slot }
 import ./markup
+import ./reports { counts, examples, examples_with_output }
 import ./sql
 
 fn check(slot: Slot, build: fn(Str) -> Text fails Refused) -> Report {
@@ -20,12 +21,6 @@ fn parity(number: Str) -> Str {
   if number.bytes.last() is some(digit) and digit % 2 == 0 { "even" } else { "odd" }
 }
 
-fn counts(slot: SlotReport) -> (Size, Size, Size) { (slot.intact, slot.refused, slot.faulty) }
-
-fn examples(slot: SlotReport) -> List<(FaultKind, Text, Text)> {
-  slot.examples.map(each => (each.kind, each.fills.map(fill => fill.value).join("|"), each.output))
-}
-
 fn name_slot() -> Slot { Slot("name", required: ["O'Brien", "Ann", "", "'", "Ann"]) }
 fn number_slot() -> Slot { Slot("n", plain: "4711", required: ["4712"]) }
 
@@ -40,7 +35,7 @@ test "the plain value may be required" {
 test "a required value that comes back with something added is changed" {
   slot = check(number_slot(), n => query(digits_only(n).replace("2", "22"))).slots[0]
   expect counts(slot) == (0, 60, 1)
-  expect examples(slot) == [(:changed_value, "2", "x = '22'")]
+  expect examples_with_output(slot) == [(:changed_value, "2", "x = '22'")]
 }
 
 test "data in a token that holds no slot may differ" {
@@ -66,7 +61,8 @@ test "nor may a token that holds another slot, though that slot isn't blamed" {
     "x = '{digits_only(values[0])}' AND y = '{escape(values[1])} {parity(values[0])}'"
   }, sql.tokenize, sql.decode)
 
-  expect examples(report.slots[0]) == [(:changed_value, "2", "x = '2' AND y = 'zq1x even'")]
+  expect examples_with_output(report.slots[0])
+    == [(:changed_value, "2", "x = '2' AND y = 'zq1x even'")]
   expect report.slots[1].passed()
 }
 
@@ -75,7 +71,8 @@ test "other data still has to decode" {
     "{query(name)} AND y = '{if name.has('A') { "\u{0}" } else { "" }}'"
   })
 
-  expect examples(report.slots[0]) == [(:missing_escape, "A", "x = 'A' AND y = '\u{0}'")]
+  expect examples_with_output(report.slots[0])
+    == [(:missing_escape, "A", "x = 'A' AND y = '\u{0}'")]
 }
 
 test "other data doesn't change how a fault is named or shortened" {
@@ -83,7 +80,7 @@ test "other data doesn't change how a fault is named or shortened" {
     "y = '{parity(n)}' AND x = '{digits_only(n).replace("8", "")}'"
   })
 
-  expect examples(report.slots[0]) == [(:lost_characters, "8", "y = 'even' AND x = ''")]
+  expect examples_with_output(report.slots[0]) == [(:lost_characters, "8", "y = 'even' AND x = ''")]
 }
 
 test "a required value that's awkward too is held to the stricter rule" {
@@ -98,7 +95,7 @@ test "a required value that's awkward too is held to the stricter rule" {
 test "a value that's faulty when it's required and when it locates the slot is two runs" {
   slot = check(number_slot(), n => query(digits_only(n).replace("2", ""))).slots[0]
   expect counts(slot) == (0, 60, 2)
-  expect examples(slot) == [(:lost_characters, "2", "x = ''")]
+  expect examples_with_output(slot) == [(:lost_characters, "2", "x = ''")]
 }
 
 test "the empty value is judged like any other" {
@@ -110,7 +107,7 @@ test "the empty value is judged like any other" {
 
   report = check(name_slot(), name => if name.is_empty() { "x = {written}" } else { query(name) })
   expect counts(report.slots[0]) == (62, 0, 1)
-  expect examples(report.slots[0]) == [(kind, "", "x = {written}")]
+  expect examples_with_output(report.slots[0]) == [(kind, "", "x = {written}")]
 }
 
 test "a fault of the empty value doesn't hide another value's" {
@@ -118,7 +115,7 @@ test "a fault of the empty value doesn't hide another value's" {
     if name.is_empty() { "x = NULL" } else { query(name.replace("ë", "e")) }
   })
 
-  expect examples(report.slots[0])
+  expect examples_with_output(report.slots[0])
     == [(:missing_escape, "", "x = NULL"), (:changed_value, "ë", "x = 'e'")]
 }
 
@@ -138,7 +135,8 @@ fn query_without_quotes(value: Str) -> Text {
 
 test "refusing a required value fails the slot, and refusing one that contains it doesn't" {
   report = check(name_slot(), query_without_quotes)
-  expect examples(report.slots[0]) == [(:refused_value, "O'Brien", ""), (:refused_value, "'", "")]
+  expect examples_with_output(report.slots[0])
+    == [(:refused_value, "O'Brien", ""), (:refused_value, "'", "")]
   expect "{report}".lines() == [
     "name: FAILED (15 intact, 46 refused, 2 faulty)",
     `  refused value with name = "O'Brien"`,
@@ -157,7 +155,7 @@ test "every refusal is listed once, in the order given, after a pair's and a loc
     "{query(values[0].replace("ë", "e").replace("y", ""))} AND {query(values[1])}{ending}"
   }, sql.tokenize, sql.decode)
 
-  expect examples(report.slots[0]).map(each => (each.0, each.1)) == [
+  expect examples(report.slots[0]) == [
     (:changed_value, "ë"),
     (:missing_escape, ";|;"),
     (:lost_characters, "y"),
@@ -182,7 +180,7 @@ test "a refused value is run again, and it's an error if it's accepted then" {
 test "a required value that locates its slot is only counted once when it's refused" {
   report = check(number_slot(), n => if n == "4711" { query(n) } else { fail Refused {} })
   expect counts(report.slots[0]) == (0, 60, 1)
-  expect examples(report.slots[0]) == [(:refused_value, "4712", "")]
+  expect examples_with_output(report.slots[0]) == [(:refused_value, "4712", "")]
 }
 
 test "a refused required value doesn't spare its neighbor the fault of a pair" {
@@ -225,5 +223,5 @@ test "a slot passes with any required values, unless the builder is wrong for on
   })
 
   expect not report.passed()
-  expect examples(report.slots[0]).map(each => (each.0, each.1)) == [(mishap.kind, wrong)]
+  expect examples(report.slots[0]) == [(mishap.kind, wrong)]
 }

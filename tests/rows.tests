@@ -1,8 +1,9 @@
 // A slot that's written in every row of a page is reported as it would be in one row, and the work
 // grows in step with the rows. test/large.sh has these pages at 200 rows.
 
-import structure_guard { FaultKind, Report, Slot }
+import structure_guard { FaultKind, Report, Slot, SlotReport }
 import ./markup { escape }
+import ./reports { counts, examples }
 
 const symbols: List<Text> = ["<", ">", "\"", "'", "&", "&lt;", "&amp;", " "]
 
@@ -30,17 +31,11 @@ fn list(rows: Size, user: Str) -> Text {
   "<ul>{items.join("")}</ul>"
 }
 
-fn examples(report: Report) -> List<(FaultKind, Text)> {
-  report.slots[0].examples.map(each => (each.kind, each.fills[0].value))
-}
-
-fn counts(report: Report) -> (Size, Size) { (report.slots[0].intact, report.slots[0].faulty) }
-
-fn check_rows(build: fn(Size, Str) -> Text) -> Report {
+fn check_rows(build: fn(Size, Str) -> Text) -> SlotReport {
   (_, usual) = check(3, user => build(2, user))
   (report, readings) = check(3, user => build(8, user))
   expect readings == usual
-  report
+  report.slots[0]
 }
 
 fn double_escapes() -> List<(FaultKind, Text)> {
@@ -48,20 +43,20 @@ fn double_escapes() -> List<(FaultKind, Text)> {
 }
 
 test "more rows with a double escape take no more readings" {
-  report = check_rows((rows, user) => list(rows, escape(escape(user))))
-  expect counts(report) == (118, 5360) and examples(report) == double_escapes()
+  slot = check_rows((rows, user) => list(rows, escape(escape(user))))
+  expect counts(slot) == (118, 0, 5360) and examples(slot) == double_escapes()
 }
 
 test "nor do more rows with a changed value" {
-  report = check_rows((rows, user) => list(rows, escape(user.replace("'", "?"))))
-  expect counts(report) == (3944, 1534) and examples(report) == [(:changed_value, "'")]
+  slot = check_rows((rows, user) => list(rows, escape(user.replace("'", "?"))))
+  expect counts(slot) == (3944, 0, 1534) and examples(slot) == [(:changed_value, "'")]
 }
 
 test "a missing escape is still found after all the rows" {
-  report = check_rows((rows, user) => {
+  slot = check_rows((rows, user) => {
     "{list(rows, escape(escape(user)))}<p>{user.replace("<", "&lt;")}</p>"
   })
 
-  expect examples(report)
+  expect examples(slot)
     == double_escapes() + [(:missing_escape, "&lt;"), (:missing_escape, "&amp;")]
 }

@@ -1,6 +1,7 @@
 // Rule 3 in NOTES.md holds for places in a part of the output that the tokenizer skips.
 
-import structure_guard { FaultKind, Refused, Report, Slot, Token }
+import structure_guard { Refused, Report, Slot, Token }
+import ./reports { example_calls }
 import ./sql
 
 // Reads SQL's strings, and each other character as syntax. It skips spaces and comments.
@@ -27,10 +28,6 @@ fn tokenize(query: Str) -> List<Token>? {
 
 fn string(value: Str) -> Text { "'{value.replace("'", "''")}'" }
 
-fn examples(report: Report, at: Size) -> List<(FaultKind, List<Text>)> {
-  report.slots[at].examples.map(each => (each.kind, report.values_of(each)))
-}
-
 fn check_three(refused: Str, only: [Text]? = none) -> Report {
   slots = [Slot("a"), Slot("b"), Slot("c")]
   structure_guard.check(slots, ["'", "*/", "*", "/"], values => {
@@ -43,8 +40,8 @@ fn check_three(refused: Str, only: [Text]? = none) -> Report {
 test "two values that close a comment both fail" {
   report = check_three("*/")
   expect report.slots.map(slot => slot.passed()) == [false, true, false]
-  expect examples(report, 0) == [(:missing_escape, ["*", "zq1x", "/"])]
-  expect examples(report, 2) == examples(report, 0)
+  expect example_calls(report, 0) == [(:missing_escape, ["*", "zq1x", "/"])]
+  expect example_calls(report, 2) == example_calls(report, 0)
 }
 
 test "each lists the example once, though they're neighbors in both orders" {
@@ -59,7 +56,7 @@ test "each lists the example once, though they're neighbors in both orders" {
 }
 
 test "one of them fails when it's named alone" {
-  expect examples(check_three("*/", ["a"]), 0) == [(:missing_escape, ["*", "zq1x", "/"])]
+  expect example_calls(check_three("*/", ["a"]), 0) == [(:missing_escape, ["*", "zq1x", "/"])]
 }
 
 test "they pass if every star is refused" { check_three("*").require_passed() }
@@ -70,7 +67,7 @@ test "two copies of one value can close a comment" {
     "/* {values[0]}{values[0]} */ a = {string(values[0])}"
   }, tokenize, sql.decode)
 
-  expect examples(report, 0) == [(:missing_escape, ["/*"])]
+  expect example_calls(report, 0) == [(:missing_escape, ["/*"])]
   expect report.slots[0].examples[0].output == "/* /*/* */ a = '/*'"
 }
 
