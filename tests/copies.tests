@@ -55,7 +55,7 @@ table Notation | page: Str          | marks: List<Text> {
 
 fn Notation.escape(self, value: Str) -> Text {
   match self {
-    :form => value.percent_encode(space_is_plus: true)
+    :form => form.escape(value)
     :html => markup.escape(value)
     :quoted => value.replace("\\", "\\\\").replace(",", "\\,")
     :commented => value.percent_encode()

@@ -1,17 +1,12 @@
 // Rule 3 in NOTES.md: everything is tried in every slot, and across every two neighbors.
 
-import structure_guard { Report, Slot, Token }
-
-// The notation is fields between bars. No symbol has a bar, so nothing needs an escape.
-fn tokenize(line: Str) -> List<Token>? {
-  line.split('|').map(text => Token { kind: "field", text })
-}
-
-fn decode(token: Token) -> Text? { token.text }
+import structure_guard { Report, Slot }
+import ./fields { decode, tokenize }
 
 fn numbered_slots(count: Size) -> List<Slot> { List.filled_by(count, at => Slot("slot {at}")) }
 
-// No two share a character, and every third one has two characters.
+// No two share a character, and every third one has two characters. None has a bar, so nothing
+// needs an escape.
 fn some_symbols(count: Size) -> List<Text> {
   List.filled_by(count, at => {
     first = Char.of(u32(0x2190 + at)) else panic("there are no gaps among the arrows")

@@ -4,6 +4,8 @@ import ../baseline { Token }
 
 pub const symbols: List<Text> = ["&", "=", "%", "+", " "]
 
+pub fn escape(value: Str) -> Text { value.percent_encode(space_is_plus: true) }
+
 pub fn tokenize(query: Str) -> List<Token>? {
   var tokens = List<Token>()
   for pair in query.split('&') {

@@ -2,9 +2,7 @@
 
 import structure_guard { Problem, Refused, Report, Slot }
 import ./markup
-import ./sql
-
-fn escape(value: Str) -> Text { value.replace("'", "''") }
+import ./sql { escape }
 
 fn check_booking(room: Text, only: [Text]?, build: fn(Str, Str) -> Text fails Refused) -> Report {
   structure_guard.check(

@@ -1,15 +1,16 @@
 // Rule 3 in NOTES.md: every symbol is tried at every position within a slot's length.
 
 import structure_guard { Problem, Refused, Report, Slot, Token }
+import ./fields
+import ./numbers { digits_only }
 import ./reports { counts, examples }
-import ./sql
+import ./sql { escape }
 
 fn check(slot: Slot, write: fn(Str) -> Text fails Refused) -> Report {
   structure_guard.check([slot], sql.symbols, v => "x = '{write(v[0])}'", sql.tokenize, sql.decode)
 }
 
 fn name_slot(length: Int?) -> Slot { Slot("name", length: length) }
-fn escape(value: Str) -> Text { value.replace("'", "''") }
 
 test "a cut that splits an escape is only found with a length" {
   expect counts(check(name_slot(none), name => escape(name).first_chars(20)).slots[0]) == (60, 0, 0)
@@ -56,19 +57,14 @@ fn check_with_size(slot: Slot, tokenize: fn(Str) -> List<Token>?) -> Report {
   structure_guard.check(
     [slot],
     ["|"],
-    values => {
-      if not values[0].bytes.all(byte => byte.is_digit()) { fail Refused {} }
-      "{values[0]}|{values[0].size}"
-    },
+    values => "{digits_only(values[0])}|{values[0].size}",
     tokenize,
-    token => token.text,
+    fields.decode,
   )
 }
 
-fn fields(line: Str) -> List<Token>? { line.split('|').map(text => Token { kind: "field", text }) }
-
 test "a length fails a builder that also writes data worked out from the value" {
-  report = check_with_size(Slot("n", plain: "4711", length: 12), fields)
+  report = check_with_size(Slot("n", plain: "4711", length: 12), fields.tokenize)
   expect examples(report.slots[0]) == [(:changed_value, "4")]
 }
 
@@ -81,7 +77,7 @@ test "that builder passes if the data's token has a fixed text" {
 }
 
 test "or if a long value is required in place of the length" {
-  report = check_with_size(Slot("n", plain: "4711", required: ["123456789012"]), fields)
+  report = check_with_size(Slot("n", plain: "4711", required: ["123456789012"]), fields.tokenize)
   expect report.passed() and report.slots[0].intact == 1
 }
 
@@ -109,17 +105,10 @@ test "a cut is found far into the greatest length" {
 // Returns the report, and what the builder was given.
 fn check_fields(slots: [Slot], symbols: [Text]) -> (Report, List<List<Text>>) {
   var given = List<List<Text>>()
-  report = structure_guard.check(
-    slots,
-    symbols,
-    values => {
-      given.push(values)
-      values.join("|")
-    },
-    line => line.split('|').map(text => Token { kind: "field", text }),
-    token => token.text,
-    2,
-  )
+  report = structure_guard.check(slots, symbols, values => {
+    given.push(values)
+    values.join("|")
+  }, fields.tokenize, fields.decode, 2)
 
   (report, given)
 }

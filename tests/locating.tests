@@ -2,13 +2,9 @@
 
 import structure_guard { FaultKind, Problem, Refused, Report, Slot, Token }
 import ./markup
+import ./numbers { digits_only, parity }
 import ./reports { examples_with_output }
 import ./sql
-
-fn digits_only(value: Str) -> Str {
-  if not value.bytes.all(byte => byte.is_digit()) { fail Refused {} }
-  value
-}
 
 // The builder refuses every awkward value, so it only writes those that locate its slot.
 fn check_number(write: fn(Str) -> Text) -> Report {
@@ -22,10 +18,6 @@ fn check_number(write: fn(Str) -> Text) -> Report {
 }
 
 fn summary(report: Report) -> Text { "{report}".lines()[0] }
-
-fn parity(number: Str) -> Str {
-  if number[number.size - 1] % 2 == 0 { "even" } else { "odd" }
-}
 
 test "a digit that's written as a quote lacks an escape" {
   report = check_number(n => "x = '{n.replace("2", "'")}'")
@@ -169,7 +161,7 @@ test "a locating fault that's gone when it's run again is an error" {
 test "a locating fault fails only its own slot, and is listed after a symbol's" {
   slots = [Slot("bad", plain: "4711"), Slot("good", plain: "5711")]
   report = structure_guard.check(slots, sql.symbols, values => {
-    "x = '{values[0].replace("2", "'")}' AND y = '{values[1].replace("'", "''")}'"
+    "x = '{values[0].replace("2", "'")}' AND y = '{sql.escape(values[1])}'"
   }, sql.tokenize, sql.decode)
 
   expect examples_with_output(report.slots[0]).map(each => each.1) == ["'", "2"]

@@ -1,6 +1,7 @@
 // Each fault has to get the name that README.md gives it, however the notation escapes a value.
 
 import structure_guard { FaultKind, Slot, Token }
+import ./form
 import ./markup
 import ./reports
 
@@ -17,7 +18,7 @@ fn Notation.escape(self, value: Str) -> Text {
   match self {
     :html => markup.escape(value)
     :settings => value.percent_encode()
-    :form => value.percent_encode().replace("%20", "+")
+    :form => form.escape(value)
     :csv | :yaml => value.replace(@symbols, @symbols.repeat(2))
   }
 }
@@ -32,7 +33,7 @@ fn Notation.tokenize(self, text: Str) -> List<Token>? {
   match self {
     :html => markup.tokenize(text)
     :settings => setting_tokens(text)
-    :form => form_tokens(text)
+    :form => if text.has(' ') { none } else { form.tokenize(text) }  // A bare space is malformed.
     :csv | :yaml => [Token { kind: "value", text }]
   }
 }
@@ -40,9 +41,9 @@ fn Notation.tokenize(self, text: Str) -> List<Token>? {
 fn Notation.decode(self, token: Token) -> Text? {
   match self {
     :html => markup.decode(token)
+    :form => form.decode(token)
     _ if token.kind != "value" => none
     :settings => token.text.percent_decode()
-    :form => token.text.replace("+", " ").percent_decode()
     :csv | :yaml => unquote(token.text, @symbols)
   }
 }
@@ -52,17 +53,6 @@ fn unquote(text: Str, quote: Str) -> Text? {
   inside = try (try text.strip_prefix(quote)).strip_suffix(quote)
   if inside.replace(quote.repeat(2), "").contains(quote) { return none }
   inside.replace(quote.repeat(2), quote)
-}
-
-fn form_tokens(text: Str) -> List<Token>? {
-  if text.has(' ') { return none }
-  var tokens = List<Token>()
-  for pair in text.split('&') {
-    [name, value] = pair.split('=').list() else return none
-    tokens.extend([Token { kind: "name", text: name }, Token { kind: "value", text: value }])
-  }
-
-  tokens
 }
 
 // Reads lines such as `name = value # comment`, and skips the comments and the spaces.

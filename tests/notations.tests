@@ -4,6 +4,7 @@ import codec
 import csv
 import json
 import structure_guard { FaultKind, Report, Slot, Token }
+import ./form
 import ./reports { examples }
 
 // This parser decodes as it goes, so the decoder has nothing left to do.
@@ -109,15 +110,13 @@ test "a builder that keeps only ASCII loses whole characters" {
   expect examples(found.slots[0]) == [(:lost_characters, "é"), (:lost_characters, "😀")]
 }
 
-fn form_encode(value: Str) -> Text { value.percent_encode().replace("%20", "+") }
-
 test "a space that comes back as a plus is a double escape" {
   found = structure_guard.check(
     [Slot("value")],
     [" "],
-    values => form_encode(form_encode(values[0])),
+    values => form.escape(form.escape(values[0])),
     text => [Token { kind: "value", text }],
-    token => token.text.replace("+", " ").percent_decode(),
+    form.decode,
   )
   expect examples(found.slots[0]) == [(:double_escape, " ")]
 }

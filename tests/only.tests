@@ -2,14 +2,13 @@
 
 import structure_guard { Problem, Refused, Report, Slot }
 import ./reports { example_calls }
-import ./sql
+import ./sql { escape }
 
 fn check(slots: [Slot], only: [Text]?, build: fn([Text]) -> Text fails Refused) -> Report {
   structure_guard.check(slots, sql.symbols, build, sql.tokenize, sql.decode, only: only)
 }
 
 fn address(zip: Slot = Slot("zip")) -> List<Slot> { [Slot("name"), Slot("city"), zip] }
-fn escape(value: Str) -> Text { value.replace("'", "''") }
 fn query(a: Str, b: Str, c: Str) -> Text { "a = '{a}' AND b = '{b}' AND c = '{c}'" }
 
 fn careful(values: [Text]) -> Text {

@@ -1,6 +1,7 @@
 // Rule 3 in NOTES.md holds where two neighboring places are the same slot's.
 
-import structure_guard { Report, Slot, Token }
+import structure_guard { Report, Slot }
+import ./fields
 import ./markup
 import ./reports { examples_with_output }
 
@@ -43,18 +44,11 @@ test "every two symbols, and every symbol cut in two, meet between every two nei
   var order = places.map(place => Int(place) % 3)
   for slot in 0..3 { _ = order.push_unique(slot) }
   var lines = List<List<Text>>()
-  report = structure_guard.check(
-    [Slot("a"), Slot("b"), Slot("c")],
-    symbols,
-    values => {
-      fields = order.map(slot => Text(values[slot]))
-      lines.push(fields)
-      fields.join("|")
-    },
-    line => line.split('|').map(text => Token { kind: "field", text }),
-    token => token.text,
-    2,
-  )
+  report = structure_guard.check([Slot("a"), Slot("b"), Slot("c")], symbols, values => {
+    line = order.map(slot => Text(values[slot]))
+    lines.push(line)
+    line.join("|")
+  }, fields.tokenize, fields.decode, 2)
 
   report.require_passed()
   var meetings: List<(Text, Text)> = [
@@ -70,7 +64,7 @@ test "every two symbols, and every symbol cut in two, meet between every two nei
 
   for at in 1..order.size {
     for (end, start) in meetings {
-      expect lines.any(fields => fields[at - 1].ends_with(end) and fields[at].starts_with(start))
+      expect lines.any(line => line[at - 1].ends_with(end) and line[at].starts_with(start))
     }
   }
 }

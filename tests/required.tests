@@ -2,24 +2,15 @@
 
 import structure_guard { FaultKind, Refused, Report, Slot }
 import ./markup
+import ./numbers { digits_only, parity }
 import ./reports { counts, examples, examples_with_output }
-import ./sql
+import ./sql { escape }
 
 fn check(slot: Slot, build: fn(Str) -> Text fails Refused) -> Report {
   structure_guard.check([slot], sql.symbols, values => build(values[0]), sql.tokenize, sql.decode)
 }
 
-fn escape(value: Str) -> Text { value.replace("'", "''") }
 fn query(value: Str) -> Text { "x = '{escape(value)}'" }
-
-fn digits_only(value: Str) -> Str {
-  if not value.bytes.all(byte => byte.is_digit()) { fail Refused {} }
-  value
-}
-
-fn parity(number: Str) -> Str {
-  if number.bytes.last() is some(digit) and digit % 2 == 0 { "even" } else { "odd" }
-}
 
 fn name_slot() -> Slot { Slot("name", required: ["O'Brien", "Ann", "", "'", "Ann"]) }
 fn number_slot() -> Slot { Slot("n", plain: "4711", required: ["4712"]) }

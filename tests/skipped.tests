@@ -4,37 +4,22 @@ import structure_guard { Refused, Report, Slot, Token }
 import ./reports { example_calls }
 import ./sql
 
-// Reads SQL's strings, and each other character as syntax. It skips spaces and comments.
-fn tokenize(query: Str) -> List<Token>? {
-  var tokens = List<Token>(), rest = query.trim_start()
-  while not rest.is_empty() {
-    if rest.strip_prefix("/*") is some(comment) {
-      rest = (try comment.cut_text("*/").1).trim_start()
-      continue
-    }
-
-    is_string = rest[0] == '\''
-    var size = if is_string { 0 } else { rest.first_chars(1).size }
-    while is_string and rest.get(size) == '\'' {
-      size += (try rest.bytes[size + 1..].find('\'')) + 2
-    }
-
-    tokens.push(Token { kind: if is_string { "string" } else { "syntax" }, text: rest[..size] })
-    rest = rest[size..].trim_start()
-  }
-
-  tokens
-}
-
-fn string(value: Str) -> Text { "'{value.replace("'", "''")}'" }
+fn string(value: Str) -> Text { "'{sql.escape(value)}'" }
 
 fn check_three(refused: Str, only: [Text]? = none) -> Report {
   slots = [Slot("a"), Slot("b"), Slot("c")]
-  structure_guard.check(slots, ["'", "*/", "*", "/"], values => {
-    (a, b, c) = (values[0], values[1], values[2])
-    if a.contains(refused) or c.contains(refused) { fail Refused {} }
-    "/* {a}{c} */ a = {string(a)} AND b = {string(b)} AND c = {string(c)}"
-  }, tokenize, sql.decode, only: only)
+  structure_guard.check(
+    slots,
+    ["'", "*/", "*", "/"],
+    values => {
+      (a, b, c) = (values[0], values[1], values[2])
+      if a.contains(refused) or c.contains(refused) { fail Refused {} }
+      "/* {a}{c} */ a = {string(a)} AND b = {string(b)} AND c = {string(c)}"
+    },
+    sql.tokenize_without_comments,
+    sql.decode,
+    only: only,
+  )
 }
 
 test "two values that close a comment both fail" {
@@ -62,19 +47,29 @@ test "one of them fails when it's named alone" {
 test "they pass if every star is refused" { check_three("*").require_passed() }
 
 test "two copies of one value can close a comment" {
-  report = structure_guard.check([Slot("a")], ["'", "*/"], values => {
-    if values[0].contains("*/") { fail Refused {} }
-    "/* {values[0]}{values[0]} */ a = {string(values[0])}"
-  }, tokenize, sql.decode)
+  report = structure_guard.check(
+    [Slot("a")],
+    ["'", "*/"],
+    values => {
+      if values[0].contains("*/") { fail Refused {} }
+      "/* {values[0]}{values[0]} */ a = {string(values[0])}"
+    },
+    sql.tokenize_without_comments,
+    sql.decode,
+  )
 
   expect example_calls(report, 0) == [(:missing_escape, ["/*"])]
   expect report.slots[0].examples[0].output == "/* /*/* */ a = '/*'"
 }
 
 test "a slot that's only in a comment is an error" {
-  expect structure_guard.check([Slot("a"), Slot("b")], ["'"], values => {
-    "/* {values[1]} */ a = {string(values[0])}"
-  }, tokenize, sql.decode) fails :slot_not_found("b")
+  expect structure_guard.check(
+    [Slot("a"), Slot("b")],
+    ["'"],
+    values => { "/* {values[1]} */ a = {string(values[0])}" },
+    sql.tokenize_without_comments,
+    sql.decode,
+  ) fails :slot_not_found("b")
 }
 
 // A line has fields between bars. One is data, a comment, or syntax that has a plain value in it.
