@@ -1,11 +1,7 @@
 import ./tests/markup { escape }
+import ./tests/pages { check_markup, link }
 import ./tests/reports { counts, examples }
 
-fn check_markup<E>(slots: [Slot], build: fn([Text]) -> Text fails Refused | E) -> Report {
-  check(slots, markup.symbols, build, markup.tokenize, markup.decode)
-}
-
-fn link(title: Str, label: Str) -> Text { "<a title=\"{title}\">Go to {label}!</a>" }
 fn link_slots() -> List<Slot> { [Slot("title"), Slot("label")] }
 
 test "a builder that escapes every slot passes" {
@@ -95,111 +91,6 @@ test "among many slots that touch, only the one that isn't escaped is blamed" {
     expect slot.examples.map(example => example.fills)
       == if at == careless { [[Fill { slot: at, value: "<" }].list()].list() } else { [] }
   }
-}
-
-test "a plain value that's in the template's own text is an error, and not a fault" {
-  expect check_markup(
-    [Slot("age", plain: "1")],
-    values => link("Row 1", escape(values[0])),
-  ) fails :unusable_plain_value("age")
-}
-
-test "so is a default plain value that's in it" {
-  expect check_markup(
-    [Slot("name")],
-    values => link("zq0x", escape(values[0])),
-  ) fails :unusable_plain_value("name")
-}
-
-test "the template's text doesn't stand in for a slot that's left out" {
-  expect check_markup([Slot("page", plain: each("1", "9", "Z", ","))], values => {
-    if markup.symbols.any(symbol => values[0].contains(symbol)) { fail Refused {} }
-    "<b>1 of 9, A to Z</b>"
-  }) fails :unusable_plain_value("page")
-}
-
-test "a plain value is found in the template even if the builder refuses longer ones" {
-  expect check_markup([Slot("grade", plain: "A")], values => {
-    if values[0].size > 1 { fail Refused {} }
-    link("Class A", escape(values[0]))
-  }) fails :unusable_plain_value("grade")
-}
-
-test "or if it refuses other letters, or the value has none" {
-  plain = each("f", "-")
-  expect check_markup([Slot("code", plain: plain)], values => {
-    if values[0].has('g') { fail Refused {} }
-    link("a-f", escape(values[0]))
-  }) fails :unusable_plain_value("code")
-}
-
-test "or if it only takes one character, and the value has no letter to change" {
-  expect check_markup([Slot("bullet", plain: "*")], values => {
-    if values[0].size != 1 { fail Refused {} }
-    "<b>{escape(values[0])}</b><i>* is required</i>"
-  }) fails :unusable_plain_value("bullet")
-}
-
-test "a plain value that has to be doubled isn't an error if it's only in its slot" {
-  plain = each("f", "-")
-  found = check_markup([Slot("code", plain: plain)], values => {
-    if values[0] == "g" { fail Refused {} }
-    link(escape(values[0]), escape(values[0]))
-  })
-
-  expect found.passed()
-}
-
-test "turning one symbol into the plain value is a fault, and not an error" {
-  found = check_markup([Slot("bullet", plain: "*")], values => {
-    if values[0].size != 1 { fail Refused {} }
-    "<b>{escape(values[0].replace("<", "*"))}</b>"
-  })
-
-  expect examples(found.slots[0]) == [(:changed_value, "<")]
-}
-
-test "a builder that's malformed for all but its plain value is faulty, and not an error" {
-  plain = each("f", "-")
-  found = check_markup([Slot("code", plain: plain)], values => {
-    if values[0] == plain { "<b>{plain}</b>" } else { "<b" }
-  })
-
-  expect found.slots[0].intact == 0 and found.slots[0].examples[0].symptom == :unreadable_output
-}
-
-test "a plain value that only appears once the slot is changed isn't an error" {
-  expect check_markup([Slot("id", plain: "21")], values => "<b>{escape(values[0])}1</b>").passed()
-}
-
-test "a slot that's cut short in one of its places is a fault, and not an error" {
-  found = check_markup([Slot("country", plain: "US")], values => {
-    link(escape(values[0].first_chars(2)), escape(values[0]))
-  })
-
-  expect found.slots[0].examples[0].kind == :lost_characters
-}
-
-test "so is one that's cut short when its plain value has no letter to change" {
-  found = check_markup([Slot("city", plain: "東京")], values => {
-    link(escape(values[0].first_chars(3)), "it")
-  })
-
-  expect found.slots[0].examples[0].kind == :lost_characters
-}
-
-test "a plain value that overlaps the text beside it is an error, and not a fault" {
-  expect check_markup(
-    [Slot("year", plain: "2020")],
-    values => "<b>20{escape(values[0])}</b>",
-  ) fails :unusable_plain_value("year")
-}
-
-test "a slot that's left out isn't found in a part of another slot's plain value" {
-  expect check_markup([Slot("used", plain: "ab"), Slot("unused", plain: "aa")], values => {
-    if values != ["ab", "aa"] { fail Refused {} }
-    "<b>aba{values[0]}</b>"
-  }) fails :unusable_plain_value("used")
 }
 
 test "a harmless run that's refused or malformed is an error" {

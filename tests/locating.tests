@@ -1,21 +1,10 @@
 // Rules 1 and 2 in NOTES.md hold for the values that locate a slot, as they do for awkward ones.
+// Whether a plain value is in the template is tested in templates.tests.
 
-import structure_guard { FaultKind, Problem, Refused, Report, Slot, Token }
-import ./markup
-import ./numbers { digits_only, parity }
+import structure_guard { FaultKind, Refused, Report, Slot, Token }
+import ./numbers { check_number, digits_only, parity }
 import ./reports { examples_with_output }
 import ./sql
-
-// The builder refuses every awkward value, so it only writes those that locate its slot.
-fn check_number(write: fn(Str) -> Text) -> Report {
-  structure_guard.check(
-    [Slot("n", plain: "4711")],
-    sql.symbols,
-    values => write(digits_only(values[0])),
-    sql.tokenize,
-    sql.decode,
-  )
-}
 
 fn summary(report: Report) -> Text { "{report}".lines()[0] }
 
@@ -48,13 +37,6 @@ test "data that's worked out from the value may change, in its token or in anoth
   template = each("x = '$n' AND y = '$p'", "x = '$n is $p'")
   report = check_number(n => template.replace("$n", n).replace("$p", parity(n)))
   expect "{report}" == "n: passed (0 intact, 60 refused, 0 faulty)"
-}
-
-test "a plain value that's in the template is an error, whatever its slot's own place shows" {
-  two = each("2", "")
-  expect check_number(
-    n => "y = '4711' AND x = '{n.replace("2", two)}'"
-  ) fails :unusable_plain_value("n")
 }
 
 // The slot is at $n and $m, and $d is data that's worked out from a harmless value.
@@ -166,88 +148,4 @@ test "a locating fault fails only its own slot, and is listed after a symbol's" 
 
   expect examples_with_output(report.slots[0]).map(each => each.1) == ["'", "2"]
   expect report.slots[1].passed()
-}
-
-fn check_pager(slot: Slot, write: fn(Int) -> Text) -> Report {
-  structure_guard.check([slot], ["<", "&", "\""], values => {
-    if values[0].size > 9 { fail Refused {} }
-    write(digits_only(values[0]).to_int() else fail Refused {})
-  }, markup.tokenize, markup.decode)
-}
-
-fn pager(n: Int) -> Text {
-  "<a href=\"?page={n - 1}\">Back</a><b>{n}</b><a href=\"?page={n + 1}\">Next</a>"
-}
-
-test "a pager may link to the pages on either side of its own" {
-  expect check_pager(Slot("page", plain: "4711"), pager).passed()
-  slot = check_pager(Slot("page", plain: "4711", required: ["7"]), pager).slots[0]
-  expect (slot.intact, slot.faulty) == (1, 0)
-}
-
-test "so may one that has all its numbers in one token" {
-  report = check_pager(Slot("page", plain: "4711"), n => "<p>{n - 1} {n} {n + 1}</p>")
-  expect "{report}" == "page: passed (0 intact, 165 refused, 0 faulty)"
-}
-
-test "a pager that has its plain value in the template is still an error" {
-  expect check_pager(
-    Slot("page", plain: "4711"),
-    n => "<i>4711</i>{pager(n)}",
-  ) fails :unusable_plain_value("page")
-}
-
-// What follows the slot's own number on a page, or comes before it.
-type Item = near(Offset) | plain_value | next_value | tag
-
-type Offset = Int where -2 <= it <= 2
-type Items = List<Item> where it.size <= 4
-
-fn spell(items: [Item], n: Int, plain: Int) -> Text {
-  items
-    .map(item => match item {
-      :near(offset) => " {n + offset} "
-      :plain_value => " {plain} "
-      :next_value => " {plain + 1} "
-      :tag => "<br>"
-    })
-    .join("")
-}
-
-test "it's an error exactly if the template has the plain value, whatever is worked out beside it" (
-  before: Items,
-  after: Items,
-) {
-  plain = each(4711, 4719, 1000, 999)
-  is_in_template = before.has(:plain_value) or after.has(:plain_value)
-  report = check_pager(Slot("page", plain: "{plain}"), n => {
-    "{spell(before, n, plain)} {n} {spell(after, n, plain)}"
-  }) catch Problem(problem) {
-    expect is_in_template and problem == :unusable_plain_value("page")
-    return
-  }
-
-  expect not is_in_template and report.passed()
-}
-
-// The size is in the pager's token, where it may be a part of the next page's number, or all of it.
-test "a pager beside another slot passes, unless that slot's plain value is in one of its numbers" {
-  size = each("12", "13", "10", "25", "4712", "4713")
-  template = each("$back $n $next by $size", "$size: $back $n $next", "$back $n of $size")
-  slots = [Slot("page", plain: "4711"), Slot("size", plain: size)]
-  is_clear = not numbered(template, 4711, "").contains(size)
-  report = structure_guard.check(slots, ["<"], values => {
-    n = digits_only(values[0]).to_int() else fail Refused {}
-    numbered(template, n, digits_only(values[1]))
-  }, markup.tokenize, markup.decode) catch Problem(problem) {
-    expect not is_clear and problem == :unusable_plain_value("size")
-    return
-  }
-
-  expect is_clear and report.passed()
-}
-
-fn numbered(template: Str, n: Int, size: Str) -> Text {
-  links = template.replace("$back", "{n - 1}").replace("$next", "{n + 1}")
-  links.replace("$n", "{n}").replace("$size", size)
 }
