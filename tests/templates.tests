@@ -278,6 +278,20 @@ test "nor does it if the worked-out text has a copy of that plain value, or a pa
   }) fails :unusable_plain_value("start")
 }
 
+fn check_shift(slots: [Slot]) -> Report {
+  structure_guard.check(slots, sql.symbols, values => {
+    day = if values[0] == "12:30" { "Monday" } else { "Tuesday" }
+    "x = '{day} 12:30, {day} {sql.escape(values[0])} to {sql.escape(values[1])}'"
+  }, sql.tokenize, sql.decode)
+}
+
+test "if the error rests on where another slot is, an error about any other slot comes first" {
+  (start, end, note) = (Slot("start", plain: "12:30"), Slot("end", plain: "12:31"), Slot("note"))
+  expect check_shift([start, end, note]) fails :slot_not_found("note")
+  expect check_shift([start, end]) fails :unusable_plain_value("start")
+  expect check_shift([start, Slot("end", plain: "77"), note]) fails :unusable_plain_value("start")
+}
+
 // Doubled, the value has a size of 10. That makes 01 before a 12:30, and its tens digit makes 12:30
 // before a 2:30h.
 test "another slot's plain value doesn't upset the count of a doubled one" {
