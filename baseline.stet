@@ -32,12 +32,13 @@ pub fn Baseline.new(plain_values: [Text], output: Str, tokens: [Decoded]) -> Bas
   }
 }
 
-// Returns the slots in the order that the tokens of data have them, with repeats.
-pub fn Baseline.slots(self) -> List<Size> { @tokens.flat_map(token => token.slots()) }
+// A place is where a slot's value stands in the output, and a slot may have several. This returns
+// the slot of each place that's in a token of data, from left to right.
+pub fn Baseline.places_in_tokens(self) -> List<Size> { @tokens.flat_map(token => token.slots()) }
 
 // The same, along with each place where a plain value stands in a part that the tokenizer skips.
-pub fn Baseline.places(self) -> List<Size> {
-  if not @skips_a_plain_value() { return @slots() }
+pub fn Baseline.places_in_output(self) -> List<Size> {
+  if not @skips_a_plain_value() { return @places_in_tokens() }
 
   // The output is searched for the plain values, and first for each token whose text doesn't show
   // its slots, since it's syntax or has a plain value escaped.

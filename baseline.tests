@@ -15,7 +15,9 @@ fn right_tokens() -> List<Decoded> {
   [syntax("say"), string("'to B, '''", "to B, '"), string("\"end\"", "end")]
 }
 
-test "slots are listed in the order of the output" { expect greeting().slots() == [1, 0] }
+test "slots are listed in the order of the output" {
+  expect greeting().places_in_tokens() == [1, 0]
+}
 
 test "a run passes if its values decode back, however they're spelled" {
   expect is_kept(right_tokens())

@@ -54,7 +54,7 @@ type Run { baseline: read Baseline, values: [Text], output: Str, rule: Rule }
 fn Run.bare_copy(self, tokens: [Decoded], read: fn(Str) -> List<Decoded>?) -> Symptom? {
   slot = try @tried_slot()
   value = @values[slot]
-  if @is_awkward(slot) {
+  if @has_other_value(slot) {
     if @baseline.is_kept(tokens, @values) { return none }
 
     // The template may have it by chance, as it has &amp; wherever it means an ampersand.
@@ -74,7 +74,7 @@ fn Run.bare_copy(self, tokens: [Decoded], read: fn(Str) -> List<Decoded>?) -> Sy
 fn Run.tried_slot(self) -> Size? {
   if @rule is :locating(slot) { return slot }
   for slot in 0..@values.size {
-    if @is_awkward(slot) { return slot }
+    if @has_other_value(slot) { return slot }
   }
 
   none
@@ -106,12 +106,13 @@ fn Run.diagnose(self, tokens: [Decoded], read: fn(Str) -> List<Decoded>?) -> Fau
   Fault { kind, output: @output, symptom }
 }
 
-fn Run.is_awkward(self, slot: Size) -> Bool { @values[slot] != @baseline.plain_values[slot] }
+// Whether the slot has another value than its plain one in this run.
+fn Run.has_other_value(self, slot: Size) -> Bool { @values[slot] != @baseline.plain_values[slot] }
 
-// Leaves out what the awkward values' own tokens say.
+// Leaves out what the tokens of the tried values say.
 fn Run.has_same_shape(self, expected: Expected, found: Decoded) -> Bool {
   if expected.is_met(found, @values, @rule) { return true }
-  found.token.kind == expected.token.kind and expected.slots().any(slot => @is_awkward(slot))
+  found.token.kind == expected.token.kind and expected.slots().any(slot => @has_other_value(slot))
 }
 
 // A value that's stripped to nothing may take its token with it, but no escape is missing then.
@@ -135,7 +136,7 @@ fn Run.has_only_other_data_changed(self, tokens: [Decoded]) -> Bool {
     if expected.is_met(found, @values, @rule) { continue }
     is_data = expected.value is not none and found.value is not none
     if not is_data or found.token.kind != expected.token.kind { return false }
-    if expected.slots().any(slot => @is_awkward(slot)) { return false }
+    if expected.slots().any(slot => @has_other_value(slot)) { return false }
   }
 
   true
@@ -144,7 +145,7 @@ fn Run.has_only_other_data_changed(self, tokens: [Decoded]) -> Bool {
 fn Run.is_stripped(self, tokens: [Decoded]?) -> Bool {
   var emptied = copy @values
   for slot, edit value in emptied {
-    if @is_awkward(slot) { value.clear() }
+    if @has_other_value(slot) { value.clear() }
   }
 
   if @output == @baseline.output.fill(emptied) { return true }
@@ -214,17 +215,18 @@ fn Run.likeness(self, at: Size, decoded: Str, quotes: [Text]) -> Likeness {
   Likeness { kind: expected.token.kind, outline: expected.written.outline(), quotes, came_back }
 }
 
-// Returns the token's first awkward slot, with the value that would make the token `decoded`.
+// Returns the token's first slot whose value isn't plain, with the value that would make the token
+// `decoded`.
 fn Run.came_back(self, at: Size, decoded: Str) -> Fill? {
   pattern = try @baseline.tokens[at].value
-  slot = try pattern.slots().first_where(each => @is_awkward(each))
+  slot = try pattern.slots().first_where(each => @has_other_value(each))
   Fill { slot, value: try pattern.value_of(slot, decoded, @values) }
 }
 
 // `is_all_bare` says that the output is the harmless one with the values put in as they are.
 fn Run.is_unescaped(self, expected: Expected, found: Token, is_all_bare: Bool) -> Bool {
   // If the plain value is escaped itself, the token's text doesn't show where a value would go.
-  if not expected.written.slots().any(slot => @is_awkward(slot)) { return false }
+  if not expected.written.slots().any(slot => @has_other_value(slot)) { return false }
 
   // The token may not have it all, since a tokenizer skips what turns into a comment or a space.
   is_all_bare or found.text == expected.written.fill(@values)

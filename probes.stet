@@ -1,9 +1,10 @@
-// Makes the awkward values to try.
+// Makes the values to try. Those that are made from the symbols or for a length are called awkward.
 
-// An awkward value, and the position of the slot that it goes in.
+// A value that a run tries, and the position of the slot that it goes in. The value may be awkward,
+// required, or one that locates the slot.
 pub data Fill { slot: Size, value: Text }
 
-// Returns a value for each slot: the awkward one if it has one, and otherwise its plain one.
+// Returns a value for each slot: its fill's if it has one, and otherwise its plain one.
 pub fn filled(plain_values: [Text], fills: [Fill]) -> List<Text> {
   claim result.size == plain_values.size
   claim every slot, value in result {

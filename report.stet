@@ -87,16 +87,20 @@ pub fn Report.not_checked(self) -> List<Text> { @unchecked.map(slot => slot.name
 
 // Returns what to give the builder to see an example again.
 pub fn Report.values_of(self, example: Example) -> List<Text> {
-  var plain_values: List<Text> = @slots.map(slot => slot.plain)
-  for slot in @unchecked { plain_values.insert(slot.position, slot.plain) }
-  probes.filled(plain_values, example.fills)
+  probes.filled(@all_slots().map(slot => Text(slot.plain)), example.fills)
 }
 
-// Returns every slot's name. An example of a pair may have a value in one that wasn't checked.
-fn Report.all_names(self) -> List<Text> {
-  var names: List<Text> = @slots.map(slot => slot.name)
-  for slot in @unchecked { names.insert(slot.position, slot.name) }
-  names
+data AnySlot { name: Str, plain: Str }
+
+// Returns every slot in the order given, which a Fill's `slot` is an index into. An example of a
+// pair may have a value in one that wasn't checked.
+fn Report.all_slots(self) -> List<AnySlot> {
+  var all = @slots.map(slot => AnySlot { name: slot.name, plain: slot.plain })
+  for slot in @unchecked {
+    all.insert(slot.position, AnySlot { name: slot.name, plain: slot.plain })
+  }
+
+  all
 }
 
 // What `require_passed` fails with.
@@ -115,11 +119,11 @@ Failed is Shown {
 
 Report is Shown {
   fn text(self) -> Text {
-    names = @all_names()
+    all = @all_slots()
     var lines = List<Text>()
     for slot in @slots {
       lines.push(slot.summary())
-      for example in slot.examples { lines.append(@lines_of(example, names)) }
+      for example in slot.examples { lines.append(@lines_of(example, all)) }
     }
 
     if not @unchecked.is_empty() { lines.push("not checked: {@not_checked().join(", ")}") }
@@ -133,8 +137,8 @@ fn SlotReport.summary(self) -> Text {
 }
 
 // Values are quoted, since they're often quotes, spaces and line breaks themselves.
-fn Report.lines_of(self, example: Example, names: [Text]) -> List<Text> {
-  values = example.fills.map(fill => "{names[fill.slot]} = {abridged(fill.value)}")
+fn Report.lines_of(self, example: Example, all: [AnySlot]) -> List<Text> {
+  values = example.fills.map(fill => "{all[fill.slot].name} = {abridged(fill.value)}")
   var lines: List<Text> = ["  {example.kind.title} with {values.join(" and ")}"]
   if example.symptom is not :refusal {
     lines.push("    the output was {excerpt(example.output, @plain_output)}")

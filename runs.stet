@@ -1,4 +1,5 @@
-// Gives the builder some awkward values, and judges what it does.
+// Calls the builder once, with some values to try and plain ones in the other slots, and judges
+// what it does.
 
 import ./baseline { Baseline, Decoded, Rule }
 import ./faults { Fault }
@@ -85,7 +86,7 @@ pub spec fn has_failed(slots: [SlotReport], at: Int) -> Bool {
   0 <= at < slots.size and slots[at].faulty > 0
 }
 
-// Every faulty run has failed a slot that it had an awkward value in.
+// Every faulty run has failed a slot that it tried a value in.
 pub spec fn faults_are_blamed(slots: [SlotReport]) -> Bool {
   every run(fills: tried) returned outcome {
     if outcome is :faulty(_) {
@@ -192,7 +193,7 @@ pub spec fn new_examples_were_rerun(slots: [SlotReport], before: [SlotReport]) -
   }
 }
 
-// Every run had an awkward value, and none in a slot that `fills` leaves alone.
+// Every run tried a value, and none in a slot that `fills` leaves alone.
 pub spec fn runs_are_within(fills: [Fill]) -> Bool {
   every run(fills: tried) returned _ {
     tried.size > 0 and every fill in tried { probes.involves(fills, fill.slot) }

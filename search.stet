@@ -1,4 +1,4 @@
-// Tries the awkward values, and keeps short examples of the faults that they show.
+// Tries the awkward and required values, and keeps short examples of the faults that they show.
 
 import ./baseline { Baseline, Decoded, Rule }
 import ./faults { FaultKind }
@@ -48,13 +48,18 @@ pub fn search<E>(
     had_every_length(given, checked, symbols) and are_settled(given, checked, result, refusals)
   }
 
-  claim if succeeds { runs.symbols_met_in(harmless.slots(), checked, symbols) }
-  claim if succeeds { runs.symbols_met_in(harmless.places(), checked, symbols) }
+  claim if succeeds {
+    runs.symbols_met_in(harmless.places_in_tokens(), checked, symbols)
+  }
+
+  claim if succeeds {
+    runs.symbols_met_in(harmless.places_in_output(), checked, symbols)
+  }
 
   combinations = probes.combinations(symbols, max_symbols)
   longest = combinations.map(each => each.size).max() else panic("there's a symbol")
   var state = Search { harmless, symbols, longest, slots }
-  neighbors = probes.neighbors(harmless.slots(), harmless.places())
+  neighbors = probes.neighbors(harmless.places_in_tokens(), harmless.places_in_output())
   proof probes.has_short_ones(symbols, max_symbols, combinations)
   state.try_slots(given, checked, combinations, neighbors, edit refusals, build, read)
   state.try_all_neighbors(checked, combinations, neighbors, build, read)
@@ -504,8 +509,8 @@ fn shows<E>(
 
 // The claims are written in terms of these definitions, which are never compiled.
 
-// A slot fails exactly if it has an example. Each of its examples has an awkward value in it, and
-// the other slot of a pair's example fails too.
+// A slot fails exactly if it has an example. Each of its examples tries a value in it, and the
+// other slot of a pair's example fails too.
 spec fn shows_its_faults(slots: [SlotReport]) -> Bool {
   every at, slot in slots {
     (slot.faulty == 0) == (slot.examples.size == 0) and every example in slot.examples {

@@ -81,12 +81,14 @@ pub fn check<E>(
   }
 
   claim if succeeds {
-    last harmless_run returned made and runs.symbols_met_in(made.places(), is_named, symbols)
+    last harmless_run returned made
+      and runs.symbols_met_in(made.places_in_output(), is_named, symbols)
   }
 
   // So they are across two that only have skipped places between them.
   claim if succeeds {
-    last harmless_run returned made and runs.symbols_met_in(made.slots(), is_named, symbols)
+    last harmless_run returned made
+      and runs.symbols_met_in(made.places_in_tokens(), is_named, symbols)
   }
 
   // Every symbol is tried at every position within a named slot's length.
@@ -279,7 +281,7 @@ fn harmless_run<E>(
   output = build(plain_values) catch Refused(_) { fail Problem.plain_values_refused }
   tokens = read_text(output) else fail Problem.plain_output_unreadable(output)
   harmless = Baseline(plain_values, output, tokens)
-  found = harmless.slots()
+  found = harmless.places_in_tokens()
 
   // Where plain values overlap, as 2020 does itself in 202020, there's no telling which is the
   // slot.
@@ -427,7 +429,7 @@ fn leftover_in(tokens: [Decoded], harmless: Baseline, fill: Fill) -> Leftover {
 // Doubling the value doubles only the places that are the slot. They're found from the tokens
 // alone.
 fn is_left_single(harmless: Baseline, slot: Size, doubled: [Decoded]) -> Bool {
-  (order, plain_values) = (harmless.slots(), harmless.plain_values)
+  (order, plain_values) = (harmless.places_in_tokens(), harmless.plain_values)
   data = doubled.filter_map(token => token.value)
   texts = data.map(text => text[..])
   before = order.count(each => each == slot)
