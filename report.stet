@@ -2,6 +2,7 @@
 
 import json { quote }
 import ./baseline { Token }
+import ./claims/examples { are_distinct, is_same_call }
 import ./faults { FaultKind, Symptom }
 import ./probes { Fill }
 
@@ -201,18 +202,6 @@ pub spec fn positions(checked: [Bool], is_checked: Bool) -> [Int] {
   last = checked.last() else return []
   before = positions(checked[..checked.size - 1], is_checked)
   if last == is_checked { before + [checked.size - 1] } else { before }
-}
-
-// Whether two examples show the same kind of fault, and give the builder the same values.
-pub spec fn is_same_call(one: Example, other: Example, plain_values: [Text]) -> Bool {
-  one.kind == other.kind
-    and probes.filled(plain_values, one.fills) == probes.filled(plain_values, other.fills)
-}
-
-pub spec fn are_distinct(examples: [Example], plain_values: [Text]) -> Bool {
-  every at, example in examples {
-    every earlier in 0..at { not is_same_call(examples[earlier], example, plain_values) }
-  }
 }
 
 spec fn has_each_once(kept: [Example], examples: [Example], plain_values: [Text]) -> Bool {

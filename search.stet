@@ -1,16 +1,19 @@
 // Tries the awkward and required values, and keeps short examples of the faults that they show.
 
 import ./baseline { Baseline, Decoded, Rule }
+import ./claims/blame {
+  follows_the_runs, follows_the_runs_and_earlier_faults, has_failed, runs_are_within,
+  was_faulty_alone, was_sound_alone,
+}
+import ./claims/coverage { is_left_out, was_tried }
+import ./claims/examples { is_confirmed_refusal, new_examples_were_rerun, was_rerun }
+import ./claims/required { are_settled, is_settled, refused_a_required_value }
 import ./faults { FaultKind }
 import ./inputs { Slot }
 import ./probes { Fill, has_same_slots, involves }
 import ./problems { Problem }
 import ./report { Example, SlotReport }
-import ./runs {
-  LocatingFault, Outcome, Refused, are_settled, follows_all_runs, follows_the_runs,
-  had_every_combination, had_every_length, has_failed, is_left_out, is_settled, run, run_again,
-  runs_are_within, was_tried,
-}
+import ./runs { LocatingFault, Outcome, Refused, run, run_again }
 import ./shorten
 
 // `longest` is the size of the longest combination.
@@ -37,23 +40,27 @@ pub fn search<E>(
   require slots.all(slot => slot.passed() and slot.examples.is_empty())
   require given.size == slots.size and checked.size == slots.size
   claim if succeeds { has_same_names(result, slots) and shows_its_faults(result) }
-  claim if succeeds { follows_all_runs(result, slots, locating_faults) }
+  claim if succeeds {
+    follows_the_runs_and_earlier_faults(result, slots, locating_faults)
+  }
+
   claim if succeeds {
     every slot in 0..slots.size {
-      not checked[slot] or had_every_combination(slot, symbols, max_symbols)
+      not checked[slot] or coverage.had_every_combination(slot, symbols, max_symbols)
     }
   }
 
   claim if succeeds {
-    had_every_length(given, checked, symbols) and are_settled(given, checked, result, refusals)
+    coverage.had_every_length(given, checked, symbols)
+      and are_settled(given, checked, result, refusals)
   }
 
   claim if succeeds {
-    runs.symbols_met_in(harmless.places_in_tokens(), checked, symbols)
+    coverage.symbols_met_in(harmless.places_in_tokens(), checked, symbols)
   }
 
   claim if succeeds {
-    runs.symbols_met_in(harmless.places_in_output(), checked, symbols)
+    coverage.symbols_met_in(harmless.places_in_output(), checked, symbols)
   }
 
   combinations = probes.combinations(symbols, max_symbols)
@@ -65,11 +72,11 @@ pub fn search<E>(
   state.try_all_neighbors(checked, combinations, neighbors, build, read)
 
   // Between them, those two have covered the neighbors of one slot and of two.
-  prove every pair in neighbors { runs.symbols_met(pair.0, pair.1, checked, symbols) }
+  prove every pair in neighbors { coverage.symbols_met(pair.0, pair.1, checked, symbols) }
 
   // These come last, so that their examples don't take the room of a symbol's.
   for done, each in locating_faults {
-    invariant follows_all_runs(state.slots, old slots, locating_faults[..done])
+    invariant follows_the_runs_and_earlier_faults(state.slots, old slots, locating_faults[..done])
 
     // A slot that has failed stays so, and so what's settled does too.
     invariant are_settled(given, checked, state.slots, refusals)
@@ -149,27 +156,30 @@ fn Search.try_slots<E>(
   claim if succeeds { follows_the_runs(@slots, old @slots) }
   claim if succeeds {
     every slot in 0..given.size {
-      is_left_out(checked, slot) or runs.had_each(slot, combinations)
+      is_left_out(checked, slot) or coverage.had_each(slot, combinations)
     }
   }
 
   claim if succeeds {
-    had_every_length(given, checked, @symbols) and are_settled(given, checked, @slots, refusals)
+    coverage.had_every_length(given, checked, @symbols)
+      and are_settled(given, checked, @slots, refusals)
   }
 
-  claim if succeeds { runs.repeats_had_every_turn(neighbors, checked, @symbols) }
+  claim if succeeds {
+    coverage.repeats_had_every_turn(neighbors, checked, @symbols)
+  }
 
   for slot, each in given {
     invariant follows_the_runs(@slots, old @slots)
     invariant every done in 0..slot {
-      is_left_out(checked, done) or runs.had_each(done, combinations)
+      is_left_out(checked, done) or coverage.had_each(done, combinations)
     }
 
-    invariant had_every_length(given[..slot], checked, @symbols)
+    invariant coverage.had_every_length(given[..slot], checked, @symbols)
     invariant are_settled(given[..slot], checked, @slots, refusals)
     invariant every pair in neighbors {
       if pair.0 == pair.1 and pair.0 < slot and not is_left_out(checked, pair.0) {
-        runs.had_every_turn(pair.0, @symbols)
+        coverage.had_every_turn(pair.0, @symbols)
       }
     }
 
@@ -178,7 +188,7 @@ fn Search.try_slots<E>(
     values = probes.slot_values(combinations, @symbols, @slots[slot].plain, follows_itself)
     proof probes.has_every_turn(@symbols, combinations, values)
     @try_slot(slot, each, values, edit refusals, build, read)
-    prove if follows_itself { runs.had_every_turn(slot, @symbols) }
+    prove if follows_itself { coverage.had_every_turn(slot, @symbols) }
   }
 }
 
@@ -196,7 +206,10 @@ fn Search.try_slot<E>(
     every value in values { was_tried([Fill { slot, value }]) }
   }
 
-  claim if succeeds { runs.had_every_position(slot, @symbols, given.length else 0) }
+  claim if succeeds {
+    coverage.had_every_position(slot, @symbols, given.length else 0)
+  }
+
   claim if succeeds { refusals.has_all(old refusals) }
   claim if succeeds {
     every value in given.required { is_settled(Fill { slot, value }, @slots, refusals) }
@@ -209,7 +222,7 @@ fn Search.try_slot<E>(
   // The long values are made one length at a time, since together they take 16 MB for each symbol.
   for shorter in 0..(given.length else 0) {
     invariant follows_the_runs(@slots, old @slots) and refusals.has_all(old refusals)
-    invariant runs.had_every_position(slot, @symbols, shorter)
+    invariant coverage.had_every_position(slot, @symbols, shorter)
     invariant every value in tried { was_tried([Fill { slot, value }]) }
     invariant every value in tried {
       if required.has(value) { is_settled(Fill { slot, value }, @slots, refusals) }
@@ -274,13 +287,15 @@ fn Search.try_all_neighbors<E>(
 ) fails Problem | E {
   proved require probes.has_ones_and_twos(combinations, @symbols) and not @symbols.has("")
   claim if succeeds { follows_the_runs(@slots, old @slots) }
-  claim if succeeds { runs.neighbors_had_every_pair(neighbors, checked, @symbols) }
+  claim if succeeds {
+    coverage.neighbors_had_every_pair(neighbors, checked, @symbols)
+  }
 
   due = neighbors.filter(pair => pair.0 != pair.1 and (checked[pair.0] or checked[pair.1]))
   for done, (left, right) in due {
     invariant follows_the_runs(@slots, old @slots)
-    invariant every pair in due[..done] { runs.had_every_pair(pair.0, pair.1, @symbols) }
-    invariant every pair in due[..done] { runs.had_every_cut(pair.0, pair.1, @symbols) }
+    invariant every pair in due[..done] { coverage.had_every_pair(pair.0, pair.1, @symbols) }
+    invariant every pair in due[..done] { coverage.had_every_cut(pair.0, pair.1, @symbols) }
 
     pairs = probes.divided_values(combinations, @slots[left].plain, @slots[right].plain)
     proof probes.has_every_pair(@symbols, combinations, pairs)
@@ -341,9 +356,9 @@ fn Search.fails_alone<E>(
   claim if succeeds { follows_the_runs(@slots, old @slots) }
   claim if succeeds {
     if result {
-      runs.was_faulty_alone(fill) and has_failed(@slots, fill.slot)
+      was_faulty_alone(fill) and has_failed(@slots, fill.slot)
     } else {
-      runs.was_sound_alone(fill)
+      was_sound_alone(fill)
     }
   }
 
@@ -363,7 +378,7 @@ fn Search.record<E>(
 ) fails Problem | E {
   require fills.size > 0
   claim has_same_names(@slots, old @slots)
-  claim if succeeds { runs.new_examples_were_rerun(@slots, old @slots) }
+  claim if succeeds { new_examples_were_rerun(@slots, old @slots) }
   claim if succeeds {
     runs_are_within(fills) and (outcome is :faulty(_) or run never called)
   }
@@ -469,7 +484,7 @@ fn short_example<E>(
 ) -> Example fails Problem | E {
   require fills.size > 0
   claim runs_are_within(fills)
-  claim if succeeds { runs.was_rerun(result) }
+  claim if succeeds { was_rerun(result) }
   claim if succeeds { result.kind == kind and has_same_slots(result.fills, fills) }
   claim before run_again(fills: again, rule: applied) {
     last shorten.shorten returned shortest and again == shortest and applied == rule
@@ -538,9 +553,9 @@ spec fn gained_refusals(slots: [SlotReport], before: [SlotReport], given: [Slot]
       (slot == before[at]
           or (slot.faulty > 0
             and slot.examples.size > 0
-            and runs.refused_a_required_value(at, given[at])))
+            and refused_a_required_value(at, given[at])))
         and every example in slot.examples {
-          before[at].examples.has(example) or runs.is_confirmed_refusal(example, at, given[at])
+          before[at].examples.has(example) or is_confirmed_refusal(example, at, given[at])
         }
     }
 }

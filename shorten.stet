@@ -1,7 +1,7 @@
 // Cuts what it can out of values that show a fault.
 
+import ./claims/blame { runs_are_within }
 import ./probes { Fill, has_same_slots }
-import ./runs { runs_are_within }
 
 // Leaves out characters for as long as `is_still_faulty` agrees, until no one more can go. It never
 // empties a value, since an empty one may be a different matter from the fault that was found.

@@ -4,6 +4,13 @@
 pub module
 
 import ./baseline { Baseline, Decoded, Leftover }
+import ./claims/blame {
+  deserves_blame, faults_are_blamed, has_failed_if_named, lists_the_faults,
+  only_bystanders_and_unnamed_are_spared,
+}
+import ./claims/coverage { is_left_out }
+import ./claims/examples { are_distinct, is_confirmed_refusal, was_rerun }
+import ./claims/required { refused_a_required_value, was_carried }
 import ./faults
 import ./inputs
 import ./misreads
@@ -77,50 +84,48 @@ pub fn check<E>(
   // Every combination is tried in every named slot, and every two symbols, and every symbol cut in
   // two, across every two neighboring places unless neither is named, even if both are one slot's.
   claim if succeeds {
-    every slot in named { runs.had_every_combination(slot, symbols, max_symbols) }
+    every slot in named { coverage.had_every_combination(slot, symbols, max_symbols) }
   }
 
   claim if succeeds {
     last harmless_run returned made
-      and runs.symbols_met_in(made.places_in_output(), is_named, symbols)
+      and coverage.symbols_met_in(made.places_in_output(), is_named, symbols)
   }
 
   // So they are across two that only have skipped places between them.
   claim if succeeds {
     last harmless_run returned made
-      and runs.symbols_met_in(made.places_in_tokens(), is_named, symbols)
+      and coverage.symbols_met_in(made.places_in_tokens(), is_named, symbols)
   }
 
   // Every symbol is tried at every position within a named slot's length.
-  claim if succeeds { runs.had_every_length(slots, is_named, symbols) }
+  claim if succeeds { coverage.had_every_length(slots, is_named, symbols) }
 
   // Every faulty run fails a slot that it tried a value in, even if that was only to locate the
   // slot, unless that slot isn't named. So in a pass, each had a value in one that isn't.
   claim if succeeds {
     every run(fills: tried) returned outcome {
       outcome is not :faulty(_)
-        or any fill in tried { runs.has_failed_if_named(result.slots, named, fill.slot) }
+        or any fill in tried { has_failed_if_named(result.slots, named, fill.slot) }
     }
   }
 
   claim if succeeds and result.passed() {
     every run(fills: tried) returned outcome {
-      outcome is not :faulty(_) or any fill in tried { runs.is_left_out(is_named, fill.slot) }
+      outcome is not :faulty(_) or any fill in tried { is_left_out(is_named, fill.slot) }
     }
   }
 
   // It fails each named slot of a pair, unless one of the values has a fault alone.
-  claim if succeeds {
-    runs.only_bystanders_and_unnamed_are_spared(result.slots, named)
-  }
+  claim if succeeds { only_bystanders_and_unnamed_are_spared(result.slots, named) }
 
   // No slot fails without a faulty run or a required value that was refused, or for a fault that
   // its neighbor has alone.
   claim if succeeds {
     every at, slot in named {
       result.slots[at].passed()
-        or runs.deserves_blame(slot)
-        or runs.refused_a_required_value(slot, slots[slot])
+        or deserves_blame(slot)
+        or refused_a_required_value(slot, slots[slot])
     }
   }
 
@@ -128,7 +133,7 @@ pub fn check<E>(
   claim if succeeds {
     every at, slot in named {
       if result.slots[at].passed() {
-        every value in slots[slot].required { runs.was_carried(Fill { slot, value }) }
+        every value in slots[slot].required { was_carried(Fill { slot, value }) }
       }
     }
   }
@@ -145,7 +150,7 @@ pub fn check<E>(
   claim if succeeds {
     every at, slot in named {
       every example in result.slots[at].examples {
-        runs.was_rerun(example) or runs.is_confirmed_refusal(example, slot, slots[slot])
+        was_rerun(example) or is_confirmed_refusal(example, slot, slots[slot])
       }
     }
   }
@@ -153,7 +158,7 @@ pub fn check<E>(
   // No slot has two examples of one kind that give the builder the same values.
   claim if succeeds {
     last harmless_run returned made
-      and every slot in result.slots { report.are_distinct(slot.examples, made.plain_values) }
+      and every slot in result.slots { are_distinct(slot.examples, made.plain_values) }
   }
 
   // The baseline still held when all the other runs were over.
@@ -209,7 +214,7 @@ pub fn check<E>(
   repeat_harmless_run(harmless, build, text => read(text, tokenize, decode))
 
   // These hold of all the slots, and so of those that the report keeps.
-  prove runs.faults_are_blamed(found)
+  prove faults_are_blamed(found)
   prove every at, slot in found {
     slot.passed() == slot.examples.is_empty()
       and every example in slot.examples { probes.involves(example.fills, at) }
@@ -217,7 +222,7 @@ pub fn check<E>(
 
   prove every at, slot in found {
     every example in slot.examples {
-      runs.was_rerun(example) or runs.is_confirmed_refusal(example, at, slots[at])
+      was_rerun(example) or is_confirmed_refusal(example, at, slots[at])
     }
   }
 
@@ -229,7 +234,7 @@ pub fn check<E>(
 
   prove every at, slot in named {
     every example in verdicts.slots[at].examples {
-      runs.was_rerun(example) or runs.is_confirmed_refusal(example, slot, slots[slot])
+      was_rerun(example) or is_confirmed_refusal(example, slot, slots[slot])
     }
   }
 
@@ -276,7 +281,7 @@ fn harmless_run<E>(
   build: fn([Text]) -> Text fails Refused | E,
   read_text: fn(Str) -> List<Decoded>?,
 ) -> Baseline fails Problem | E {
-  claim if succeeds { runs.lists_the_faults(faulty, old faulty) }
+  claim if succeeds { lists_the_faults(faulty, old faulty) }
 
   output = build(plain_values) catch Refused(_) { fail Problem.plain_values_refused }
   tokens = read_text(output) else fail Problem.plain_output_unreadable(output)
@@ -350,7 +355,7 @@ fn locate<E>(
   build: fn([Text]) -> Text fails Refused | E,
   read_text: fn(Str) -> List<Decoded>?,
 ) -> Leftover fails E {
-  claim if succeeds { runs.lists_the_faults(faulty, old faulty) }
+  claim if succeeds { lists_the_faults(faulty, old faulty) }
 
   plain = harmless.plain_values[slot]
   if probes.similar(plain) is some(value) {
@@ -392,7 +397,7 @@ fn locating_run<E>(
   build: fn([Text]) -> Text fails Refused | E,
   read_text: fn(Str) -> List<Decoded>?,
 ) -> List<Decoded>? fails E {
-  claim if succeeds { runs.lists_the_faults(faulty, old faulty) }
+  claim if succeeds { lists_the_faults(faulty, old faulty) }
 
   output: Text = match run(harmless, [fill], :locating(fill.slot), build, read_text) {
     :refused => return none

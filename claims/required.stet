@@ -1,0 +1,39 @@
+// Terms for the claims about required values.
+
+import ../inputs { Slot }
+import ../probes { Fill }
+import ../report { SlotReport }
+import ../runs { run }
+import ./blame { has_failed }
+import ./coverage { is_left_out }
+
+// The value had a run of its own, in which it came back exactly.
+pub spec fn was_carried(fill: Fill) -> Bool {
+  any run(fills: tried, rule: applied) returned :intact(_) {
+    tried == [fill] and applied is :exact | :required
+  }
+}
+
+pub spec fn refused_a_required_value(slot: Int, given: Slot) -> Bool {
+  any run(fills: tried) returned :refused {
+    tried.size == 1 and tried[0].slot == slot and given.required.has(tried[0].value)
+  }
+}
+
+// The value was carried, or its slot has failed, or it's among the refusals that will fail it.
+pub spec fn is_settled(fill: Fill, slots: [SlotReport], refusals: Set<Fill>) -> Bool {
+  was_carried(fill) or has_failed(slots, fill.slot) or refusals.has(fill)
+}
+
+// So is every required value of every slot that's checked.
+pub spec fn are_settled(
+  given: [Slot],
+  checked: [Bool],
+  slots: [SlotReport],
+  refusals: Set<Fill>,
+) -> Bool {
+  every slot, each in given {
+    is_left_out(checked, slot)
+      or every value in each.required { is_settled(Fill { slot, value }, slots, refusals) }
+  }
+}
