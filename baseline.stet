@@ -1,6 +1,6 @@
 // The harmless run, and the rule that every other run is held to.
 
-import ./patterns { Pattern, has_in_order, spelled }
+import ./patterns { Pattern, spelled }
 
 // One unit of the output, as the caller's tokenizer sees it. `text` is as it was written, with its
 // quotes and escapes. A value has to be within one token, whose kind doesn't depend on the value.
@@ -100,35 +100,6 @@ pub fn Expected.is_met(self, found: Decoded, values: [Text], rule: Rule) -> Bool
     :required => pattern.hole_count() == 0 or value == pattern.fill(values)
     :locating(slot) => value.count(values[slot]) >= pattern.copies_due(slot, value, values)
   }
-}
-
-// Whether a slot's plain value is still in its place once the slot has another, from no to yes.
-// It's doubtful if the answer rests on the places of other slots, which may be wrong themselves.
-pub type Leftover = gone | doubtful | kept
-
-// Whether `found` still has the slot's plain value in one of this token's holes, in a run where the
-// slot has another of the `values`.
-pub fn Expected.leftover(
-  self,
-  found: Decoded,
-  slot: Size,
-  plain_values: [Text],
-  values: [Text],
-) -> Leftover {
-  plain = plain_values[slot]
-  pattern = @value else return :gone
-  data = found.value else return :gone
-  if not @slots().has(slot) or not data.contains(plain) { return :gone }
-  if @is_met(found, values, :exact) { return :gone }
-  if not @is_met(found, values, :locating(slot)) { return :kept }
-
-  // There's a copy of the new value for each hole, but some of those may be other data.
-  if pattern.has_in_a_hole(slot, plain, data, values) { return :kept }
-
-  // Another slot's value may be one of them, or a part of one, in the harmless run or just in this.
-  borrowed = pattern.copies_from_others(slot, values[slot], plain_values)
-  is_short = data.count(values[slot]) - borrowed < @slots().count(each => each == slot)
-  if is_short or not has_in_order([data], @slots(), values) { :doubtful } else { :gone }
 }
 
 pub fn Expected.slots(self) -> List<Size> {

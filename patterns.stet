@@ -65,62 +65,6 @@ pub fn Pattern.copies_due(self, slot: Size, text: Str, values: [Text]) -> Int {
   })
 }
 
-// Whether the `texts` have the value of each of `slots`, in that order and without overlapping.
-pub fn has_in_order(texts: [Str], slots: [Size], values: [Text]) -> Bool {
-  var found = 0
-  for text in texts {
-    var rest = text
-    while slots.get(found) is some(slot) {
-      rest = rest.cut_text(values[slot]).1 else break
-      found += 1
-    }
-  }
-
-  found == slots.size
-}
-
-// Returns how many copies of `value` the filled pattern owes to the holes of slots but `slot`.
-pub fn Pattern.copies_from_others(self, slot: Size, value: Str, values: [Text]) -> Int {
-  stretches = @pieces.split_where(piece => piece is :slot(other) and other != slot)
-  @fill(values).count(value) - stretches.sum(pieces => Pattern { pieces }.fill(values).count(value))
-}
-
-// Returns how many bytes are before and after each of a slot's holes, once they're all filled.
-// Digits aren't counted, so that a hole doesn't move when a number beside it gets longer.
-pub fn Pattern.margins(self, slot: Size, values: [Text]) -> List<(Int, Int)> {
-  widths = @pieces.map(piece => width_of(Pattern { pieces: [piece] }.fill(values)))
-  var margins = List<(Int, Int)>(), before = 0, after = widths.sum()
-  for at, piece in @pieces {
-    after -= widths[at]
-    if piece == :slot(slot) { margins.push((before, after)) }
-    before += widths[at]
-  }
-
-  margins
-}
-
-// Whether `text` has a copy of `plain` with one of the same margins as a hole of the slot. A copy
-// may overlap anything, but for a value that another slot's hole can't do without.
-pub fn Pattern.has_in_a_hole(self, slot: Size, plain: Str, text: Str, values: [Text]) -> Bool {
-  holes = @margins(slot, values)
-  others = @slots().filter(each => each != slot)
-  around = width_of(text) - width_of(plain)
-  var before = 0
-  for at, byte in text.bytes {
-    if text.bytes[at..].starts_with(plain)
-        and holes.any(hole => hole.0 == before or hole.1 == around - before)
-        and has_in_order([text[..at], text[at + plain.size..]], others, values) {
-      return true
-    }
-
-    before += width_of([byte])
-  }
-
-  false
-}
-
-fn width_of(bytes: [u8]) -> Int { bytes.count(byte => not byte.is_digit()) }
-
 // Returns the pieces, with each fixed one cut down to its two ends and all words alike. That keeps
 // a token's quotes and what touches its holes, and leaves out what differs from row to row.
 pub fn Pattern.outline(self) -> List<Piece> {

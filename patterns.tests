@@ -30,26 +30,3 @@ test "copies of a value around its holes are only due while all of that is uncha
   expect pattern.copies_due(0, "c, c, bc or d", ["c", "bc"]) == 2
   expect Pattern("c", ["A"]).copies_due(0, "c", ["c"]) == 0
 }
-
-test "a hole's margins count all but digits" {
-  expect Pattern("p. 12 A, BB A!", plain).margins(0, ["x9", "yyy"]) == [(4, 8), (11, 1)]
-}
-
-test "a copy of the plain value is in a hole if it's as far from either end" {
-  pattern = Pattern("(A) BB", plain)
-  expect pattern.has_in_a_hole(0, "aba", each("(aba) and y", "ababa) y"), ["abb", "y"])
-  expect not pattern.has_in_a_hole(0, "aba", "[(aba)] y", ["abb", "y"])
-}
-
-test "it isn't if it takes a part of another slot's only copy" {
-  expect not Pattern("BB A", plain).has_in_a_hole(0, "11", "0112", ["12", "01"])
-}
-
-test "each slot needs a copy of its value that's no other's" {
-  expect has_in_order(["[12]", "", "in 12"], [0, 1], ["12", "2"])
-  expect not has_in_order([each("12 of", "2 of 12")], [0, 1], ["12", "2"])
-}
-
-test "a copy that's wholly or partly in another slot's hole is owed to that slot" {
-  expect Pattern("xy A BB xBB", plain).copies_from_others(0, "xy", ["xy", "yxy"]) == 3
-}

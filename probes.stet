@@ -20,13 +20,6 @@ pub fn filled(plain_values: [Text], fills: [Fill]) -> List<Text> {
   values
 }
 
-// Returns another harmless value like `plain`, with its last letter or digit changed by one.
-pub fn similar(plain: Str) -> Text? {
-  at = try plain.bytes.find_last_where(byte => byte.is_letter() or byte.is_digit())
-  next = if plain[at] is '9' | 'z' | 'Z' { plain[at] - 1 } else { plain[at] + 1 }
-  "{plain[..at]}{Char(next)}{plain[at + 1..]}"
-}
-
 // Returns every sequence of 1 to `max_symbols` symbols, with the fewest symbols first, and then the
 // beginnings and ends of symbols, which a template's own text might complete.
 pub fn combinations(symbols: [Text], max_symbols: Int) -> List<Text> {

@@ -1,11 +1,3 @@
-test similar {
-  "zq0x"       => "zq0y"
-  "2027-01-09" => "2027-01-08"
-  "(Z)é"       => "(Y)é"
-  "jazz"       => "jazy"
-  "é-"         => none
-}
-
 test "combinations have the fewest symbols first, and end with parts of symbols" {
   expect combinations(["<", "é>"], 2) == ["<", "é>", "<<", "<é>", "é><", "é>é>", "é", ">"]
 }

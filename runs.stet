@@ -10,8 +10,14 @@ pub data Refused {}
 // An intact run holds what the builder wrote.
 pub type Outcome = intact(Text) | refused | faulty(Fault)
 
-// A faulty run that located a slot.
-pub data LocatingFault { fill: Fill, fault: Fault }
+// Returns what the builder wrote, or none if it refused.
+pub fn Outcome.output(self) -> Str? {
+  match self {
+    :intact(written) => written[..]
+    :refused => none
+    :faulty(fault) => fault.output[..]
+  }
+}
 
 // `read` tokenizes and decodes a text.
 pub fn run<E>(

@@ -10,10 +10,11 @@ import ./claims/examples { is_confirmed_refusal, new_examples_were_rerun, was_re
 import ./claims/required { are_settled, is_settled, refused_a_required_value }
 import ./faults { FaultKind }
 import ./inputs { Slot }
+import ./locating { LocatingFault }
 import ./probes { Fill, has_same_slots, involves }
 import ./problems { Problem }
 import ./report { Example, SlotReport }
-import ./runs { LocatingFault, Outcome, Refused, run, run_again }
+import ./runs { Outcome, Refused, run, run_again }
 import ./shorten
 
 // `longest` is the size of the longest combination.

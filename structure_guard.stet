@@ -3,22 +3,20 @@
 
 pub module
 
-import ./baseline { Baseline, Decoded, Leftover }
+import ./baseline { Baseline, Decoded }
 import ./claims/blame {
-  deserves_blame, faults_are_blamed, has_failed_if_named, lists_the_faults,
-  only_bystanders_and_unnamed_are_spared,
+  deserves_blame, faults_are_blamed, has_failed_if_named, only_bystanders_and_unnamed_are_spared,
 }
 import ./claims/coverage { is_left_out }
 import ./claims/examples { are_distinct, is_confirmed_refusal, was_rerun }
 import ./claims/required { refused_a_required_value, was_carried }
 import ./faults
 import ./inputs
-import ./misreads
-import ./patterns { has_in_order }
+import ./locating { Located, locate_slots }
 import ./probes
 import ./problems
 import ./report
-import ./runs { LocatingFault, run }
+import ./runs { run }
 import ./search
 
 pub type Slot = inputs.Slot
@@ -88,14 +86,14 @@ pub fn check<E>(
   }
 
   claim if succeeds {
-    last harmless_run returned made
-      and coverage.symbols_met_in(made.places_in_output(), is_named, symbols)
+    last locate_slots returned located
+      and coverage.symbols_met_in(located.harmless.places_in_output(), is_named, symbols)
   }
 
   // So they are across two that only have skipped places between them.
   claim if succeeds {
-    last harmless_run returned made
-      and coverage.symbols_met_in(made.places_in_tokens(), is_named, symbols)
+    last locate_slots returned located
+      and coverage.symbols_met_in(located.harmless.places_in_tokens(), is_named, symbols)
   }
 
   // Every symbol is tried at every position within a named slot's length.
@@ -157,8 +155,8 @@ pub fn check<E>(
 
   // No slot has two examples of one kind that give the builder the same values.
   claim if succeeds {
-    last harmless_run returned made
-      and every slot in result.slots { are_distinct(slot.examples, made.plain_values) }
+    last locate_slots returned located
+      and every slot in result.slots { are_distinct(slot.examples, located.harmless.plain_values) }
   }
 
   // The baseline still held when all the other runs were over.
@@ -176,15 +174,11 @@ pub fn check<E>(
   }
 
   checked = checked_slots(slots, only)
-  var locating_faults = List<LocatingFault>()
-  harmless = harmless_run(
-    slots,
-    plain_values,
-    symbols,
-    edit locating_faults,
-    build,
-    text => read(text, tokenize, decode),
-  )
+  Located { harmless, faults: locating_faults } =
+    locate_slots(slots, plain_values, symbols, build, text => read(text, tokenize, decode))
+
+  // Otherwise a timestamp or a counter in the output would be blamed on every slot.
+  repeat_harmless_run(harmless, build, text => read(text, tokenize, decode))
   blank =
     List.filled_by(slots.size, at => SlotReport { name: slots[at].name, plain: plain_values[at] })
   var refusals = Set<Fill>()
@@ -273,178 +267,12 @@ fn plain_values_of(slots: [Slot]) -> List<Text> fails Problem {
   values
 }
 
-fn harmless_run<E>(
-  slots: [Slot],
-  plain_values: [Text],
-  symbols: [Text],
-  edit faulty: List<LocatingFault>,
-  build: fn([Text]) -> Text fails Refused | E,
-  read_text: fn(Str) -> List<Decoded>?,
-) -> Baseline fails Problem | E {
-  claim if succeeds { lists_the_faults(faulty, old faulty) }
-
-  output = build(plain_values) catch Refused(_) { fail Problem.plain_values_refused }
-  tokens = read_text(output) else fail Problem.plain_output_unreadable(output)
-  harmless = Baseline(plain_values, output, tokens)
-  found = harmless.places_in_tokens()
-
-  // Where plain values overlap, as 2020 does itself in 202020, there's no telling which is the
-  // slot.
-  for at, slot in slots {
-    if occurrences(plain_values[at], tokens) > found.count(each => each == at) {
-      fail Problem.unusable_plain_value(slot.name)
-    }
-  }
-
-  var doubted = List<Text>()
-  for at, slot in slots {
-    if not found.has(at) { fail Problem.slot_not_found(slot.name) }
-    plain = Fill { slot: at, value: plain_values[at] }
-    var is_misread = misreads.find(plain.value, output, read_text) is not none
-    match locate(harmless, at, symbols, edit faulty, edit is_misread, build, read_text) {
-      :gone => {}
-      :doubtful => doubted.push(slot.name)
-      :kept => fail Problem.unusable_plain_value(slot.name)
-    }
-
-    // A misread plain value gets a run of its own, unless another has shown a missing escape.
-    if is_misread
-        and not faulty.any(each => each.fill.slot == at and each.fault.kind is :missing_escape) {
-      _ = locating_run(harmless, plain, edit faulty, edit is_misread, build, read_text)
-    }
-  }
-
-  // No other slot's places turned out to be wrong.
-  if doubted.first() is some(name) { fail Problem.unusable_plain_value(name) }
-
-  // Otherwise a timestamp or a counter in the output would be blamed on every slot.
-  repeat_harmless_run(harmless, build, read_text)
-  harmless
-}
-
 fn repeat_harmless_run<E>(
   harmless: Baseline,
   build: fn([Text]) -> Text fails Refused | E,
   read_text: fn(Str) -> List<Decoded>?,
 ) fails Problem | E {
   if run(harmless, [], :exact, build, read_text) is not :intact(_) { fail Problem.not_repeatable }
-}
-
-// Counts the places where a value begins in the tokens' data, even those that overlap.
-fn occurrences(value: Str, tokens: [Decoded]) -> Int {
-  var count = 0
-  for token in tokens {
-    text = token.value else continue
-    for at in 0..text.size {
-      if text.bytes[at..].starts_with(value) { count += 1 }
-    }
-  }
-
-  count
-}
-
-// A plain value such as "1" may be in the template's own text too, where it would be taken for the
-// slot. If so, it's still there when the slot is given another value. One of the same form comes
-// first, since the builder is unlikely to refuse it or cut it short.
-fn locate<E>(
-  harmless: Baseline,
-  slot: Size,
-  symbols: [Text],
-  edit faulty: List<LocatingFault>,
-  edit is_misread: Bool,
-  build: fn([Text]) -> Text fails Refused | E,
-  read_text: fn(Str) -> List<Decoded>?,
-) -> Leftover fails E {
-  claim if succeeds { lists_the_faults(faulty, old faulty) }
-
-  plain = harmless.plain_values[slot]
-  if probes.similar(plain) is some(value) {
-    fill = Fill { slot, value }
-    if locating_run(harmless, fill, edit faulty, edit is_misread, build, read_text)
-        is some(tokens) {
-      return leftover_in(tokens, harmless, fill)
-    }
-  }
-
-  // A faulty builder might turn any one of the others into the plain value, so they have to agree.
-  var answers = List<Leftover>()
-  doubled = Fill { slot, value: plain.repeat(2) }
-  if locating_run(harmless, doubled, edit faulty, edit is_misread, build, read_text)
-      is some(tokens) {
-    answers.push(if is_left_single(harmless, slot, tokens) { :kept } else { :gone })
-  }
-
-  for value in probes.combinations(symbols, 1) {
-    if value.contains(plain) { continue }
-    fill = Fill { slot, value }
-    tokens =
-      locating_run(harmless, fill, edit faulty, edit is_misread, build, read_text) else continue
-    answers.push(leftover_in(tokens, harmless, fill))
-  }
-
-  answers.min_by(answer => Int(answer)) else :gone
-}
-
-// Returns the tokens of the output, or none if the builder refuses or writes something malformed.
-// A fault is only added to `faulty` for now, since the check may yet end in an error.
-// `is_misread` says that the slot's plain value is written as it is and read as something else.
-// It's cleared if that's still so with another value in the slot, since the text is the template's.
-fn locating_run<E>(
-  harmless: Baseline,
-  fill: Fill,
-  edit faulty: List<LocatingFault>,
-  edit is_misread: Bool,
-  build: fn([Text]) -> Text fails Refused | E,
-  read_text: fn(Str) -> List<Decoded>?,
-) -> List<Decoded>? fails E {
-  claim if succeeds { lists_the_faults(faulty, old faulty) }
-
-  output: Text = match run(harmless, [fill], :locating(fill.slot), build, read_text) {
-    :refused => return none
-    :intact(written) => written
-    :faulty(fault) => {
-      faulty.push(LocatingFault { fill, fault })
-      fault.output
-    }
-  }
-
-  plain = harmless.plain_values[fill.slot]
-  is_misread =
-    is_misread and misreads.find(plain, output, read_text, apart_from: fill.value) is none
-  read_text(output)
-}
-
-// Whether the slot's plain value is still where it was, in the data of a run with `fill`. Elsewhere
-// it may be worked out from the value, as page 4712 links back to 4711.
-fn leftover_in(tokens: [Decoded], harmless: Baseline, fill: Fill) -> Leftover {
-  // There's no telling where it was if the tokens have moved.
-  plain = harmless.plain_values[fill.slot]
-  if tokens.size != harmless.tokens.size {
-    return if occurrences(plain, tokens) > 0 { :kept } else { :gone }
-  }
-
-  values = probes.filled(harmless.plain_values, [fill])
-  answers = List.filled_by(tokens.size, at => {
-    harmless.tokens[at].leftover(tokens[at], fill.slot, harmless.plain_values, values)
-  })
-
-  answers.max_by(answer => Int(answer)) else :gone
-}
-
-// Doubling the value doubles only the places that are the slot. They're found from the tokens
-// alone.
-fn is_left_single(harmless: Baseline, slot: Size, doubled: [Decoded]) -> Bool {
-  (order, plain_values) = (harmless.places_in_tokens(), harmless.plain_values)
-  data = doubled.filter_map(token => token.value)
-  texts = data.map(text => text[..])
-  before = order.count(each => each == slot)
-  after = texts.sum(text => text.count(plain_values[slot]))
-  if after < 2 * before { return after >= before }
-
-  // There are enough copies, unless some are made with a part of another slot's value.
-  twice = order.flat_map(each => List.filled(if each == slot { 2 } else { 1 }, each))
-  has_in_order(texts, order.filter(each => each != slot), plain_values)
-    and not has_in_order(texts, twice, plain_values)
 }
 
 fn read(

@@ -1,9 +1,10 @@
 // Terms for the claims about who passes and who fails. Like all in this folder, they're never
 // compiled, and one that speaks of runs is about those that the function with the claim has made.
 
+import ../locating { LocatingFault }
 import ../probes { Fill }
 import ../report { SlotReport }
-import ../runs { LocatingFault, run }
+import ../runs { run }
 import ./examples { new_examples_were_rerun }
 
 // What one slot's verdict is
@@ -44,10 +45,9 @@ pub spec fn runs_are_within(fills: [Fill]) -> Bool {
   }
 }
 
-// `faulty` has gained the faulty runs, and nothing else, since it was `before`.
-pub spec fn lists_the_faults(faulty: [LocatingFault], before: [LocatingFault]) -> Bool {
-  (every each in before { faulty.has(each) })
-    and (every each in faulty { before.has(each) or was_faulty_alone(each.fill) })
+// `faulty` has the faulty runs, and nothing else.
+pub spec fn lists_the_faults(faulty: [LocatingFault]) -> Bool {
+  (every each in faulty { was_faulty_alone(each.fill) })
     and every run(fills: tried) returned outcome {
       outcome is not :faulty(_) or any each in faulty { tried == [each.fill] }
     }
