@@ -57,7 +57,7 @@ pub fn locate_slots<E>(
     plain = Fill { slot: at, value: plain_values[at] }
     if not trials.any(trial => trial.lacks_an_escape())
         and is_misread(plain.value, output, trials, read) {
-      outcome = run(harmless, [plain], :locating(at), build, read)
+      outcome = locating_run(harmless, plain, build, read)
       trials.push(Trial { fill: plain, outcome, leftover: none })
     }
 
@@ -129,9 +129,22 @@ fn try_value<E>(
   build: fn([Text]) -> Text fails Refused | E,
   read: fn(Str) -> List<Decoded>?,
 ) -> Trial fails E {
-  outcome = run(harmless, [fill], :locating(fill.slot), build, read)
+  outcome = locating_run(harmless, fill, build, read)
   tokens = if outcome.output() is some(output) { read(output) } else { none }
   Trial { fill, outcome, leftover: tokens.map(each => leftover_in(each, harmless, fill)) }
+}
+
+fn locating_run<E>(
+  harmless: Baseline,
+  fill: Fill,
+  build: fn([Text]) -> Text fails Refused | E,
+  read: fn(Str) -> List<Decoded>?,
+) -> Outcome fails E {
+  run([fill], :locating(fill.slot), (fills, rule) => {
+    claim if succeeds { runs.was_judged(result, harmless, fills, rule) }
+
+    runs.build_and_judge(harmless, fills, rule, build, read)
+  })
 }
 
 fn Trial.lacks_an_escape(self) -> Bool {

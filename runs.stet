@@ -20,7 +20,7 @@ pub fn Outcome.output(self) -> Str? {
 }
 
 // `read` tokenizes and decodes a text.
-pub fn run<E>(
+pub fn build_and_judge<E>(
   harmless: Baseline,
   fills: [Fill],
   rule: Rule,
@@ -59,22 +59,37 @@ pub fn run<E>(
   }
 }
 
+// Stands for `build_and_judge` with a check's baseline, builder and reader, so that the code which
+// decides what to try needs none of those. It's a closure, and so can't be kept in a field.
+pub type Runner<E> = fn([Fill], Rule) -> Outcome fails E
+
+// Every run goes through here. A claim can speak of this function's calls, but not of a closure's.
+pub fn run<E>(fills: [Fill], rule: Rule, runner: Runner<E>) -> Outcome fails E {
+  claim if runner(fills, rule) returns outcome { succeeds and result == outcome } else { fails }
+
+  runner(fills, rule)
+}
+
 // The run that confirms an example. It has its own name so that a claim can speak of its calls.
-pub fn run_again<E>(
-  harmless: Baseline,
-  fills: [Fill],
-  rule: Rule,
-  build: fn([Text]) -> Text fails Refused | E,
-  read: fn(Str) -> List<Decoded>?,
-) -> Outcome fails E {
+pub fn run_again<E>(fills: [Fill], rule: Rule, runner: Runner<E>) -> Outcome fails E {
   claim every run(fills: tried) returned _ { tried == fills }
   claim if succeeds {
-    last run(harmless: used, fills: tried, rule: applied) returned outcome
-      and used == harmless
+    last run(fills: tried, rule: applied) returned outcome
       and applied == rule
       and tried == fills
       and outcome == result
   }
 
-  run(harmless, fills, rule, build, read)
+  run(fills, rule, runner)
+}
+
+// The claims are written in terms of this definition, which is never compiled.
+
+// What each Runner claims: its outcome is that of just the run that it was asked for.
+pub spec fn was_judged(outcome: Outcome, baseline: Baseline, fills: [Fill], rule: Rule) -> Bool {
+  last build_and_judge(harmless: used, fills: tried, rule: applied) returned judged
+    and used == baseline
+    and tried == fills
+    and applied == rule
+    and judged == outcome
 }

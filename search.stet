@@ -1,6 +1,6 @@
 // Tries the awkward and required values, and keeps short examples of the faults that they show.
 
-import ./baseline { Baseline, Decoded, Rule }
+import ./baseline { Baseline, Rule }
 import ./claims/blame {
   follows_the_runs, follows_the_runs_and_earlier_faults, has_failed, runs_are_within,
   was_faulty_alone, was_sound_alone,
@@ -14,15 +14,15 @@ import ./locating { LocatingFault }
 import ./probes { Fill, has_same_slots, involves }
 import ./problems { Problem }
 import ./report { Example, SlotReport }
-import ./runs { Outcome, Refused, run, run_again }
+import ./runs { Outcome, Runner, run, run_again }
 import ./shorten
 
 // `longest` is the size of the longest combination.
-type Search { harmless: read Baseline, symbols: [Text], longest: Int, slots: List<SlotReport> }
+type Search { symbols: [Text], longest: Int, slots: List<SlotReport> }
   claim not @symbols.is_empty()
   claim shows_its_faults(@slots)
 
-// `slots` has a blank report for each slot that's `given`. `read` tokenizes and decodes a text.
+// `slots` has a blank report for each slot that's `given`.
 // A required value that's refused isn't counted yet, and is put in `refusals` for `add_refusals`.
 // A slot that isn't `checked` is only tried beside one that is, so its report is incomplete.
 pub fn search<E>(
@@ -34,8 +34,7 @@ pub fn search<E>(
   max_symbols: Int,
   locating_faults: [LocatingFault],
   edit refusals: Set<Fill>,
-  build: fn([Text]) -> Text fails Refused | E,
-  read: fn(Str) -> List<Decoded>?,
+  runner: Runner<E>,
 ) -> List<SlotReport> fails Problem | E {
   require not symbols.is_empty() and not symbols.has("") and max_symbols >= 2
   require slots.all(slot => slot.passed() and slot.examples.is_empty())
@@ -66,11 +65,11 @@ pub fn search<E>(
 
   combinations = probes.combinations(symbols, max_symbols)
   longest = combinations.map(each => each.size).max() else panic("there's a symbol")
-  var state = Search { harmless, symbols, longest, slots }
+  var state = Search { symbols, longest, slots }
   neighbors = probes.neighbors(harmless.places_in_tokens(), harmless.places_in_output())
   proof probes.has_short_ones(symbols, max_symbols, combinations)
-  state.try_slots(given, checked, combinations, neighbors, edit refusals, build, read)
-  state.try_all_neighbors(checked, combinations, neighbors, build, read)
+  state.try_slots(given, checked, combinations, neighbors, edit refusals, runner)
+  state.try_all_neighbors(checked, combinations, neighbors, runner)
 
   // Between them, those two have covered the neighbors of one slot and of two.
   prove every pair in neighbors { coverage.symbols_met(pair.0, pair.1, checked, symbols) }
@@ -82,7 +81,7 @@ pub fn search<E>(
     // A slot that has failed stays so, and so what's settled does too.
     invariant are_settled(given, checked, state.slots, refusals)
 
-    state.record([each.fill], :locating(each.fill.slot), :faulty(each.fault), build, read)
+    state.record([each.fill], :locating(each.fill.slot), :faulty(each.fault), runner)
   }
 
   state.slots
@@ -93,9 +92,7 @@ pub fn add_refusals<E>(
   edit slots: List<SlotReport>,
   given: [Slot],
   refusals: Set<Fill>,
-  harmless: Baseline,
-  build: fn([Text]) -> Text fails Refused | E,
-  read: fn(Str) -> List<Decoded>?,
+  runner: Runner<E>,
 ) fails Problem | E {
   require slots.size == given.size
   claim if succeeds { gained_refusals(slots, old slots, given) }
@@ -119,22 +116,14 @@ pub fn add_refusals<E>(
       invariant refusals_have_failed(slot, values[..count], slots, refusals)
 
       fill = Fill { slot, value }
-      if refusals.has(fill) { add_refusal(edit slots, fill, harmless, build, read) }
+      if refusals.has(fill) { add_refusal(edit slots, fill, runner) }
     }
   }
 }
 
 // The value isn't shortened, since the builder is free to refuse a part of it.
-fn add_refusal<E>(
-  edit slots: List<SlotReport>,
-  fill: Fill,
-  harmless: Baseline,
-  build: fn([Text]) -> Text fails Refused | E,
-  read: fn(Str) -> List<Decoded>?,
-) fails Problem | E {
-  if run_again(harmless, [fill], :required, build, read) is not :refused {
-    fail Problem.not_repeatable
-  }
+fn add_refusal<E>(edit slots: List<SlotReport>, fill: Fill, runner: Runner<E>) fails Problem | E {
+  if run_again([fill], :required, runner) is not :refused { fail Problem.not_repeatable }
 
   edit slot = slots[fill.slot]
   slot.faulty += 1
@@ -148,8 +137,7 @@ fn Search.try_slots<E>(
   combinations: [Text],
   neighbors: [(Size, Size)],
   edit refusals: Set<Fill>,
-  build: fn([Text]) -> Text fails Refused | E,
-  read: fn(Str) -> List<Decoded>?,
+  runner: Runner<E>,
 ) fails Problem | E {
   proved require probes.has_ones_and_twos(combinations, @symbols) and not @symbols.has("")
   proved require given.size == @slots.size
@@ -188,7 +176,7 @@ fn Search.try_slots<E>(
     follows_itself = neighbors.has((slot, slot))
     values = probes.slot_values(combinations, @symbols, @slots[slot].plain, follows_itself)
     proof probes.has_every_turn(@symbols, combinations, values)
-    @try_slot(slot, each, values, edit refusals, build, read)
+    @try_slot(slot, each, values, edit refusals, runner)
     prove if follows_itself { coverage.had_every_turn(slot, @symbols) }
   }
 }
@@ -199,8 +187,7 @@ fn Search.try_slot<E>(
   given: Slot,
   values: [Text],
   edit refusals: Set<Fill>,
-  build: fn([Text]) -> Text fails Refused | E,
-  read: fn(Str) -> List<Decoded>?,
+  runner: Runner<E>,
 ) fails Problem | E {
   claim if succeeds { follows_the_runs(@slots, old @slots) }
   claim if succeeds {
@@ -218,7 +205,7 @@ fn Search.try_slot<E>(
 
   required = Set.of(given.required)
   var tried = Set.of(values)
-  @try_values(slot, values, :exact, required, edit refusals, build, read)
+  @try_values(slot, values, :exact, required, edit refusals, runner)
 
   // The long values are made one length at a time, since together they take 16 MB for each symbol.
   for shorter in 0..(given.length else 0) {
@@ -231,14 +218,14 @@ fn Search.try_slot<E>(
 
     long = probes.values_of_length(shorter + 1, @symbols, @slots[slot].plain)
     unseen = long.filter(value => not tried.has(value))
-    @try_values(slot, unseen, :exact, required, edit refusals, build, read)
+    @try_values(slot, unseen, :exact, required, edit refusals, runner)
     prove every value in long { was_tried([Fill { slot, value }]) }
     tried.extend(unseen.filter(value => required.has(value)))
   }
 
   // A required value that's awkward too has had its run, under the stricter rule.
   others = required.keys().filter(value => not tried.has(value))
-  @try_values(slot, others, :required, required, edit refusals, build, read)
+  @try_values(slot, others, :required, required, edit refusals, runner)
 }
 
 fn Search.try_values<E>(
@@ -248,8 +235,7 @@ fn Search.try_values<E>(
   rule: Rule,
   required: Set<Text>,
   edit refusals: Set<Fill>,
-  build: fn([Text]) -> Text fails Refused | E,
-  read: fn(Str) -> List<Decoded>?,
+  runner: Runner<E>,
 ) fails Problem | E {
   require rule is :exact | :required
   claim if succeeds { follows_the_runs(@slots, old @slots) }
@@ -269,11 +255,11 @@ fn Search.try_values<E>(
     invariant follows_the_runs(@slots, old @slots) and refusals.has_all(old refusals)
 
     fill = Fill { slot, value }
-    outcome = run(@harmless, [fill], rule, build, read)
+    outcome = run([fill], rule, runner)
     if outcome is :refused and required.has(value) {
       refusals.add(fill)
     } else {
-      @record([fill], rule, outcome, build, read)
+      @record([fill], rule, outcome, runner)
     }
   }
 }
@@ -283,8 +269,7 @@ fn Search.try_all_neighbors<E>(
   checked: [Bool],
   combinations: [Text],
   neighbors: [(Size, Size)],
-  build: fn([Text]) -> Text fails Refused | E,
-  read: fn(Str) -> List<Decoded>?,
+  runner: Runner<E>,
 ) fails Problem | E {
   proved require probes.has_ones_and_twos(combinations, @symbols) and not @symbols.has("")
   claim if succeeds { follows_the_runs(@slots, old @slots) }
@@ -300,7 +285,7 @@ fn Search.try_all_neighbors<E>(
 
     pairs = probes.divided_values(combinations, @slots[left].plain, @slots[right].plain)
     proof probes.has_every_pair(@symbols, combinations, pairs)
-    @try_neighbors(left, right, pairs, build, read)
+    @try_neighbors(left, right, pairs, runner)
   }
 }
 
@@ -309,8 +294,7 @@ fn Search.try_neighbors<E>(
   left: Size,
   right: Size,
   pairs: [(Text, Text)],
-  build: fn([Text]) -> Text fails Refused | E,
-  read: fn(Str) -> List<Decoded>?,
+  runner: Runner<E>,
 ) fails Problem | E {
   claim if succeeds { follows_the_runs(@slots, old @slots) }
   claim if succeeds {
@@ -320,40 +304,29 @@ fn Search.try_neighbors<E>(
   }
 
   for (first, second) in pairs {
-    @try_pair(Fill { slot: left, value: first }, Fill { slot: right, value: second }, build, read)
+    @try_pair(Fill { slot: left, value: first }, Fill { slot: right, value: second }, runner)
   }
 }
 
 // A fault counts against both slots, unless a value shows one without its neighbor's help.
-fn Search.try_pair<E>(
-  edit self,
-  left: Fill,
-  right: Fill,
-  build: fn([Text]) -> Text fails Refused | E,
-  read: fn(Str) -> List<Decoded>?,
-) fails Problem | E {
+fn Search.try_pair<E>(edit self, left: Fill, right: Fill, runner: Runner<E>) fails Problem | E {
   claim if succeeds {
     follows_the_runs(@slots, old @slots) and was_tried([left, right])
   }
 
   fills = [left, right]
-  outcome = run(@harmless, fills, :exact, build, read)
+  outcome = run(fills, :exact, runner)
   if outcome is :faulty(_) {
-    is_left_faulty = @fails_alone(left, build, read)
-    is_right_faulty = @fails_alone(right, build, read)
+    is_left_faulty = @fails_alone(left, runner)
+    is_right_faulty = @fails_alone(right, runner)
     if is_left_faulty or is_right_faulty { return }
   }
 
-  @record(fills, :exact, outcome, build, read)
+  @record(fills, :exact, outcome, runner)
 }
 
 // Runs one value of a faulty pair by itself. That run is only recorded if it's faulty too.
-fn Search.fails_alone<E>(
-  edit self,
-  fill: Fill,
-  build: fn([Text]) -> Text fails Refused | E,
-  read: fn(Str) -> List<Decoded>?,
-) -> Bool fails Problem | E {
+fn Search.fails_alone<E>(edit self, fill: Fill, runner: Runner<E>) -> Bool fails Problem | E {
   claim if succeeds { follows_the_runs(@slots, old @slots) }
   claim if succeeds {
     if result {
@@ -363,20 +336,14 @@ fn Search.fails_alone<E>(
     }
   }
 
-  outcome = run(@harmless, [fill], :exact, build, read)
+  outcome = run([fill], :exact, runner)
   if outcome is not :faulty(_) { return false }
-  @record([fill], :exact, outcome, build, read)
+  @record([fill], :exact, outcome, runner)
   true
 }
 
-fn Search.record<E>(
-  edit self,
-  fills: [Fill],
-  rule: Rule,
-  outcome: Outcome,
-  build: fn([Text]) -> Text fails Refused | E,
-  read: fn(Str) -> List<Decoded>?,
-) fails Problem | E {
+fn Search.record<E>(edit self, fills: [Fill], rule: Rule, outcome: Outcome, runner: Runner<E>)
+    fails Problem | E {
   require fills.size > 0
   claim has_same_names(@slots, old @slots)
   claim if succeeds { new_examples_were_rerun(@slots, old @slots) }
@@ -396,7 +363,7 @@ fn Search.record<E>(
   }
 
   example = if outcome is :faulty(fault) and @needs_example(fills, fault.kind) {
-    short_example(@harmless, fills, rule, fault.kind, build, read)
+    short_example(fills, rule, fault.kind, runner)
   } else {
     none
   }
@@ -475,14 +442,8 @@ fn is_inside(needed: [Char?], whole: Str) -> Bool {
 }
 
 // Shortens values that showed a fault, and then runs them again. What's reported is that last run.
-fn short_example<E>(
-  harmless: Baseline,
-  fills: [Fill],
-  rule: Rule,
-  kind: FaultKind,
-  build: fn([Text]) -> Text fails Refused | E,
-  read: fn(Str) -> List<Decoded>?,
-) -> Example fails Problem | E {
+fn short_example<E>(fills: [Fill], rule: Rule, kind: FaultKind, runner: Runner<E>) -> Example
+    fails Problem | E {
   require fills.size > 0
   claim runs_are_within(fills)
   claim if succeeds { was_rerun(result) }
@@ -499,28 +460,20 @@ fn short_example<E>(
       and fault.symptom == result.symptom
   }
 
-  short = shorten.shorten(fills, shorter => shows(harmless, shorter, rule, kind, build, read))
-  :faulty(fault) = run_again(harmless, short, rule, build, read) else fail Problem.not_repeatable
+  short = shorten.shorten(fills, shorter => shows(shorter, rule, kind, runner))
+  :faulty(fault) = run_again(short, rule, runner) else fail Problem.not_repeatable
   if fault.kind != kind { fail Problem.not_repeatable }
   Example { kind, fills: short, output: fault.output, symptom: fault.symptom }
 }
 
 // A pair mustn't be shortened into one that has a fault in a single slot, and so blames the other.
-fn shows<E>(
-  harmless: Baseline,
-  fills: [Fill],
-  rule: Rule,
-  kind: FaultKind,
-  build: fn([Text]) -> Text fails Refused | E,
-  read: fn(Str) -> List<Decoded>?,
-) -> Bool fails E {
+fn shows<E>(fills: [Fill], rule: Rule, kind: FaultKind, runner: Runner<E>) -> Bool fails E {
   require fills.size > 0
   claim runs_are_within(fills)
 
-  :faulty(fault) = run(harmless, fills, rule, build, read) else return false
+  :faulty(fault) = run(fills, rule, runner) else return false
   fault.kind == kind
-    and (fills.size == 1
-      or not fills.any(fill => run(harmless, [fill], rule, build, read) is :faulty(_)))
+    and (fills.size == 1 or not fills.any(fill => run([fill], rule, runner) is :faulty(_)))
 }
 
 // The claims are written in terms of these definitions, which are never compiled.

@@ -3,9 +3,9 @@
 
 pub module
 
-import ./baseline { Baseline, Decoded }
+import ./baseline { Decoded }
 import ./claims/blame {
-  deserves_blame, faults_are_blamed, has_failed_if_named, only_bystanders_and_unnamed_are_spared,
+  deserves_blame, has_failed_if_named, only_bystanders_and_unnamed_are_spared,
 }
 import ./claims/coverage { is_left_out }
 import ./claims/examples { are_distinct, is_confirmed_refusal, was_rerun }
@@ -16,7 +16,7 @@ import ./locating { Located, locate_slots }
 import ./probes
 import ./problems
 import ./report
-import ./runs { run }
+import ./runs { Runner, run }
 import ./search
 
 pub type Slot = inputs.Slot
@@ -174,13 +174,35 @@ pub fn check<E>(
   }
 
   checked = checked_slots(slots, only)
-  Located { harmless, faults: locating_faults } =
-    locate_slots(slots, plain_values, symbols, build, text => read(text, tokenize, decode))
+  located = locate_slots(slots, plain_values, symbols, build, text => read(text, tokenize, decode))
+  harmless = located.harmless
+  reports = examine(slots, checked, located, symbols, max_symbols, (fills, rule) => {
+    claim if succeeds { runs.was_judged(result, harmless, fills, rule) }
+
+    runs.build_and_judge(harmless, fills, rule, build, text => read(text, tokenize, decode))
+  })
+
+  report.of_checked(reports, checked, harmless.output.fill(plain_values))
+}
+
+// Makes the runs that come after the slots are located, and returns a report for every slot.
+fn examine<E>(
+  slots: [Slot],
+  checked: [Bool],
+  located: Located,
+  symbols: [Text],
+  max_symbols: MaxSymbols,
+  runner: Runner<E>,
+) -> List<SlotReport> fails Problem | E {
+  harmless = located.harmless
 
   // Otherwise a timestamp or a counter in the output would be blamed on every slot.
-  repeat_harmless_run(harmless, build, text => read(text, tokenize, decode))
-  blank =
-    List.filled_by(slots.size, at => SlotReport { name: slots[at].name, plain: plain_values[at] })
+  repeat_harmless_run(runner)
+  blank = List.filled_by(slots.size, at => SlotReport {
+    name: slots[at].name,
+    plain: harmless.plain_values[at],
+  })
+
   var refusals = Set<Fill>()
   var found = search.search(
     blank,
@@ -189,52 +211,22 @@ pub fn check<E>(
     harmless,
     symbols,
     max_symbols,
-    locating_faults,
+    located.faults,
     edit refusals,
-    build,
-    text => read(text, tokenize, decode),
+    runner,
   )
-
-  search.add_refusals(
-    edit found,
-    slots,
-    refusals,
-    harmless,
-    build,
-    text => read(text, tokenize, decode),
-  )
+  search.add_refusals(edit found, slots, refusals, runner)
 
   // A clock may have ticked since, or the builder may have begun to refuse everything.
-  repeat_harmless_run(harmless, build, text => read(text, tokenize, decode))
-
-  // These hold of all the slots, and so of those that the report keeps.
-  prove faults_are_blamed(found)
-  prove every at, slot in found {
-    slot.passed() == slot.examples.is_empty()
-      and every example in slot.examples { probes.involves(example.fills, at) }
-  }
-
-  prove every at, slot in found {
-    every example in slot.examples {
-      was_rerun(example) or is_confirmed_refusal(example, at, slots[at])
-    }
-  }
-
-  var verdicts = report.of_checked(found, checked, harmless.output.fill(plain_values))
-  prove every at, slot in verdicts.slots {
-    slot.passed() == slot.examples.is_empty()
-      and every example in slot.examples { probes.involves(example.fills, named[at]) }
-  }
-
-  prove every at, slot in named {
-    every example in verdicts.slots[at].examples {
-      was_rerun(example) or is_confirmed_refusal(example, slot, slots[slot])
-    }
-  }
+  repeat_harmless_run(runner)
 
   // This comes last, so that a repeat has still taken its room in the limit for its order.
-  report.drop_repeats(edit verdicts.slots, harmless.plain_values)
-  verdicts
+  report.drop_repeats(edit found, harmless.plain_values)
+  found
+}
+
+fn repeat_harmless_run<E>(runner: Runner<E>) fails Problem | E {
+  if run([], :exact, runner) is not :intact(_) { fail Problem.not_repeatable }
 }
 
 // Returns whether each slot is to get a verdict.
@@ -265,14 +257,6 @@ fn plain_values_of(slots: [Slot]) -> List<Text> fails Problem {
   }
 
   values
-}
-
-fn repeat_harmless_run<E>(
-  harmless: Baseline,
-  build: fn([Text]) -> Text fails Refused | E,
-  read_text: fn(Str) -> List<Decoded>?,
-) fails Problem | E {
-  if run(harmless, [], :exact, build, read_text) is not :intact(_) { fail Problem.not_repeatable }
 }
 
 fn read(
