@@ -2,7 +2,6 @@
 
 import json { quote }
 import ./baseline { Token }
-import ./claims/examples { are_distinct, is_same_call }
 import ./faults { FaultKind, Symptom }
 import ./probes { Fill }
 
@@ -48,35 +47,6 @@ pub fn of_checked(found: [SlotReport], checked: [Bool], take plain_output: Text)
   }
 
   Report { slots, plain_output, unchecked }
-}
-
-// Two slots that are neighbors in both orders may come upon the same example in each.
-pub fn drop_repeats(edit slots: List<SlotReport>, plain_values: [Text]) {
-  claim slots.size == old slots.size
-  claim every at, slot in slots { is_cut_from(slot, (old slots)[at]) }
-  claim every slot in slots { are_distinct(slot.examples, plain_values) }
-
-  for edit slot in slots { slot.examples = without_repeats(slot.examples, plain_values) }
-}
-
-fn without_repeats(examples: [Example], plain_values: [Text]) -> List<Example> {
-  claim has_each_once(result, examples, plain_values)
-
-  var kept = List<Example>(), seen = Set<(FaultKind, List<Text>)>()
-  for done, example in examples {
-    invariant has_each_once(kept, examples[..done], plain_values)
-    invariant every each in kept {
-      seen.has((each.kind, probes.filled(plain_values, each.fills)))
-    }
-
-    invariant every call in seen {
-      any each in kept { call == (each.kind, probes.filled(plain_values, each.fills)) }
-    }
-
-    if seen.add((example.kind, probes.filled(plain_values, example.fills))) { kept.push(example) }
-  }
-
-  kept
 }
 
 pub fn SlotReport.passed(self) -> Bool { @faulty == 0 }
@@ -202,22 +172,6 @@ pub spec fn positions(checked: [Bool], is_checked: Bool) -> [Int] {
   last = checked.last() else return []
   before = positions(checked[..checked.size - 1], is_checked)
   if last == is_checked { before + [checked.size - 1] } else { before }
-}
-
-spec fn has_each_once(kept: [Example], examples: [Example], plain_values: [Text]) -> Bool {
-  are_distinct(kept, plain_values)
-    and (every each in kept { examples.has(each) })
-    and every example in examples {
-      any each in kept { is_same_call(each, example, plain_values) }
-    }
-}
-
-// The slot has the same verdict as `before`, and some of its examples if there were any.
-spec fn is_cut_from(slot: SlotReport, before: SlotReport) -> Bool {
-  slot.name == before.name
-    and slot.faulty == before.faulty
-    and slot.examples.is_empty() == before.examples.is_empty()
-    and every example in slot.examples { before.examples.has(example) }
 }
 
 spec fn are_copied(slots: [SlotReport], found: [SlotReport], from: [Int]) -> Bool {

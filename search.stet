@@ -1,6 +1,7 @@
 // Tries the awkward and required values, and keeps short examples of the faults that they show.
 
 import ./baseline { Baseline, Rule }
+import ./choosing { Chooser }
 import ./claims/blame {
   follows_the_runs, follows_the_runs_and_earlier_faults, has_failed, runs_are_within,
   was_faulty_alone, was_sound_alone,
@@ -17,9 +18,7 @@ import ./report { Example, SlotReport }
 import ./runs { Outcome, Runner, run, run_again }
 import ./shorten
 
-// `longest` is the size of the longest combination.
-type Search { symbols: [Text], longest: Int, slots: List<SlotReport> }
-  claim not @symbols.is_empty()
+type Search { symbols: [Text], chooser: Chooser, slots: List<SlotReport> }
   claim shows_its_faults(@slots)
 
 // `slots` has a blank report for each slot that's `given`.
@@ -64,8 +63,8 @@ pub fn search<E>(
   }
 
   combinations = probes.combinations(symbols, max_symbols)
-  longest = combinations.map(each => each.size).max() else panic("there's a symbol")
-  var state = Search { symbols, longest, slots }
+  chooser = Chooser(harmless.plain_values, symbols, combinations)
+  var state = Search { symbols, chooser, slots }
   neighbors = probes.neighbors(harmless.places_in_tokens(), harmless.places_in_output())
   proof probes.has_short_ones(symbols, max_symbols, combinations)
   state.try_slots(given, checked, combinations, neighbors, edit refusals, runner)
@@ -362,7 +361,8 @@ fn Search.record<E>(edit self, fills: [Fill], rule: Rule, outcome: Outcome, runn
     }
   }
 
-  example = if outcome is :faulty(fault) and @needs_example(fills, fault.kind) {
+  listed = @slots[fills[0].slot].examples
+  example = if outcome is :faulty(fault) and @chooser.needs_example(listed, fills, fault.kind) {
     short_example(fills, rule, fault.kind, runner)
   } else {
     none
@@ -386,59 +386,6 @@ fn add_run(edit slots: List<SlotReport>, fills: [Fill], outcome: Outcome, exampl
 
     if example is some(short) { slot.examples.push(short) }
   }
-}
-
-// Only examples for the same slots count, or one slot's could leave its neighbor with none.
-fn Search.needs_example(self, fills: [Fill], kind: FaultKind) -> Bool {
-  claim result
-    or any example in @slots[fills[0].slot].examples { has_same_slots(example.fills, fills) }
-
-  known =
-    @slots[fills[0].slot].examples.filter(example => slots_of(example.fills) == slots_of(fills))
-
-  // That's room to list every symbol that a builder forgets, without listing thousands of values
-  // for one that cuts them all short.
-  known.count(example => example.kind == kind) < @symbols.size
-    and not known.any(example => @explains(example, fills, kind))
-}
-
-fn slots_of(fills: [Fill]) -> List<Size> { fills.map(fill => fill.slot) }
-
-// Values that have a known example inside them add nothing, unless their fault is more serious.
-fn Search.explains(self, example: Example, fills: [Fill], kind: FaultKind) -> Bool {
-  Int(example.kind) <= Int(kind) and example.fills.all(part => {
-    needed = @needed(part)
-    fills.any(fill => fill.slot == part.slot and is_inside(needed, fill.value))
-  })
-}
-
-// Returns the characters of an example's value, with none for each that's only padding. That's one
-// which it can only have from the plain value, or any in filler that's too long for a combination.
-fn Search.needed(self, part: Fill) -> List<Char?> {
-  plain = @slots[part.slot].plain
-  special = @symbols.join("").char_list()
-  padding = plain.char_list().filter(char => not special.has(char))
-  filler = part.value.common_prefix(plain.repeat(part.value.size.ceil_div(plain.size)))
-  start = if filler.size > @longest { filler.char_count() } else { 0 }
-  chars = part.value.char_list()
-  List.filled_by(chars.size, at => if at < start or padding.has(chars[at]) {
-    none
-  } else {
-    chars[at]
-  })
-}
-
-// Any character will do for padding. The empty value's fault is its own.
-fn is_inside(needed: [Char?], whole: Str) -> Bool {
-  if needed.is_empty() { return whole.is_empty() }
-  chars = whole.char_list()
-  var rest = chars[..]
-  for char in needed {
-    at = rest.find_where(each => char is none or char == each) else return false
-    rest = rest[at + 1..]
-  }
-
-  true
 }
 
 // Shortens values that showed a fault, and then runs them again. What's reported is that last run.

@@ -4,6 +4,7 @@
 pub module
 
 import ./baseline { Decoded }
+import ./choosing
 import ./claims/blame {
   deserves_blame, has_failed_if_named, only_bystanders_and_unnamed_are_spared,
 }
@@ -219,9 +220,7 @@ fn examine<E>(
 
   // A clock may have ticked since, or the builder may have begun to refuse everything.
   repeat_harmless_run(runner)
-
-  // This comes last, so that a repeat has still taken its room in the limit for its order.
-  report.drop_repeats(edit found, harmless.plain_values)
+  choosing.drop_repeats(edit found, harmless.plain_values)
   found
 }
 
