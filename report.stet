@@ -174,6 +174,10 @@ pub spec fn positions(checked: [Bool], is_checked: Bool) -> [Int] {
   if last == is_checked { before + [checked.size - 1] } else { before }
 }
 
+pub spec fn has_same_names(slots: [SlotReport], others: [SlotReport]) -> Bool {
+  slots.size == others.size and every at, slot in slots { slot.name == others[at].name }
+}
+
 spec fn are_copied(slots: [SlotReport], found: [SlotReport], from: [Int]) -> Bool {
   slots.size == from.size
     and every at, position in from { 0 <= position < found.size and slots[at] == found[position] }

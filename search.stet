@@ -1,4 +1,5 @@
-// Tries the awkward and required values, and keeps short examples of the faults that they show.
+// Tries the awkward and required values in each slot and across its neighbors, and records each run
+// in the reports of the slots that it's about.
 
 import ./baseline { Baseline, Rule }
 import ./choosing { Chooser }
@@ -7,22 +8,21 @@ import ./claims/blame {
   was_faulty_alone, was_sound_alone,
 }
 import ./claims/coverage { is_left_out, was_tried }
-import ./claims/examples { is_confirmed_refusal, new_examples_were_rerun, was_rerun }
-import ./claims/required { are_settled, is_settled, refused_a_required_value }
-import ./faults { FaultKind }
+import ./claims/examples { new_examples_were_rerun }
+import ./claims/required { are_settled, is_settled }
 import ./inputs { Slot }
 import ./locating { LocatingFault }
-import ./probes { Fill, has_same_slots, involves }
+import ./probes { Fill, involves }
 import ./problems { Problem }
-import ./report { Example, SlotReport }
-import ./runs { Outcome, Runner, run, run_again }
-import ./shorten
+import ./report { Example, SlotReport, has_same_names }
+import ./runs { Outcome, Runner, run }
+import ./shorten { short_example }
 
 type Search { symbols: [Text], chooser: Chooser, slots: List<SlotReport> }
   claim shows_its_faults(@slots)
 
 // `slots` has a blank report for each slot that's `given`.
-// A required value that's refused isn't counted yet, and is put in `refusals` for `add_refusals`.
+// A required value that's refused isn't counted yet, and is put in `refused` for `add_refusals`.
 // A slot that isn't `checked` is only tried beside one that is, so its report is incomplete.
 pub fn search<E>(
   take slots: List<SlotReport>,
@@ -32,7 +32,7 @@ pub fn search<E>(
   symbols: [Text],
   max_symbols: Int,
   locating_faults: [LocatingFault],
-  edit refusals: Set<Fill>,
+  edit refused: Set<Fill>,
   runner: Runner<E>,
 ) -> List<SlotReport> fails Problem | E {
   require not symbols.is_empty() and not symbols.has("") and max_symbols >= 2
@@ -51,7 +51,7 @@ pub fn search<E>(
 
   claim if succeeds {
     coverage.had_every_length(given, checked, symbols)
-      and are_settled(given, checked, result, refusals)
+      and are_settled(given, checked, result, refused)
   }
 
   claim if succeeds {
@@ -67,7 +67,7 @@ pub fn search<E>(
   var state = Search { symbols, chooser, slots }
   neighbors = probes.neighbors(harmless.places_in_tokens(), harmless.places_in_output())
   proof probes.has_short_ones(symbols, max_symbols, combinations)
-  state.try_slots(given, checked, combinations, neighbors, edit refusals, runner)
+  state.try_slots(given, checked, combinations, neighbors, edit refused, runner)
   state.try_all_neighbors(checked, combinations, neighbors, runner)
 
   // Between them, those two have covered the neighbors of one slot and of two.
@@ -78,55 +78,12 @@ pub fn search<E>(
     invariant follows_the_runs_and_earlier_faults(state.slots, old slots, locating_faults[..done])
 
     // A slot that has failed stays so, and so what's settled does too.
-    invariant are_settled(given, checked, state.slots, refusals)
+    invariant are_settled(given, checked, state.slots, refused)
 
     state.record([each.fill], :locating(each.fill.slot), :faulty(each.fault), runner)
   }
 
   state.slots
-}
-
-// Counts each refusal of a required value as a fault, and lists it after the slot's other examples.
-pub fn add_refusals<E>(
-  edit slots: List<SlotReport>,
-  given: [Slot],
-  refusals: Set<Fill>,
-  runner: Runner<E>,
-) fails Problem | E {
-  require slots.size == given.size
-  claim if succeeds { gained_refusals(slots, old slots, given) }
-  claim if succeeds {
-    every slot, each in given { refusals_have_failed(slot, each.required, slots, refusals) }
-  }
-
-  for slot, each in given {
-    invariant gained_refusals(slots, old slots, given)
-    invariant every done in 0..slot {
-      refusals_have_failed(done, given[done].required, slots, refusals)
-    }
-
-    values = Set.of(each.required).keys()
-    for count, value in values {
-      invariant gained_refusals(slots, old slots, given)
-      invariant every done in 0..slot {
-        refusals_have_failed(done, given[done].required, slots, refusals)
-      }
-
-      invariant refusals_have_failed(slot, values[..count], slots, refusals)
-
-      fill = Fill { slot, value }
-      if refusals.has(fill) { add_refusal(edit slots, fill, runner) }
-    }
-  }
-}
-
-// The value isn't shortened, since the builder is free to refuse a part of it.
-fn add_refusal<E>(edit slots: List<SlotReport>, fill: Fill, runner: Runner<E>) fails Problem | E {
-  if run_again([fill], :required, runner) is not :refused { fail Problem.not_repeatable }
-
-  edit slot = slots[fill.slot]
-  slot.faulty += 1
-  slot.examples.push(Example { kind: :refused_value, fills: [fill], output: "", symptom: :refusal })
 }
 
 fn Search.try_slots<E>(
@@ -135,7 +92,7 @@ fn Search.try_slots<E>(
   checked: [Bool],
   combinations: [Text],
   neighbors: [(Size, Size)],
-  edit refusals: Set<Fill>,
+  edit refused: Set<Fill>,
   runner: Runner<E>,
 ) fails Problem | E {
   proved require probes.has_ones_and_twos(combinations, @symbols) and not @symbols.has("")
@@ -150,7 +107,7 @@ fn Search.try_slots<E>(
 
   claim if succeeds {
     coverage.had_every_length(given, checked, @symbols)
-      and are_settled(given, checked, @slots, refusals)
+      and are_settled(given, checked, @slots, refused)
   }
 
   claim if succeeds {
@@ -164,7 +121,7 @@ fn Search.try_slots<E>(
     }
 
     invariant coverage.had_every_length(given[..slot], checked, @symbols)
-    invariant are_settled(given[..slot], checked, @slots, refusals)
+    invariant are_settled(given[..slot], checked, @slots, refused)
     invariant every pair in neighbors {
       if pair.0 == pair.1 and pair.0 < slot and not is_left_out(checked, pair.0) {
         coverage.had_every_turn(pair.0, @symbols)
@@ -175,7 +132,7 @@ fn Search.try_slots<E>(
     follows_itself = neighbors.has((slot, slot))
     values = probes.slot_values(combinations, @symbols, @slots[slot].plain, follows_itself)
     proof probes.has_every_turn(@symbols, combinations, values)
-    @try_slot(slot, each, values, edit refusals, runner)
+    @try_slot(slot, each, values, edit refused, runner)
     prove if follows_itself { coverage.had_every_turn(slot, @symbols) }
   }
 }
@@ -185,7 +142,7 @@ fn Search.try_slot<E>(
   slot: Size,
   given: Slot,
   values: [Text],
-  edit refusals: Set<Fill>,
+  edit refused: Set<Fill>,
   runner: Runner<E>,
 ) fails Problem | E {
   claim if succeeds { follows_the_runs(@slots, old @slots) }
@@ -197,34 +154,34 @@ fn Search.try_slot<E>(
     coverage.had_every_position(slot, @symbols, given.length else 0)
   }
 
-  claim if succeeds { refusals.has_all(old refusals) }
+  claim if succeeds { refused.has_all(old refused) }
   claim if succeeds {
-    every value in given.required { is_settled(Fill { slot, value }, @slots, refusals) }
+    every value in given.required { is_settled(Fill { slot, value }, @slots, refused) }
   }
 
   required = Set.of(given.required)
   var tried = Set.of(values)
-  @try_values(slot, values, :exact, required, edit refusals, runner)
+  @try_values(slot, values, :exact, required, edit refused, runner)
 
   // The long values are made one length at a time, since together they take 16 MB for each symbol.
   for shorter in 0..(given.length else 0) {
-    invariant follows_the_runs(@slots, old @slots) and refusals.has_all(old refusals)
+    invariant follows_the_runs(@slots, old @slots) and refused.has_all(old refused)
     invariant coverage.had_every_position(slot, @symbols, shorter)
     invariant every value in tried { was_tried([Fill { slot, value }]) }
     invariant every value in tried {
-      if required.has(value) { is_settled(Fill { slot, value }, @slots, refusals) }
+      if required.has(value) { is_settled(Fill { slot, value }, @slots, refused) }
     }
 
     long = probes.values_of_length(shorter + 1, @symbols, @slots[slot].plain)
     unseen = long.filter(value => not tried.has(value))
-    @try_values(slot, unseen, :exact, required, edit refusals, runner)
+    @try_values(slot, unseen, :exact, required, edit refused, runner)
     prove every value in long { was_tried([Fill { slot, value }]) }
     tried.extend(unseen.filter(value => required.has(value)))
   }
 
   // A required value that's awkward too has had its run, under the stricter rule.
   others = required.keys().filter(value => not tried.has(value))
-  @try_values(slot, others, :required, required, edit refusals, runner)
+  @try_values(slot, others, :required, required, edit refused, runner)
 }
 
 fn Search.try_values<E>(
@@ -233,7 +190,7 @@ fn Search.try_values<E>(
   values: [Text],
   rule: Rule,
   required: Set<Text>,
-  edit refusals: Set<Fill>,
+  edit refused: Set<Fill>,
   runner: Runner<E>,
 ) fails Problem | E {
   require rule is :exact | :required
@@ -244,19 +201,19 @@ fn Search.try_values<E>(
 
   claim if succeeds {
     every value in values {
-      if required.has(value) { is_settled(Fill { slot, value }, @slots, refusals) }
+      if required.has(value) { is_settled(Fill { slot, value }, @slots, refused) }
     }
   }
 
-  claim refusals.has_all(old refusals)
+  claim refused.has_all(old refused)
 
   for value in values {
-    invariant follows_the_runs(@slots, old @slots) and refusals.has_all(old refusals)
+    invariant follows_the_runs(@slots, old @slots) and refused.has_all(old refused)
 
     fill = Fill { slot, value }
     outcome = run([fill], rule, runner)
     if outcome is :refused and required.has(value) {
-      refusals.add(fill)
+      refused.add(fill)
     } else {
       @record([fill], rule, outcome, runner)
     }
@@ -388,41 +345,6 @@ fn add_run(edit slots: List<SlotReport>, fills: [Fill], outcome: Outcome, exampl
   }
 }
 
-// Shortens values that showed a fault, and then runs them again. What's reported is that last run.
-fn short_example<E>(fills: [Fill], rule: Rule, kind: FaultKind, runner: Runner<E>) -> Example
-    fails Problem | E {
-  require fills.size > 0
-  claim runs_are_within(fills)
-  claim if succeeds { was_rerun(result) }
-  claim if succeeds { result.kind == kind and has_same_slots(result.fills, fills) }
-  claim before run_again(fills: again, rule: applied) {
-    last shorten.shorten returned shortest and again == shortest and applied == rule
-  }
-
-  claim if succeeds {
-    last run_again(fills: again) returned :faulty(fault)
-      and again == result.fills
-      and fault.kind == kind
-      and fault.output == result.output
-      and fault.symptom == result.symptom
-  }
-
-  short = shorten.shorten(fills, shorter => shows(shorter, rule, kind, runner))
-  :faulty(fault) = run_again(short, rule, runner) else fail Problem.not_repeatable
-  if fault.kind != kind { fail Problem.not_repeatable }
-  Example { kind, fills: short, output: fault.output, symptom: fault.symptom }
-}
-
-// A pair mustn't be shortened into one that has a fault in a single slot, and so blames the other.
-fn shows<E>(fills: [Fill], rule: Rule, kind: FaultKind, runner: Runner<E>) -> Bool fails E {
-  require fills.size > 0
-  claim runs_are_within(fills)
-
-  :faulty(fault) = run(fills, rule, runner) else return false
-  fault.kind == kind
-    and (fills.size == 1 or not fills.any(fill => run([fill], rule, runner) is :faulty(_)))
-}
-
 // The claims are written in terms of these definitions, which are never compiled.
 
 // A slot fails exactly if it has an example. Each of its examples tries a value in it, and the
@@ -434,35 +356,6 @@ spec fn shows_its_faults(slots: [SlotReport]) -> Bool {
         and every fill in example.fills { fill.slot < slots.size and slots[fill.slot].faulty > 0 }
     }
   }
-}
-
-spec fn refusals_have_failed(
-  slot: Size,
-  values: [Text],
-  slots: [SlotReport],
-  refusals: Set<Fill>,
-) -> Bool {
-  has_failed(slots, slot) or every value in values { not refusals.has(Fill { slot, value }) }
-}
-
-// Whether all that `slots` has gained since `before` is refusals of required values.
-spec fn gained_refusals(slots: [SlotReport], before: [SlotReport], given: [Slot]) -> Bool {
-  has_same_names(slots, before)
-    and slots.size == given.size
-    and (every run returned outcome { outcome is :refused })
-    and every at, slot in slots {
-      (slot == before[at]
-          or (slot.faulty > 0
-            and slot.examples.size > 0
-            and refused_a_required_value(at, given[at])))
-        and every example in slot.examples {
-          before[at].examples.has(example) or is_confirmed_refusal(example, at, given[at])
-        }
-    }
-}
-
-spec fn has_same_names(slots: [SlotReport], others: [SlotReport]) -> Bool {
-  slots.size == others.size and every at, slot in slots { slot.name == others[at].name }
 }
 
 // Whether `slots` is `before` with one more run, as far as verdicts and examples go.

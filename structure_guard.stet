@@ -16,6 +16,7 @@ import ./inputs
 import ./locating { Located, locate_slots }
 import ./probes
 import ./problems
+import ./refusals { add_refusals }
 import ./report
 import ./runs { Runner, run }
 import ./search
@@ -204,7 +205,7 @@ fn examine<E>(
     plain: harmless.plain_values[at],
   })
 
-  var refusals = Set<Fill>()
+  var refused = Set<Fill>()
   var found = search.search(
     blank,
     slots,
@@ -213,10 +214,10 @@ fn examine<E>(
     symbols,
     max_symbols,
     located.faults,
-    edit refusals,
+    edit refused,
     runner,
   )
-  search.add_refusals(edit found, slots, refusals, runner)
+  add_refusals(edit found, slots, refused, runner)
 
   // A clock may have ticked since, or the builder may have begun to refuse everything.
   repeat_harmless_run(runner)

@@ -21,8 +21,8 @@ pub spec fn refused_a_required_value(slot: Int, given: Slot) -> Bool {
 }
 
 // The value was carried, or its slot has failed, or it's among the refusals that will fail it.
-pub spec fn is_settled(fill: Fill, slots: [SlotReport], refusals: Set<Fill>) -> Bool {
-  was_carried(fill) or has_failed(slots, fill.slot) or refusals.has(fill)
+pub spec fn is_settled(fill: Fill, slots: [SlotReport], refused: Set<Fill>) -> Bool {
+  was_carried(fill) or has_failed(slots, fill.slot) or refused.has(fill)
 }
 
 // So is every required value of every slot that's checked.
@@ -30,10 +30,10 @@ pub spec fn are_settled(
   given: [Slot],
   checked: [Bool],
   slots: [SlotReport],
-  refusals: Set<Fill>,
+  refused: Set<Fill>,
 ) -> Bool {
   every slot, each in given {
     is_left_out(checked, slot)
-      or every value in each.required { is_settled(Fill { slot, value }, slots, refusals) }
+      or every value in each.required { is_settled(Fill { slot, value }, slots, refused) }
   }
 }
