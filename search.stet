@@ -18,15 +18,15 @@ import ./report { Example, SlotReport, has_same_names }
 import ./runs { Outcome, Runner, run }
 import ./shorten { short_example }
 
-type Search { symbols: [Text], chooser: Chooser, slots: List<SlotReport> }
-  claim shows_its_faults(@slots)
+type Search { symbols: [Text], chooser: Chooser, reports: List<SlotReport> }
+  claim shows_its_faults(@reports)
 
-// `slots` has a blank report for each slot that's `given`.
+// Fills in `reports`, which has a blank one for each of the `slots`.
 // A required value that's refused isn't counted yet, and is put in `refused` for `add_refusals`.
 // A slot that isn't `checked` is only tried beside one that is, so its report is incomplete.
 pub fn search<E>(
-  take slots: List<SlotReport>,
-  given: [Slot],
+  take reports: List<SlotReport>,
+  slots: [Slot],
   checked: [Bool],
   harmless: Baseline,
   symbols: [Text],
@@ -36,22 +36,22 @@ pub fn search<E>(
   runner: Runner<E>,
 ) -> List<SlotReport> fails Problem | E {
   require not symbols.is_empty() and not symbols.has("") and max_symbols >= 2
-  require slots.all(slot => slot.passed() and slot.examples.is_empty())
-  require given.size == slots.size and checked.size == slots.size
-  claim if succeeds { has_same_names(result, slots) and shows_its_faults(result) }
+  require reports.all(report => report.passed() and report.examples.is_empty())
+  require slots.size == reports.size and checked.size == reports.size
+  claim if succeeds { has_same_names(result, reports) and shows_its_faults(result) }
   claim if succeeds {
-    follows_the_runs_and_earlier_faults(result, slots, locating_faults)
+    follows_the_runs_and_earlier_faults(result, reports, locating_faults)
   }
 
   claim if succeeds {
-    every slot in 0..slots.size {
+    every slot in 0..reports.size {
       not checked[slot] or coverage.had_every_combination(slot, symbols, max_symbols)
     }
   }
 
   claim if succeeds {
-    coverage.had_every_length(given, checked, symbols)
-      and are_settled(given, checked, result, refused)
+    coverage.had_every_length(slots, checked, symbols)
+      and are_settled(slots, checked, result, refused)
   }
 
   claim if succeeds {
@@ -64,10 +64,10 @@ pub fn search<E>(
 
   combinations = probes.combinations(symbols, max_symbols)
   chooser = Chooser(harmless.plain_values, symbols, combinations)
-  var state = Search { symbols, chooser, slots }
+  var state = Search { symbols, chooser, reports }
   neighbors = probes.neighbors(harmless.places_in_tokens(), harmless.places_in_output())
   proof probes.has_short_ones(symbols, max_symbols, combinations)
-  state.try_slots(given, checked, combinations, neighbors, edit refused, runner)
+  state.try_slots(slots, checked, combinations, neighbors, edit refused, runner)
   state.try_all_neighbors(checked, combinations, neighbors, runner)
 
   // Between them, those two have covered the neighbors of one slot and of two.
@@ -75,20 +75,24 @@ pub fn search<E>(
 
   // These come last, so that their examples don't take the room of a symbol's.
   for done, each in locating_faults {
-    invariant follows_the_runs_and_earlier_faults(state.slots, old slots, locating_faults[..done])
+    invariant follows_the_runs_and_earlier_faults(
+      state.reports,
+      old reports,
+      locating_faults[..done],
+    )
 
     // A slot that has failed stays so, and so what's settled does too.
-    invariant are_settled(given, checked, state.slots, refused)
+    invariant are_settled(slots, checked, state.reports, refused)
 
     state.record([each.fill], :locating(each.fill.slot), :faulty(each.fault), runner)
   }
 
-  state.slots
+  state.reports
 }
 
 fn Search.try_slots<E>(
   edit self,
-  given: [Slot],
+  slots: [Slot],
   checked: [Bool],
   combinations: [Text],
   neighbors: [(Size, Size)],
@@ -96,32 +100,32 @@ fn Search.try_slots<E>(
   runner: Runner<E>,
 ) fails Problem | E {
   proved require probes.has_ones_and_twos(combinations, @symbols) and not @symbols.has("")
-  proved require given.size == @slots.size
-  require neighbors.all(pair => pair.0 < given.size)
-  claim if succeeds { follows_the_runs(@slots, old @slots) }
+  proved require slots.size == @reports.size
+  require neighbors.all(pair => pair.0 < slots.size)
+  claim if succeeds { follows_the_runs(@reports, old @reports) }
   claim if succeeds {
-    every slot in 0..given.size {
+    every slot in 0..slots.size {
       is_left_out(checked, slot) or coverage.had_each(slot, combinations)
     }
   }
 
   claim if succeeds {
-    coverage.had_every_length(given, checked, @symbols)
-      and are_settled(given, checked, @slots, refused)
+    coverage.had_every_length(slots, checked, @symbols)
+      and are_settled(slots, checked, @reports, refused)
   }
 
   claim if succeeds {
     coverage.repeats_had_every_turn(neighbors, checked, @symbols)
   }
 
-  for slot, each in given {
-    invariant follows_the_runs(@slots, old @slots)
+  for slot, each in slots {
+    invariant follows_the_runs(@reports, old @reports)
     invariant every done in 0..slot {
       is_left_out(checked, done) or coverage.had_each(done, combinations)
     }
 
-    invariant coverage.had_every_length(given[..slot], checked, @symbols)
-    invariant are_settled(given[..slot], checked, @slots, refused)
+    invariant coverage.had_every_length(slots[..slot], checked, @symbols)
+    invariant are_settled(slots[..slot], checked, @reports, refused)
     invariant every pair in neighbors {
       if pair.0 == pair.1 and pair.0 < slot and not is_left_out(checked, pair.0) {
         coverage.had_every_turn(pair.0, @symbols)
@@ -130,7 +134,7 @@ fn Search.try_slots<E>(
 
     if not checked[slot] { continue }
     follows_itself = neighbors.has((slot, slot))
-    values = probes.slot_values(combinations, @symbols, @slots[slot].plain, follows_itself)
+    values = probes.slot_values(combinations, @symbols, @reports[slot].plain, follows_itself)
     proof probes.has_every_turn(@symbols, combinations, values)
     @try_slot(slot, each, values, edit refused, runner)
     prove if follows_itself { coverage.had_every_turn(slot, @symbols) }
@@ -140,39 +144,39 @@ fn Search.try_slots<E>(
 fn Search.try_slot<E>(
   edit self,
   slot: Size,
-  given: Slot,
+  described: Slot,
   values: [Text],
   edit refused: Set<Fill>,
   runner: Runner<E>,
 ) fails Problem | E {
-  claim if succeeds { follows_the_runs(@slots, old @slots) }
+  claim if succeeds { follows_the_runs(@reports, old @reports) }
   claim if succeeds {
     every value in values { was_tried([Fill { slot, value }]) }
   }
 
   claim if succeeds {
-    coverage.had_every_position(slot, @symbols, given.length else 0)
+    coverage.had_every_position(slot, @symbols, described.length else 0)
   }
 
   claim if succeeds { refused.has_all(old refused) }
   claim if succeeds {
-    every value in given.required { is_settled(Fill { slot, value }, @slots, refused) }
+    every value in described.required { is_settled(Fill { slot, value }, @reports, refused) }
   }
 
-  required = Set.of(given.required)
+  required = Set.of(described.required)
   var tried = Set.of(values)
   @try_values(slot, values, :exact, required, edit refused, runner)
 
   // The long values are made one length at a time, since together they take 16 MB for each symbol.
-  for shorter in 0..(given.length else 0) {
-    invariant follows_the_runs(@slots, old @slots) and refused.has_all(old refused)
+  for shorter in 0..(described.length else 0) {
+    invariant follows_the_runs(@reports, old @reports) and refused.has_all(old refused)
     invariant coverage.had_every_position(slot, @symbols, shorter)
     invariant every value in tried { was_tried([Fill { slot, value }]) }
     invariant every value in tried {
-      if required.has(value) { is_settled(Fill { slot, value }, @slots, refused) }
+      if required.has(value) { is_settled(Fill { slot, value }, @reports, refused) }
     }
 
-    long = probes.values_of_length(shorter + 1, @symbols, @slots[slot].plain)
+    long = probes.values_of_length(shorter + 1, @symbols, @reports[slot].plain)
     unseen = long.filter(value => not tried.has(value))
     @try_values(slot, unseen, :exact, required, edit refused, runner)
     prove every value in long { was_tried([Fill { slot, value }]) }
@@ -194,21 +198,21 @@ fn Search.try_values<E>(
   runner: Runner<E>,
 ) fails Problem | E {
   require rule is :exact | :required
-  claim if succeeds { follows_the_runs(@slots, old @slots) }
+  claim if succeeds { follows_the_runs(@reports, old @reports) }
   claim if succeeds and rule is :exact {
     every value in values { was_tried([Fill { slot, value }]) }
   }
 
   claim if succeeds {
     every value in values {
-      if required.has(value) { is_settled(Fill { slot, value }, @slots, refused) }
+      if required.has(value) { is_settled(Fill { slot, value }, @reports, refused) }
     }
   }
 
   claim refused.has_all(old refused)
 
   for value in values {
-    invariant follows_the_runs(@slots, old @slots) and refused.has_all(old refused)
+    invariant follows_the_runs(@reports, old @reports) and refused.has_all(old refused)
 
     fill = Fill { slot, value }
     outcome = run([fill], rule, runner)
@@ -228,18 +232,18 @@ fn Search.try_all_neighbors<E>(
   runner: Runner<E>,
 ) fails Problem | E {
   proved require probes.has_ones_and_twos(combinations, @symbols) and not @symbols.has("")
-  claim if succeeds { follows_the_runs(@slots, old @slots) }
+  claim if succeeds { follows_the_runs(@reports, old @reports) }
   claim if succeeds {
     coverage.neighbors_had_every_pair(neighbors, checked, @symbols)
   }
 
   due = neighbors.filter(pair => pair.0 != pair.1 and (checked[pair.0] or checked[pair.1]))
   for done, (left, right) in due {
-    invariant follows_the_runs(@slots, old @slots)
+    invariant follows_the_runs(@reports, old @reports)
     invariant every pair in due[..done] { coverage.had_every_pair(pair.0, pair.1, @symbols) }
     invariant every pair in due[..done] { coverage.had_every_cut(pair.0, pair.1, @symbols) }
 
-    pairs = probes.divided_values(combinations, @slots[left].plain, @slots[right].plain)
+    pairs = probes.divided_values(combinations, @reports[left].plain, @reports[right].plain)
     proof probes.has_every_pair(@symbols, combinations, pairs)
     @try_neighbors(left, right, pairs, runner)
   }
@@ -252,7 +256,7 @@ fn Search.try_neighbors<E>(
   pairs: [(Text, Text)],
   runner: Runner<E>,
 ) fails Problem | E {
-  claim if succeeds { follows_the_runs(@slots, old @slots) }
+  claim if succeeds { follows_the_runs(@reports, old @reports) }
   claim if succeeds {
     every pair in pairs {
       was_tried([Fill { slot: left, value: pair.0 }, Fill { slot: right, value: pair.1 }])
@@ -267,7 +271,7 @@ fn Search.try_neighbors<E>(
 // A fault counts against both slots, unless a value shows one without its neighbor's help.
 fn Search.try_pair<E>(edit self, left: Fill, right: Fill, runner: Runner<E>) fails Problem | E {
   claim if succeeds {
-    follows_the_runs(@slots, old @slots) and was_tried([left, right])
+    follows_the_runs(@reports, old @reports) and was_tried([left, right])
   }
 
   fills = [left, right]
@@ -283,10 +287,10 @@ fn Search.try_pair<E>(edit self, left: Fill, right: Fill, runner: Runner<E>) fai
 
 // Runs one value of a faulty pair by itself. That run is only recorded if it's faulty too.
 fn Search.fails_alone<E>(edit self, fill: Fill, runner: Runner<E>) -> Bool fails Problem | E {
-  claim if succeeds { follows_the_runs(@slots, old @slots) }
+  claim if succeeds { follows_the_runs(@reports, old @reports) }
   claim if succeeds {
     if result {
-      was_faulty_alone(fill) and has_failed(@slots, fill.slot)
+      was_faulty_alone(fill) and has_failed(@reports, fill.slot)
     } else {
       was_sound_alone(fill)
     }
@@ -301,47 +305,47 @@ fn Search.fails_alone<E>(edit self, fill: Fill, runner: Runner<E>) -> Bool fails
 fn Search.record<E>(edit self, fills: [Fill], rule: Rule, outcome: Outcome, runner: Runner<E>)
     fails Problem | E {
   require fills.size > 0
-  claim has_same_names(@slots, old @slots)
-  claim if succeeds { new_examples_were_rerun(@slots, old @slots) }
+  claim has_same_names(@reports, old @reports)
+  claim if succeeds { new_examples_were_rerun(@reports, old @reports) }
   claim if succeeds {
     runs_are_within(fills) and (outcome is :faulty(_) or run never called)
   }
 
   claim if succeeds {
-    every fill in fills { fill.slot < @slots.size }
+    every fill in fills { fill.slot < @reports.size }
   }
 
   claim if succeeds {
-    every at, slot in @slots {
+    every at, report in @reports {
       is_blamed = outcome is :faulty(_) and fills.any(fill => fill.slot == at)
-      slot.passed() == ((old @slots)[at].passed() and not is_blamed)
+      report.passed() == ((old @reports)[at].passed() and not is_blamed)
     }
   }
 
-  listed = @slots[fills[0].slot].examples
+  listed = @reports[fills[0].slot].examples
   example = if outcome is :faulty(fault) and @chooser.needs_example(listed, fills, fault.kind) {
     short_example(fills, rule, fault.kind, runner)
   } else {
     none
   }
 
-  add_run(edit @slots, fills, outcome, example)
+  add_run(edit @reports, fills, outcome, example)
 }
 
 // Counts a run in each of its slots, and lists its example there if it has one.
-fn add_run(edit slots: List<SlotReport>, fills: [Fill], outcome: Outcome, example: Example?) {
-  claim has_run(slots, old slots, fills, outcome, example)
-  claim every fill in fills { fill.slot < slots.size }
+fn add_run(edit reports: List<SlotReport>, fills: [Fill], outcome: Outcome, example: Example?) {
+  claim has_run(reports, old reports, fills, outcome, example)
+  claim every fill in fills { fill.slot < reports.size }
 
   for fill in fills {
-    edit slot = slots[fill.slot]
+    edit report = reports[fill.slot]
     match outcome {
-      :intact(_) => slot.intact += 1
-      :refused => slot.refused += 1
-      :faulty(_) => slot.faulty += 1
+      :intact(_) => report.intact += 1
+      :refused => report.refused += 1
+      :faulty(_) => report.faulty += 1
     }
 
-    if example is some(short) { slot.examples.push(short) }
+    if example is some(short) { report.examples.push(short) }
   }
 }
 
@@ -349,28 +353,30 @@ fn add_run(edit slots: List<SlotReport>, fills: [Fill], outcome: Outcome, exampl
 
 // A slot fails exactly if it has an example. Each of its examples tries a value in it, and the
 // other slot of a pair's example fails too.
-spec fn shows_its_faults(slots: [SlotReport]) -> Bool {
-  every at, slot in slots {
-    (slot.faulty == 0) == (slot.examples.size == 0) and every example in slot.examples {
-      involves(example.fills, at)
-        and every fill in example.fills { fill.slot < slots.size and slots[fill.slot].faulty > 0 }
+spec fn shows_its_faults(reports: [SlotReport]) -> Bool {
+  every at, report in reports {
+    (report.faulty == 0) == (report.examples.size == 0) and every example in report.examples {
+      involves(example.fills, at) and every fill in example.fills {
+        fill.slot < reports.size and reports[fill.slot].faulty > 0
+      }
     }
   }
 }
 
-// Whether `slots` is `before` with one more run, as far as verdicts and examples go.
+// Whether `reports` is `before` with one more run, as far as verdicts and examples go.
 spec fn has_run(
-  slots: [SlotReport],
+  reports: [SlotReport],
   before: [SlotReport],
   fills: [Fill],
   outcome: Outcome,
   example: Example?,
 ) -> Bool {
-  slots.size == before.size and every at, slot in slots {
-    (slot.faulty > 0) == (before[at].faulty > 0 or (outcome is :faulty(_) and involves(fills, at)))
-      and (slot.examples.size > 0)
+  reports.size == before.size and every at, report in reports {
+    (report.faulty > 0)
+        == (before[at].faulty > 0 or (outcome is :faulty(_) and involves(fills, at)))
+      and (report.examples.size > 0)
         == (before[at].examples.size > 0 or (example is not none and involves(fills, at)))
-      and every each in slot.examples {
+      and every each in report.examples {
         before[at].examples.has(each) or (example == each and involves(fills, at))
       }
   }

@@ -206,7 +206,7 @@ fn examine<E>(
   })
 
   var refused = Set<Fill>()
-  var found = search.search(
+  var reports = search.search(
     blank,
     slots,
     checked,
@@ -217,12 +217,12 @@ fn examine<E>(
     edit refused,
     runner,
   )
-  add_refusals(edit found, slots, refused, runner)
+  add_refusals(edit reports, slots, refused, runner)
 
   // A clock may have ticked since, or the builder may have begun to refuse everything.
   repeat_harmless_run(runner)
-  choosing.drop_repeats(edit found, harmless.plain_values)
-  found
+  choosing.drop_repeats(edit reports, harmless.plain_values)
+  reports
 }
 
 fn repeat_harmless_run<E>(runner: Runner<E>) fails Problem | E {

@@ -9,13 +9,13 @@ import ./examples { new_examples_were_rerun }
 
 // What one slot's verdict is
 
-pub spec fn has_failed(slots: [SlotReport], at: Int) -> Bool {
-  0 <= at < slots.size and slots[at].faulty > 0
+pub spec fn has_failed(reports: [SlotReport], at: Int) -> Bool {
+  0 <= at < reports.size and reports[at].faulty > 0
 }
 
-// Here `slots` only has the slots at the positions `named`.
-pub spec fn has_failed_if_named(slots: [SlotReport], named: [Int], slot: Int) -> Bool {
-  every at, position in named { position != slot or has_failed(slots, at) }
+// Here `reports` only has the slots at the positions `named`.
+pub spec fn has_failed_if_named(reports: [SlotReport], named: [Int], slot: Int) -> Bool {
+  every at, position in named { position != slot or has_failed(reports, at) }
 }
 
 // What the runs showed
@@ -56,54 +56,54 @@ pub spec fn lists_the_faults(faulty: [LocatingFault]) -> Bool {
 // How the verdicts follow from the runs
 
 // Every faulty run has failed a slot that it tried a value in.
-pub spec fn faults_are_blamed(slots: [SlotReport]) -> Bool {
+pub spec fn faults_are_blamed(reports: [SlotReport]) -> Bool {
   every run(fills: tried) returned outcome {
     if outcome is :faulty(_) {
-      any fill in tried { has_failed(slots, fill.slot) }
+      any fill in tried { has_failed(reports, fill.slot) }
     }
   }
 }
 
 // A faulty run has failed each of its slots, unless one of its values was found faulty alone.
-pub spec fn only_bystanders_are_spared(slots: [SlotReport]) -> Bool {
+pub spec fn only_bystanders_are_spared(reports: [SlotReport]) -> Bool {
   every run(fills: tried) returned outcome {
     outcome is not :faulty(_)
-      or (every fill in tried { has_failed(slots, fill.slot) })
+      or (every fill in tried { has_failed(reports, fill.slot) })
       or any fill in tried { was_faulty_alone(fill) }
   }
 }
 
-// The same, where `slots` only has the slots at the positions `named`, and the others can't fail.
-pub spec fn only_bystanders_and_unnamed_are_spared(slots: [SlotReport], named: [Int]) -> Bool {
+// The same, where `reports` only has the slots at the positions `named`, and the others can't fail.
+pub spec fn only_bystanders_and_unnamed_are_spared(reports: [SlotReport], named: [Int]) -> Bool {
   every run(fills: tried) returned outcome {
     outcome is not :faulty(_)
-      or (every fill in tried { has_failed_if_named(slots, named, fill.slot) })
+      or (every fill in tried { has_failed_if_named(reports, named, fill.slot) })
       or any fill in tried {
-        was_faulty_alone(fill) and has_failed_if_named(slots, named, fill.slot)
+        was_faulty_alone(fill) and has_failed_if_named(reports, named, fill.slot)
       }
   }
 }
 
-// Whether the runs account for the verdicts and examples that `slots` has gained since `before`.
-pub spec fn follows_the_runs(slots: [SlotReport], before: [SlotReport]) -> Bool {
-  follows_the_runs_and_earlier_faults(slots, before, [])
+// Whether the runs account for the verdicts and examples that `reports` has gained since `before`.
+pub spec fn follows_the_runs(reports: [SlotReport], before: [SlotReport]) -> Bool {
+  follows_the_runs_and_earlier_faults(reports, before, [])
 }
 
 // The same, where the runs that located the slots came `earlier`, and their faults count too.
 pub spec fn follows_the_runs_and_earlier_faults(
-  slots: [SlotReport],
+  reports: [SlotReport],
   before: [SlotReport],
   earlier: [LocatingFault],
 ) -> Bool {
-  new_examples_were_rerun(slots, before)
-    and faults_are_blamed(slots)
-    and only_bystanders_are_spared(slots)
-    and (every each in earlier { has_failed(slots, each.fill.slot) })
-    and every at, slot in slots {
+  new_examples_were_rerun(reports, before)
+    and faults_are_blamed(reports)
+    and only_bystanders_are_spared(reports)
+    and (every each in earlier { has_failed(reports, each.fill.slot) })
+    and every at, report in reports {
       if before[at].faulty > 0 {
-        slot.faulty > 0
+        report.faulty > 0
       } else {
-        slot.faulty == 0 or deserves_blame(at) or any each in earlier { each.fill.slot == at }
+        report.faulty == 0 or deserves_blame(at) or any each in earlier { each.fill.slot == at }
       }
     }
 }

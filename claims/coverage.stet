@@ -55,8 +55,8 @@ pub spec fn had_every_position(slot: Int, symbols: [Text], length: Int) -> Bool 
 }
 
 // The same, for each slot that's checked and has a length.
-pub spec fn had_every_length(given: [Slot], checked: [Bool], symbols: [Text]) -> Bool {
-  every slot, each in given {
+pub spec fn had_every_length(slots: [Slot], checked: [Bool], symbols: [Text]) -> Bool {
+  every slot, each in slots {
     is_left_out(checked, slot) or had_every_position(slot, symbols, each.length else 0)
   }
 }

@@ -18,18 +18,18 @@ pub spec fn was_rerun(example: Example) -> Bool {
 }
 
 // The example is of a required value that a confirming run saw refused.
-pub spec fn is_confirmed_refusal(example: Example, slot: Int, given: Slot) -> Bool {
+pub spec fn is_confirmed_refusal(example: Example, slot: Int, described: Slot) -> Bool {
   example.kind is :refused_value
     and example.output.is_empty()
     and example.fills.size == 1
     and example.fills[0].slot == slot
-    and given.required.has(example.fills[0].value)
+    and described.required.has(example.fills[0].value)
     and any run_again(fills: again) returned :refused { again == example.fills }
 }
 
-pub spec fn new_examples_were_rerun(slots: [SlotReport], before: [SlotReport]) -> Bool {
-  slots.size == before.size and every at, slot in slots {
-    every example in slot.examples { before[at].examples.has(example) or was_rerun(example) }
+pub spec fn new_examples_were_rerun(reports: [SlotReport], before: [SlotReport]) -> Bool {
+  reports.size == before.size and every at, report in reports {
+    every example in report.examples { before[at].examples.has(example) or was_rerun(example) }
   }
 }
 

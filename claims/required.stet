@@ -14,26 +14,26 @@ pub spec fn was_carried(fill: Fill) -> Bool {
   }
 }
 
-pub spec fn refused_a_required_value(slot: Int, given: Slot) -> Bool {
+pub spec fn refused_a_required_value(slot: Int, described: Slot) -> Bool {
   any run(fills: tried) returned :refused {
-    tried.size == 1 and tried[0].slot == slot and given.required.has(tried[0].value)
+    tried.size == 1 and tried[0].slot == slot and described.required.has(tried[0].value)
   }
 }
 
 // The value was carried, or its slot has failed, or it's among the refusals that will fail it.
-pub spec fn is_settled(fill: Fill, slots: [SlotReport], refused: Set<Fill>) -> Bool {
-  was_carried(fill) or has_failed(slots, fill.slot) or refused.has(fill)
+pub spec fn is_settled(fill: Fill, reports: [SlotReport], refused: Set<Fill>) -> Bool {
+  was_carried(fill) or has_failed(reports, fill.slot) or refused.has(fill)
 }
 
 // So is every required value of every slot that's checked.
 pub spec fn are_settled(
-  given: [Slot],
+  slots: [Slot],
   checked: [Bool],
-  slots: [SlotReport],
+  reports: [SlotReport],
   refused: Set<Fill>,
 ) -> Bool {
-  every slot, each in given {
+  every slot, each in slots {
     is_left_out(checked, slot)
-      or every value in each.required { is_settled(Fill { slot, value }, slots, refused) }
+      or every value in each.required { is_settled(Fill { slot, value }, reports, refused) }
   }
 }
