@@ -1,19 +1,22 @@
 // Tries the awkward and required values in each slot and across its neighbors, and records each run
 // in the reports of the slots that it's about.
 
-import ./baseline { Baseline, Rule }
+import ./baseline { Rule }
 import ./choosing { Chooser }
 import ./claims/blame {
-  follows_the_runs, follows_the_runs_and_earlier_faults, has_failed, runs_are_within,
-  was_faulty_alone, was_sound_alone,
+  deserves_blame, faults_are_blamed, follows_the_runs, follows_the_runs_and_earlier_faults,
+  has_failed, only_bystanders_are_spared, runs_are_within, was_faulty_alone, was_sound_alone,
 }
 import ./claims/coverage { is_left_out, was_tried }
-import ./claims/examples { new_examples_were_rerun }
-import ./claims/required { are_settled, is_settled }
+import ./claims/examples {
+  are_distinct, has_confirmed_examples, new_examples_were_rerun, shows_its_verdict, was_rerun,
+}
+import ./claims/required { are_settled, is_settled, refused_a_required_value }
 import ./inputs { Slot }
-import ./locating { LocatingFault }
+import ./locating { Located, LocatingFault }
 import ./probes { Fill, involves }
 import ./problems { Problem }
+import ./refusals { add_refusals }
 import ./report { Example, SlotReport, has_same_names }
 import ./runs { Outcome, Runner, run }
 import ./shorten { short_example }
@@ -21,73 +24,134 @@ import ./shorten { short_example }
 type Search { symbols: [Text], chooser: Chooser, reports: List<SlotReport> }
   claim shows_its_faults(@reports)
 
-// Fills in `reports`, which has a blank one for each of the `slots`.
-// A required value that's refused isn't counted yet, and is put in `refused` for `add_refusals`.
-// A slot that isn't `checked` is only tried beside one that is, so its report is incomplete.
+// Makes the runs that come after the slots are located, and returns a report for every slot. One
+// that isn't `checked` is only tried beside one that is, so its report is incomplete.
 pub fn search<E>(
-  take reports: List<SlotReport>,
   slots: [Slot],
   checked: [Bool],
-  harmless: Baseline,
+  located: Located,
   symbols: [Text],
   max_symbols: Int,
-  locating_faults: [LocatingFault],
-  edit refused: Set<Fill>,
   runner: Runner<E>,
 ) -> List<SlotReport> fails Problem | E {
   require not symbols.is_empty() and not symbols.has("") and max_symbols >= 2
-  require reports.all(report => report.passed() and report.examples.is_empty())
-  require slots.size == reports.size and checked.size == reports.size
-  claim if succeeds { has_same_names(result, reports) and shows_its_faults(result) }
+  require checked.size == slots.size
   claim if succeeds {
-    follows_the_runs_and_earlier_faults(result, reports, locating_faults)
+    result.size == slots.size and every at, slot in slots { result[at].name == slot.name }
   }
 
+  // What was tried
   claim if succeeds {
-    every slot in 0..reports.size {
+    every slot in 0..slots.size {
       not checked[slot] or coverage.had_every_combination(slot, symbols, max_symbols)
     }
   }
 
+  claim if succeeds { coverage.had_every_length(slots, checked, symbols) }
   claim if succeeds {
-    coverage.had_every_length(slots, checked, symbols)
-      and are_settled(slots, checked, result, refused)
+    coverage.symbols_met_in(located.harmless.places_in_tokens(), checked, symbols)
   }
 
   claim if succeeds {
-    coverage.symbols_met_in(harmless.places_in_tokens(), checked, symbols)
+    coverage.symbols_met_in(located.harmless.places_in_output(), checked, symbols)
   }
 
   claim if succeeds {
-    coverage.symbols_met_in(harmless.places_in_output(), checked, symbols)
+    last run(fills: tried) returned :intact(_) and tried.is_empty()
   }
 
+  // Who passes and who fails
+  claim if succeeds {
+    faults_are_blamed(result)
+      and only_bystanders_are_spared(result)
+      and every each in located.faults { has_failed(result, each.fill.slot) }
+  }
+
+  claim if succeeds {
+    every at, report in result {
+      report.passed()
+        or deserves_blame(at)
+        or refused_a_required_value(at, slots[at])
+        or any each in located.faults { each.fill.slot == at }
+    }
+  }
+
+  claim if succeeds { are_settled(slots, checked, result, Set<Fill>()) }
+
+  // The examples
+  claim if succeeds {
+    every at, report in result {
+      shows_its_verdict(report, at) and has_confirmed_examples(report, at, slots[at])
+    }
+  }
+
+  claim if succeeds {
+    every report in result { are_distinct(report.examples, located.harmless.plain_values) }
+  }
+
+  // Otherwise a timestamp or a counter in the output would be blamed on every slot.
+  repeat_harmless_run(runner)
+
+  harmless = located.harmless
   combinations = probes.combinations(symbols, max_symbols)
-  chooser = Chooser(harmless.plain_values, symbols, combinations)
-  var state = Search { symbols, chooser, reports }
-  neighbors = probes.neighbors(harmless.places_in_tokens(), harmless.places_in_output())
+  (in_tokens, in_output) = (harmless.places_in_tokens(), harmless.places_in_output())
+  neighbors = probes.neighbors(in_tokens, in_output)
+  var state = Search(slots, harmless.plain_values, symbols, combinations), refused = Set<Fill>()
   proof probes.has_short_ones(symbols, max_symbols, combinations)
   state.try_slots(slots, checked, combinations, neighbors, edit refused, runner)
   state.try_all_neighbors(checked, combinations, neighbors, runner)
 
   // Between them, those two have covered the neighbors of one slot and of two.
   prove every pair in neighbors { coverage.symbols_met(pair.0, pair.1, checked, symbols) }
-
-  // These come last, so that their examples don't take the room of a symbol's.
-  for done, each in locating_faults {
-    invariant follows_the_runs_and_earlier_faults(
-      state.reports,
-      old reports,
-      locating_faults[..done],
-    )
-
-    // A slot that has failed stays so, and so what's settled does too.
-    invariant are_settled(slots, checked, state.reports, refused)
-
-    state.record([each.fill], :locating(each.fill.slot), :faulty(each.fault), runner)
+  prove coverage.symbols_met_in(in_tokens, checked, symbols) by {
+    prove every at in 1..in_tokens.size { neighbors.has((in_tokens[at - 1], in_tokens[at])) }
   }
 
-  state.reports
+  prove coverage.symbols_met_in(in_output, checked, symbols) by {
+    prove every at in 1..in_output.size { neighbors.has((in_output[at - 1], in_output[at])) }
+  }
+
+  // These come after the others, so that their examples don't take the room of a symbol's.
+  state.record_locating_faults(located.faults, runner)
+  var reports = state.reports
+  prove are_settled(slots, checked, reports, refused)
+  prove faults_are_blamed(reports) and only_bystanders_are_spared(reports)
+  prove every report in reports {
+    every example in report.examples { was_rerun(example) }
+  }
+
+  add_refusals(edit reports, slots, refused, runner)
+  prove faults_are_blamed(reports) and only_bystanders_are_spared(reports)
+  prove every at, report in reports { shows_its_verdict(report, at) }
+  prove every at, report in reports { has_confirmed_examples(report, at, slots[at]) }
+  choosing.drop_repeats(edit reports, harmless.plain_values)
+
+  // A clock may have ticked since, or the builder may have begun to refuse everything.
+  repeat_harmless_run(runner)
+  reports
+}
+
+fn repeat_harmless_run<E>(runner: Runner<E>) fails Problem | E {
+  claim if succeeds {
+    last run(fills: tried) returned :intact(_) and tried.is_empty()
+  }
+
+  claim if succeeds {
+    every run returned outcome { outcome is :intact(_) }
+  }
+
+  if run([], :exact, runner) is not :intact(_) { fail Problem.not_repeatable }
+}
+
+fn Search.new(
+  slots: [Slot],
+  plain_values: [Text],
+  symbols: [Text],
+  combinations: [Text],
+) -> Search {
+  reports =
+    List.filled_by(slots.size, at => SlotReport { name: slots[at].name, plain: plain_values[at] })
+  Search { symbols, chooser: Chooser(plain_values, symbols, combinations), reports }
 }
 
 fn Search.try_slots<E>(
@@ -186,6 +250,15 @@ fn Search.try_slot<E>(
   // A required value that's awkward too has had its run, under the stricter rule.
   others = required.keys().filter(value => not tried.has(value))
   @try_values(slot, others, :required, required, edit refused, runner)
+
+  // Every required value was in one of those two groups.
+  prove every value in described.required {
+    required.has(value) and (tried.has(value) or others.has(value))
+  }
+
+  prove every value in tried {
+    if required.has(value) { is_settled(Fill { slot, value }, @reports, refused) }
+  }
 }
 
 fn Search.try_values<E>(
@@ -300,6 +373,19 @@ fn Search.fails_alone<E>(edit self, fill: Fill, runner: Runner<E>) -> Bool fails
   if outcome is not :faulty(_) { return false }
   @record([fill], :exact, outcome, runner)
   true
+}
+
+fn Search.record_locating_faults<E>(edit self, faults: [LocatingFault], runner: Runner<E>)
+    fails Problem | E {
+  claim if succeeds {
+    follows_the_runs_and_earlier_faults(@reports, old @reports, faults)
+  }
+
+  for done, each in faults {
+    invariant follows_the_runs_and_earlier_faults(@reports, old @reports, faults[..done])
+
+    @record([each.fill], :locating(each.fill.slot), :faulty(each.fault), runner)
+  }
 }
 
 fn Search.record<E>(edit self, fills: [Fill], rule: Rule, outcome: Outcome, runner: Runner<E>)

@@ -4,21 +4,19 @@
 pub module
 
 import ./baseline { Decoded }
-import ./choosing
 import ./claims/blame {
-  deserves_blame, has_failed_if_named, only_bystanders_and_unnamed_are_spared,
+  deserves_blame, faults_are_blamed, has_failed_if_named, only_bystanders_and_unnamed_are_spared,
 }
 import ./claims/coverage { is_left_out }
-import ./claims/examples { are_distinct, is_confirmed_refusal, was_rerun }
+import ./claims/examples { are_distinct, has_confirmed_examples, shows_its_verdict }
 import ./claims/required { refused_a_required_value, was_carried }
 import ./faults
 import ./inputs
-import ./locating { Located, locate_slots }
+import ./locating { locate_slots }
 import ./probes
 import ./problems
-import ./refusals { add_refusals }
 import ./report
-import ./runs { Runner, run }
+import ./runs { run }
 import ./search
 
 pub type Slot = inputs.Slot
@@ -140,19 +138,12 @@ pub fn check<E>(
 
   // A slot fails exactly if it has an example, and each of its examples tries a value in it.
   claim if succeeds {
-    every at, slot in result.slots {
-      slot.passed() == slot.examples.is_empty()
-        and every example in slot.examples { probes.involves(example.fills, named[at]) }
-    }
+    every at, slot in named { shows_its_verdict(result.slots[at], slot) }
   }
 
   // Every example is what was seen when its values were run again.
   claim if succeeds {
-    every at, slot in named {
-      every example in result.slots[at].examples {
-        was_rerun(example) or is_confirmed_refusal(example, slot, slots[slot])
-      }
-    }
+    every at, slot in named { has_confirmed_examples(result.slots[at], slot, slots[slot]) }
   }
 
   // No slot has two examples of one kind that give the builder the same values.
@@ -178,55 +169,21 @@ pub fn check<E>(
   checked = checked_slots(slots, only)
   located = locate_slots(slots, plain_values, symbols, build, text => read(text, tokenize, decode))
   harmless = located.harmless
-  reports = examine(slots, checked, located, symbols, max_symbols, (fills, rule) => {
+  reports = search.search(slots, checked, located, symbols, max_symbols, (fills, rule) => {
     claim if succeeds { runs.was_judged(result, harmless, fills, rule) }
 
     runs.build_and_judge(harmless, fills, rule, build, text => read(text, tokenize, decode))
   })
 
-  report.of_checked(reports, checked, harmless.output.fill(plain_values))
-}
+  verdicts = report.of_checked(reports, checked, harmless.output.fill(plain_values))
 
-// Makes the runs that come after the slots are located, and returns a report for every slot.
-fn examine<E>(
-  slots: [Slot],
-  checked: [Bool],
-  located: Located,
-  symbols: [Text],
-  max_symbols: MaxSymbols,
-  runner: Runner<E>,
-) -> List<SlotReport> fails Problem | E {
-  harmless = located.harmless
+  // What `search` claims of every slot's report then holds of those that are kept.
+  prove every at, slot in named {
+    verdicts.slots[at] == reports[slot] and shows_its_verdict(reports[slot], slot)
+  }
 
-  // Otherwise a timestamp or a counter in the output would be blamed on every slot.
-  repeat_harmless_run(runner)
-  blank = List.filled_by(slots.size, at => SlotReport {
-    name: slots[at].name,
-    plain: harmless.plain_values[at],
-  })
-
-  var refused = Set<Fill>()
-  var reports = search.search(
-    blank,
-    slots,
-    checked,
-    harmless,
-    symbols,
-    max_symbols,
-    located.faults,
-    edit refused,
-    runner,
-  )
-  add_refusals(edit reports, slots, refused, runner)
-
-  // A clock may have ticked since, or the builder may have begun to refuse everything.
-  repeat_harmless_run(runner)
-  choosing.drop_repeats(edit reports, harmless.plain_values)
-  reports
-}
-
-fn repeat_harmless_run<E>(runner: Runner<E>) fails Problem | E {
-  if run([], :exact, runner) is not :intact(_) { fail Problem.not_repeatable }
+  prove faults_are_blamed(reports)
+  verdicts
 }
 
 // Returns whether each slot is to get a verdict.

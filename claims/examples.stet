@@ -5,6 +5,14 @@ import ../probes
 import ../report { Example, SlotReport }
 import ../runs { run_again }
 
+// That the examples go with the verdict
+
+// The slot fails exactly if it has an example, and each of its examples tries a value in it.
+pub spec fn shows_its_verdict(report: SlotReport, slot: Int) -> Bool {
+  report.passed() == report.examples.is_empty()
+    and every example in report.examples { probes.involves(example.fills, slot) }
+}
+
 // That an example was confirmed
 
 // The example is what a confirming run showed.
@@ -25,6 +33,13 @@ pub spec fn is_confirmed_refusal(example: Example, slot: Int, described: Slot) -
     and example.fills[0].slot == slot
     and described.required.has(example.fills[0].value)
     and any run_again(fills: again) returned :refused { again == example.fills }
+}
+
+// Each of the slot's examples was confirmed in one of those two ways.
+pub spec fn has_confirmed_examples(report: SlotReport, slot: Int, described: Slot) -> Bool {
+  every example in report.examples {
+    was_rerun(example) or is_confirmed_refusal(example, slot, described)
+  }
 }
 
 pub spec fn new_examples_were_rerun(reports: [SlotReport], before: [SlotReport]) -> Bool {
