@@ -1,7 +1,7 @@
 // Fails a slot for each of its required values that the builder refused.
 
 import ./claims/blame { has_failed }
-import ./claims/examples { is_confirmed_refusal }
+import ./claims/examples { all_show_their_verdicts, is_confirmed_refusal }
 import ./claims/required { refused_a_required_value }
 import ./inputs { Slot }
 import ./probes { Fill }
@@ -17,12 +17,15 @@ pub fn add_refusals<E>(
   runner: Runner<E>,
 ) fails Problem | E {
   require reports.size == slots.size
+  proved require all_show_their_verdicts(reports)
+  claim all_show_their_verdicts(reports)
   claim if succeeds { gained_refusals(reports, old reports, slots) }
   claim if succeeds {
     every slot, each in slots { refusals_have_failed(slot, each.required, reports, refused) }
   }
 
   for slot, each in slots {
+    invariant all_show_their_verdicts(reports)
     invariant gained_refusals(reports, old reports, slots)
     invariant every done in 0..slot {
       refusals_have_failed(done, slots[done].required, reports, refused)
@@ -30,6 +33,7 @@ pub fn add_refusals<E>(
 
     values = Set.of(each.required).keys()
     for count, value in values {
+      invariant all_show_their_verdicts(reports)
       invariant gained_refusals(reports, old reports, slots)
       invariant every done in 0..slot {
         refusals_have_failed(done, slots[done].required, reports, refused)

@@ -9,7 +9,7 @@ import ./claims/blame {
 }
 import ./claims/coverage { is_left_out, was_tried }
 import ./claims/examples {
-  are_distinct, has_confirmed_examples, new_examples_were_rerun, shows_its_verdict, was_rerun,
+  all_show_their_verdicts, are_distinct, has_confirmed_examples, new_examples_were_rerun, was_rerun,
 }
 import ./claims/required { are_settled, is_settled, refused_a_required_value }
 import ./inputs { Slot }
@@ -79,10 +79,10 @@ pub fn search<E>(
   claim if succeeds { are_settled(slots, checked, result, Set<Fill>()) }
 
   // The examples
+  claim if succeeds { all_show_their_verdicts(result) }
+
   claim if succeeds {
-    every at, report in result {
-      shows_its_verdict(report, at) and has_confirmed_examples(report, at, slots[at])
-    }
+    every at, report in result { has_confirmed_examples(report, at, slots[at]) }
   }
 
   claim if succeeds {
@@ -122,7 +122,6 @@ pub fn search<E>(
 
   add_refusals(edit reports, slots, refused, runner)
   prove faults_are_blamed(reports) and only_bystanders_are_spared(reports)
-  prove every at, report in reports { shows_its_verdict(report, at) }
   prove every at, report in reports { has_confirmed_examples(report, at, slots[at]) }
   choosing.drop_repeats(edit reports, harmless.plain_values)
 

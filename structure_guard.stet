@@ -5,7 +5,8 @@ pub module
 
 import ./baseline { Decoded }
 import ./claims/blame {
-  deserves_blame, faults_are_blamed, has_failed_if_named, only_bystanders_and_unnamed_are_spared,
+  deserves_blame, faults_are_blamed, has_failed, has_failed_if_named, only_bystanders_are_spared,
+  only_bystanders_and_unnamed_are_spared,
 }
 import ./claims/coverage { is_left_out }
 import ./claims/examples { are_distinct, has_confirmed_examples, shows_its_verdict }
@@ -178,11 +179,12 @@ pub fn check<E>(
   verdicts = report.of_checked(reports, checked, harmless.output.fill(plain_values))
 
   // What `search` claims of every slot's report then holds of those that are kept.
-  prove every at, slot in named {
-    verdicts.slots[at] == reports[slot] and shows_its_verdict(reports[slot], slot)
+  prove every at, slot in named { verdicts.slots[at] == reports[slot] }
+  prove every slot in 0..slots.size {
+    if has_failed(reports, slot) { has_failed_if_named(verdicts.slots, named, slot) }
   }
 
-  prove faults_are_blamed(reports)
+  prove faults_are_blamed(reports) and only_bystanders_are_spared(reports)
   verdicts
 }
 

@@ -13,6 +13,10 @@ pub spec fn shows_its_verdict(report: SlotReport, slot: Int) -> Bool {
     and every example in report.examples { probes.involves(example.fills, slot) }
 }
 
+pub spec fn all_show_their_verdicts(reports: [SlotReport]) -> Bool {
+  every slot, report in reports { shows_its_verdict(report, slot) }
+}
+
 // That an example was confirmed
 
 // The example is what a confirming run showed.
