@@ -107,8 +107,6 @@ fn try_other_values<E>(
 
   trials.push(try_value(harmless, Fill { slot, value: plain.repeat(2) }, build, read))
   for value in probes.combinations(symbols, 1) {
-    invariant are_the_runs(trials)
-
     if value.contains(plain) { continue }
     trials.push(try_value(harmless, Fill { slot, value }, build, read))
   }

@@ -25,15 +25,12 @@ pub fn add_refusals<E>(
   }
 
   for slot, each in slots {
-    invariant all_show_their_verdicts(reports)
-    invariant gained_refusals(reports, old reports, slots)
     invariant every done in 0..slot {
       refusals_have_failed(done, slots[done].required, reports, refused)
     }
 
     values = Set.of(each.required).keys()
     for count, value in values {
-      invariant all_show_their_verdicts(reports)
       invariant gained_refusals(reports, old reports, slots)
       invariant every done in 0..slot {
         refusals_have_failed(done, slots[done].required, reports, refused)

@@ -1,5 +1,6 @@
 // Tries the awkward and required values in each slot and across its neighbors, and records each run
-// in the reports of the slots that it's about.
+// in the reports of the slots that it's about. Choosing and shortening an example, and listing a
+// refused value, each have a module of their own.
 
 import ./baseline { Rule }
 import ./choosing { Chooser }
@@ -114,6 +115,8 @@ pub fn search<E>(
   // These come after the others, so that their examples don't take the room of a symbol's.
   state.record_locating_faults(located.faults, runner)
   var reports = state.reports
+
+  // The steps around `add_refusals` carry what holds of the runs so far past its own.
   prove are_settled(slots, checked, reports, refused)
   prove faults_are_blamed(reports) and only_bystanders_are_spared(reports)
   prove every report in reports {
