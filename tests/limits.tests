@@ -71,3 +71,22 @@ test "a symbol isn't divided around fixed text, so its two ends have to be symbo
     expect not slot.passed() and example_calls(report, at) == [(:lost_characters, ["<", ">"])]
   }
 }
+
+test "nor is it divided around an empty value" {
+  slots = [Slot("a"), Slot("b", required: [""]), Slot("c")]
+  report = structure_guard.check(slots, ["*/"], values => {
+    if values.any(value => value.contains("*/")) { fail Refused {} }
+    if values[1].has('*') or values[1].has('/') { fail Refused {} }
+    "x = '{values.join("")}'".replace("*/", "")
+  }, sql.tokenize, sql.decode)
+
+  expect report.passed()
+}
+
+test "an invisible character is printed as it is" {
+  report = structure_guard.check([Slot("a")], ["\u{200B}"], values => {
+    "x = '{values[0].replace("\u{200B}", "")}'"
+  }, sql.tokenize, sql.decode)
+
+  expect "{report}".lines()[1] == "  lost characters with a = \"\u{200B}\""
+}
