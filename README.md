@@ -209,7 +209,7 @@ Nothing is proved about whether `check` ends, how long it takes or whether it ca
 - Drawn checks are compared with and without `only`, and with and without a length.
 - A builder that changes for good, at any run of a check, has to get an error.
 - The counts, the naming of faults, shortening, the choice and order of examples and the printed report are tested with HTML, SQL, CSV, JSON, form and settings builders whose faults are known.
-- More rows of a faulty slot have to take no more calls of your tokenizer. A script times a page of 200 rows, and a length of 4,096.
+- More rows of a faulty slot have to take no more calls of your tokenizer. A script times a page of 200 rows, and a length of 4,096. Others run the programs on this page, and prove one in a project that adds the package.
 
 ## Finding your way in the code
 `check` is in structure_guard.stet, and its claims are the promises above. Their terms are in claims/. It calls locating.stet to find the slots, and then search.stet to try the values that probes.stet makes. runs.stet makes each run, baseline.stet says whether it's intact, and faults.stet names what's wrong. Examples are chosen in choosing.stet, shortened in shorten.stet and printed in report.stet. NOTES.md has the finer rules, and each file in tests/ begins by saying what belongs in it.

@@ -17,8 +17,9 @@ pub fn add_refusals<E>(
   runner: Runner<E>,
 ) fails Problem | E {
   require reports.size == slots.size
-  proved require all_show_their_verdicts(reports)
-  claim all_show_their_verdicts(reports)
+
+  // As a `proved require`, this condition would have to be proved again by every importer.
+  claim if all_show_their_verdicts(old reports) { all_show_their_verdicts(reports) }
   claim if succeeds { gained_refusals(reports, old reports, slots) }
   claim if succeeds {
     every slot, each in slots { refusals_have_failed(slot, each.required, reports, refused) }
